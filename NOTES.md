@@ -1,0 +1,22 @@
+# Notes
+
+## Open questions about the spec
+- **Is a show's budget a limit, or only a weight?** Here it's both. A show never goes over its
+  budget, even if machines would stand idle, and even for a final delivery.
+- **Does a final delivery go ahead of a review that's due sooner?** Here it doesn't. It goes ahead of
+  the reviews that are due on the same day or later, and of every upgrade. One that doesn't fit gets
+  nothing.
+- **Who pays for a simulation that several shows need?** Here each simulation belongs to one show,
+  which pays for all of it, so the bill doesn't depend on whose shot came first.
+- **Do the minutes have to fit on the clock?** Here they're only added up. Nothing checks that a long
+  chain of simulations, run one after another, ends before morning.
+
+## Rules that must always hold
+1. The night's work never takes more machine minutes or license minutes than there are, and no show
+   is charged more than its budget.
+2. A final delivery gets all of its frames at the quality asked for, or nothing.
+3. I only get a version of my shot that I asked for, or said that I'd accept.
+4. A simulation is charged once, however many shots need it.
+5. My shot is never granted without every simulation that it needs, at a quality that's good enough.
+6. Nobody gets an upgrade with minutes that would have given my shot something to review.
+7. Minutes aren't left unused if they could have given me a better version.
