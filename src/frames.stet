@@ -1,0 +1,53 @@
+// An evenly spaced set of frames, written as render farms write it: 1001, 1001-1096, or 1001-1093x4
+// for every fourth frame.
+
+const max_frame = 1_000_000_000
+
+pub type Frame = Int where 0 <= it <= max_frame
+pub type Step = Int where 1 <= it <= max_frame
+pub type Count = Int where 1 <= it <= max_frame + 1
+
+// Each set of frames has one form: `last` is in the set, and a single frame has a step of 1.
+pub type Frames { pub readonly first: Frame, pub readonly last: Frame, pub readonly step: Step }
+  where first <= last and (last - first) % step == 0 and (first < last or step == 1)
+
+pub Frames is Equal
+
+// Returns `first` and every `step`th frame after it, up to `end`. Returns none if a number is out
+// of range, or `end` is before `first`.
+pub fn Frames.of(first: Int, end: Int, step: Int = 1) -> Frames? {
+  if not (0 <= first <= end <= max_frame and 1 <= step <= max_frame) { return none }
+  last = first + (end - first) / step * step
+  Frames { first, last, step: if first == last { 1 } else { step } }
+}
+
+pub fn Frames.count(self) -> Count { (@last - @first) / @step + 1 }
+
+pub fn Frames.has(self, frame: Frame) -> Bool {
+  @first <= frame <= @last and (frame - @first) % @step == 0
+}
+
+pub fn Frames.has_all(self, other: Frames) -> Bool {
+  @has(other.first) and other.last <= @last and (other.count() == 1 or other.step % @step == 0)
+}
+
+pub fn Frames.list(self) -> List<Int> { List.filled_by(@count(), at => @first + at * @step) }
+
+pub Frames is Shown {
+  fn text(self) -> Text {
+    if @first == @last { return "{@first}" }
+    if @step == 1 { "{@first}-{@last}" } else { "{@first}-{@last}x{@step}" }
+  }
+}
+
+pub Frames is FromText {
+  misfit = "must be frames from 0 to 1000000000, such as 1001, 1001-1096 or 1001-1096x4"
+
+  fn read(text: Str) -> Frames? {
+    (span, step) = text.cut('x')
+    (first, end) = span.cut('-')
+    Frames.of(try number(first), try number(end else first), try number(step else "1"))
+  }
+}
+
+fn number(digits: Str) -> Int? { Int.of(try digits.to_u64()) }
