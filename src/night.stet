@@ -1,0 +1,99 @@
+// What a studio asks for in one night, and what it has to do that with.
+import json { Json }
+import time
+import ./frames { Frames }
+
+// A billion minutes is 1,900 years. With this limit, frames times minutes fits in an Int.
+pub type Minutes = Int where 0 <= it <= 1_000_000_000
+pub type Hours = Decimal(2)
+pub type LicenseHours = Hours where 0 <= it <= 10_000_000
+
+// From the roughest to the finest.
+pub table Quality | rank: Int {
+  draft           | 1
+  preview         | 2
+  full            | 3
+}
+
+pub data Night {
+  machine_minutes: Minutes,
+  license_hours: Map<Text, LicenseHours> = Map(),
+  show_budget_minutes: Map<Text, Minutes>,
+  simulations: Map<Text, Simulation> = Map(),
+  shots: Map<Text, Shot>,
+}
+
+pub Night is Json
+
+// Work that shots depend on, and may share. One run serves every shot of its quality or rougher.
+pub data Simulation {
+  show: Text,  // the show that pays for it
+  minutes: Estimates,
+  licenses: Set<Text> = Set(),  // each is held for as long as the work runs
+  needs: List<Text> = [],       // the simulations that have to run first
+}
+
+pub data Shot {
+  show: Text,
+  artist: Text,
+  due: time.Date,
+  is_final: Bool = false,
+  wants: Version,
+  accepts: List<Version> = [],  // cheaper versions, in any order
+  minutes_per_frame: Estimates,
+  licenses: Set<Text> = Set(),
+  needs: List<Text> = [],
+}
+
+pub data Version { frames: Frames, quality: Quality }
+
+// The machine minutes that some work takes at each quality.
+pub data Estimates { draft: Minutes? = none, preview: Minutes? = none, full: Minutes? = none }
+
+// Something that there's only so much of.
+pub type Limit = machine | license(Text) | budget(Text)
+
+// A quality that has no estimate of its own takes that of the next finer one that has.
+pub fn Estimates.at(self, quality: Quality) -> Minutes? {
+  match quality {
+    :draft => @draft else @preview else @full
+    :preview => @preview else @full
+    :full => @full
+  }
+}
+
+// The versions that the shot may be granted. A final delivery's `accepts` doesn't count.
+pub fn Shot.versions(self) -> List<Version> {
+  if @is_final { [@wants] } else { @accepts + [@wants] }
+}
+
+// Every limit of the night: the machines, then the licenses, and then the shows' budgets.
+pub fn Night.limits(self) -> List<Limit> {
+  var limits: List<Limit> = [:machine]
+  for name, _ in @license_hours { limits.push(:license(name)) }
+  for name, _ in @show_budget_minutes { limits.push(:budget(name)) }
+  limits
+}
+
+// A part of a minute is left out. A license or a show that the night doesn't list has no minutes.
+pub fn Night.available(self, limit: Limit) -> Minutes {
+  match limit {
+    :machine => @machine_minutes
+    :license(name) => if @license_hours.get(name) is some(hours) {
+      hours.units * 60 / 100
+    } else {
+      0
+    }
+    :budget(name) => @show_budget_minutes.get(name) else 0
+  }
+}
+
+pub Limit is Shown {
+  fn text(self) -> Text {
+    match self {
+      :machine => "machines"
+      :license(name) => "{name} license"
+      :budget(name) => "{name} budget"
+    }
+  }
+}
