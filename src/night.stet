@@ -1,4 +1,5 @@
 // What a studio asks for in one night, and what it has to do that with.
+import graph
 import json { Json }
 import time
 import ./frames { Frames }
@@ -65,6 +66,16 @@ pub fn Estimates.at(self, quality: Quality) -> Minutes? {
 // The versions that the shot may be granted. A final delivery's `accepts` doesn't count.
 pub fn Shot.versions(self) -> List<Version> {
   if @is_final { [@wants] } else { @accepts + [@wants] }
+}
+
+// The simulations' names, each after those that it needs, or else some that need each other.
+pub fn Night.simulation_order(self) -> graph.SortResult<Text> {
+  var edges = List<(Text, Text)>()
+  for name, simulation in @simulations {
+    for need in simulation.needs { edges.push((name, need)) }
+  }
+
+  graph.dependency_order(@simulations.keys(), edges)
 }
 
 // Every limit of the night: the machines, then the licenses, and then the shows' budgets.

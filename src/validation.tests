@@ -1,0 +1,56 @@
+import ./samples { night_of, shot, simulation, version }
+
+fn verdict(night: Night) -> Text {
+  validate(night) catch e { return "{e}" }
+  "valid"
+}
+
+fn shot_verdict(request: Shot) -> Text { verdict(night_of(100, [("a", request)])) }
+
+fn simulation_verdict(simulations: [(Text, Simulation)]) -> Text {
+  verdict(night_of(100, [], simulations))
+}
+
+fn needing(name: Text) -> Simulation { Simulation { ..simulation(), needs: [name] } }
+
+test "an ordinary night and an empty one are valid" {
+  expect shot_verdict(shot()) == "valid"
+  expect verdict(night_of(0, [])) == "valid"
+}
+
+test "every name has to be listed" {
+  expect shot_verdict(Shot { ..shot(), show: "moon" })
+    == "shot a: the show moon isn't in show_budget_minutes"
+  expect shot_verdict(Shot { ..shot(), licenses: Set.of(["nuke"]) })
+    == "shot a: the license nuke isn't in license_hours"
+  expect shot_verdict(Shot { ..shot(), needs: ["sea"] })
+    == "shot a: it needs sea, which isn't in simulations"
+  expect simulation_verdict([("foam", needing("sea"))])
+    == "simulation foam: it needs sea, which isn't in simulations"
+}
+
+test "estimates have to cover the finest quality, and rise with the quality" {
+  expect shot_verdict(Shot { ..shot(), minutes_per_frame: Estimates { preview: 4 } })
+    == "shot a: it has no estimate for full quality"
+  expect shot_verdict(Shot { ..shot(), minutes_per_frame: Estimates { draft: 5, full: 4 } })
+    == "shot a: a rougher quality is estimated to take longer than a finer one"
+  expect simulation_verdict([
+    ("sea", Simulation { ..simulation(), minutes: Estimates { draft: 1 } }),
+  ]) == "simulation sea: it has no estimate for full quality"
+}
+
+test "a cheaper version can't have other frames or finer quality than the request" {
+  beyond = each(version("1-11x2", :draft), version("2", :draft), version("1-9x2", :full))
+  request = Shot { ..shot(), wants: version("1-9x2", :preview), accepts: [beyond] }
+  expect validate(night_of(100, [("a", request)])) fails InvalidNight {
+    mistake: :not_cut_down(_),
+    ..,
+  }
+}
+
+test "simulations can't need each other" {
+  expect simulation_verdict([("sea", needing("sea"))])
+    == "simulation sea: it needs itself: sea -> sea"
+  expect simulation_verdict([("sea", needing("foam")), ("foam", needing("sea"))])
+    == "simulation sea: it needs itself: sea -> foam -> sea"
+}
