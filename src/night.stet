@@ -63,6 +63,13 @@ pub fn Estimates.at(self, quality: Quality) -> Minutes? {
   }
 }
 
+// An upgrade has more frames or a finer quality, and gives up neither for the other.
+pub fn Version.improves_on(self, other: Version) -> Bool {
+  more_frames = @frames.count() - other.frames.count()
+  finer = @quality.rank - other.quality.rank
+  more_frames >= 0 and finer >= 0 and more_frames + finer > 0
+}
+
 // The versions that the shot may be granted. A final delivery's `accepts` doesn't count.
 pub fn Shot.versions(self) -> List<Version> {
   if @is_final { [@wants] } else { @accepts + [@wants] }

@@ -1,0 +1,77 @@
+import ./night { Estimates }
+import ./samples { night_of, shot, simulation, version }
+
+fn rough() -> Version { version("1-10x2", :draft) }
+fn whole() -> Version { version("1-10", :full) }
+fn needing(needs: [Text]) -> Shot { Shot { ..shot(), needs: copy needs } }
+
+test "an upgrade is charged in place of the version before it" {
+  var plan = Plan(night_of(100, [("a", shot())]))
+  expect plan.grant("a", rough()) and plan.used(:machine) == 10
+  expect plan.grant("a", whole()) and plan.used(:machine) == 100
+  expect plan.used(:budget("harbor")) == 100 and plan.used(:budget("meadow")) == 0
+}
+
+test "a grant that goes over any limit is refused, and changes nothing" {
+  var night = night_of(99, [("a", Shot { ..shot(), licenses: Set.of(["arnold"]) })])
+  night.show_budget_minutes["harbor"] = 70
+  var plan = Plan(night)
+  expect plan.shortages(plan.quote("a", whole())) == [
+    Shortage { limit: :machine, minutes: 1 },
+    Shortage { limit: :license("arnold"), minutes: 40 },
+    Shortage { limit: :budget("harbor"), minutes: 30 },
+  ]
+  expect not plan.grant("a", whole())
+  expect plan == Plan(night)
+}
+
+test "a version that wasn't offered, or a thinned final, is refused" {
+  var plan = Plan(night_of(500, [("a", shot()), ("b", Shot { ..shot(), is_final: true })]))
+  expect not plan.grant("a", version("1", :draft))
+  expect not plan.grant("b", rough())
+}
+
+test "a grant never takes frames or quality away" {
+  keys = version("1-10x9", :full)
+  var plan = Plan(night_of(500, [("a", Shot { ..shot(), accepts: [rough(), keys] })]))
+  expect plan.grant("a", keys)
+  expect not plan.grant("a", rough()) and not plan.grant("a", keys)
+  expect plan.steps_up("a") == [whole()]
+}
+
+test "a shared simulation is charged once, to its own show, at the finest quality needed" {
+  sea = Simulation { ..simulation(), show: "meadow" }
+  var plan = Plan(night_of(500, [("a", needing(["sea"])), ("b", needing(["sea"]))], [("sea", sea)]))
+  expect plan.grant("a", rough()) and plan.used(:budget("meadow")) == 20
+  expect plan.grant("a", whole()) and plan.used(:budget("meadow")) == 50
+  expect plan.grant("b", rough()) and plan.used(:budget("meadow")) == 50
+  expect plan.runs.get("sea") == :full and plan.used(:machine) == 100 + 10 + 50
+}
+
+test "a simulation that's reached by two routes is granted, and charged once" {
+  above = Simulation { ..simulation(), needs: ["sea"] }
+  simulations: List<(Text, Simulation)> = [
+    ("foam", above),
+    ("spray", above),
+    ("sea", simulation()),
+    ("fire", simulation()),
+  ]
+  request = needing(["foam", "spray", "foam"])
+  var plan = Plan(night_of(70, [("a", request)], simulations))
+  expect plan.grant("a", rough()) and plan.used(:machine) == 70
+  expect plan.runs.keys().sorted() == ["foam", "sea", "spray"]
+
+  var short = Plan(night_of(69, [("a", request)], simulations))
+  expect not short.grant("a", rough()) and short.runs.is_empty()
+}
+
+test "the largest estimate times the most frames doesn't overflow" {
+  request = Shot {
+    ..shot(),
+    wants: version("0-1000000000", :full),
+    minutes_per_frame: Estimates { full: 1_000_000_000 },
+  }
+
+  var plan = Plan(night_of(1_000_000_000, [("a", request)]))
+  expect not plan.grant("a", request.wants)
+}
