@@ -1,0 +1,79 @@
+import time
+import ./night { Estimates, Simulation }
+import ./samples { january, night_of, shot, simulation, version }
+
+// What each shot that isn't left out is granted, as in "a 1-10 full, b 1-9x2 draft".
+fn granted(night: Night) -> Text {
+  renders = allocate(night).renders
+  renders.map((name, got) => "{name} {got.frames} {got.quality.name}").sorted().join(", ")
+}
+
+fn final() -> Shot { Shot { ..shot(), is_final: true } }
+
+test "every shot gets its smallest version" {
+  expect granted(night_of(109, [("a", shot()), ("b", shot())])) == "a 1-9x2 draft, b 1-9x2 draft"
+}
+
+test "an empty night, or one with no minutes, grants nothing" {
+  expect granted(night_of(100, [])) == ""
+  expect granted(night_of(0, [("a", shot())])) == ""
+}
+
+test "the earlier deadline is served first" {
+  expect granted(night_of(19, [("a", Shot { ..shot(), due: january(10) }), ("b", shot())]))
+    == "b 1-9x2 draft"
+}
+
+test "a final goes before that day's reviews, and is granted whole or not at all" {
+  expect granted(night_of(100, [("a", shot()), ("b", final())])) == "b 1-10 full"
+  expect granted(night_of(99, [("a", shot()), ("b", final())])) == "a 1-9x2 draft"
+}
+
+test "a final that's due far in the future doesn't crowd out tomorrow's review" {
+  distant = Shot { ..final(), due: time.Date { year: 9999, month: 12, day: 31 } }
+  expect granted(night_of(100, [("a", distant), ("b", shot())])) == "b 1-9x2 draft"
+}
+
+test "an artist with nothing goes before another artist's second shot" {
+  expect granted(night_of(20, [
+    ("a", shot()),
+    ("b", shot()),
+    ("c", Shot { ..shot(), artist: "Bo" }),
+  ])) == "a 1-9x2 draft, c 1-9x2 draft"
+}
+
+test "shows take turns" {
+  meadow = Shot { ..shot(), show: "meadow" }
+  expect granted(night_of(20, [("a", shot()), ("b", shot()), ("c", meadow)]))
+    == "a 1-9x2 draft, c 1-9x2 draft"
+}
+
+test "small requests go first, so that more of them fit" {
+  large = Shot { ..shot(), accepts: [version("1-10", :draft)] }
+  expect granted(night_of(20, [("a", large), ("b", shot()), ("c", shot())]))
+    == "b 1-9x2 draft, c 1-9x2 draft"
+}
+
+test "a version's size counts its simulations" {
+  request = Shot {
+    ..shot(),
+    needs: ["sea"],
+    accepts: [version("1", :full), version("1-10", :draft)],
+  }
+
+  expect granted(night_of(60, [("a", request)], [("sea", simulation())])) == "a 1-10 draft"
+}
+
+test "a larger version is granted if only it fits the licenses" {
+  sea = Simulation { ..simulation(), minutes: Estimates { draft: 1, full: 61 } }
+  licensed = Simulation { ..sea, licenses: Set.of(["arnold"]) }
+  request = Shot {
+    ..shot(),
+    needs: ["sea"],
+    minutes_per_frame: Estimates { draft: 9, full: 10 },
+    accepts: [version("1", :full), version("1-10", :draft)],
+  }
+
+  expect granted(night_of(91, [("a", request)], [("sea", sea)])) == "a 1 full"
+  expect granted(night_of(91, [("a", request)], [("sea", licensed)])) == "a 1-10 draft"
+}
