@@ -7,11 +7,13 @@ data Request { name: Str, shot: read Shot, smallest_minutes: Int }
 // The requests of one show that are waiting for a turn.
 data ShowQueue { show: Str, requests: Deque<Request> }
 
-// Gives as many shots as it can their smallest version. Fails if the night isn't valid.
+// Gives the shots their smallest versions, and then spends what's left on upgrades. Fails if the
+// night isn't valid.
 pub fn allocate(night: Night) -> Plan {
   var plan = Plan(night)
   requests = requests_by_urgency(night, plan)
   grant_smallest_versions(edit plan, requests)
+  grant_upgrades(edit plan, requests)
   plan
 }
 
@@ -47,6 +49,18 @@ fn grant_smallest_versions(edit plan: Plan, requests: [Request]) {
         if is_first_round and served_artists.has(request.shot.artist) { continue }
         if grant_next_step(edit plan, request.name) { served_artists.add(request.shot.artist) }
       }
+    }
+  }
+}
+
+// Each day's shots go as far as they can before the next day's get anything. A turn is one step up,
+// after which the shot goes to the back of its show's queue.
+fn grant_upgrades(edit plan: Plan, requests: [Request]) {
+  for same_day in requests.chunks_by(request => request.shot.due) {
+    var queues = queues_by_show(same_day)
+    while next_turn(plan, queues) is some(at) {
+      request = queues[at].requests.pop_front() else panic("a show with a turn has a request")
+      if grant_next_step(edit plan, request.name) { queues[at].requests.push_back(request) }
     }
   }
 }

@@ -31,7 +31,7 @@ test "a final goes before that day's reviews, and is granted whole or not at all
 
 test "a final that's due far in the future doesn't crowd out tomorrow's review" {
   distant = Shot { ..final(), due: time.Date { year: 9999, month: 12, day: 31 } }
-  expect granted(night_of(100, [("a", distant), ("b", shot())])) == "b 1-9x2 draft"
+  expect granted(night_of(100, [("a", distant), ("b", shot())])) == "b 1-10 full"
 }
 
 test "an artist with nothing goes before another artist's second shot" {
@@ -76,4 +76,38 @@ test "a larger version is granted if only it fits the licenses" {
 
   expect granted(night_of(91, [("a", request)], [("sea", sea)])) == "a 1 full"
   expect granted(night_of(91, [("a", request)], [("sea", licensed)])) == "a 1-10 draft"
+}
+
+test "with room for everything, every shot gets what it wants" {
+  expect granted(night_of(200, [("a", shot()), ("b", shot())])) == "a 1-10 full, b 1-10 full"
+}
+
+test "an urgent upgrade waits until a later shot has something" {
+  later = Shot { ..shot(), due: january(20) }
+  expect granted(night_of(100, [("a", shot()), ("b", later)])) == "a 1-9x2 draft, b 1-9x2 draft"
+  expect granted(night_of(110, [("a", later), ("b", shot())])) == "a 1-9x2 draft, b 1-10 full"
+}
+
+test "the upgrade goes to the show that has used less of its budget" {
+  var night = night_of(110, [("a", shot()), ("b", Shot { ..shot(), show: "meadow" })])
+  night.show_budget_minutes["meadow"] = 2000
+  expect granted(night) == "a 1-9x2 draft, b 1-10 full"
+}
+
+test "a show's shots are upgraded a step at a time, in turn" {
+  request = Shot { ..shot(), accepts: [version("1-10", :preview), version("1-10x2", :draft)] }
+  expect granted(night_of(110, [("a", request), ("b", request)]))
+    == "a 1-10 preview, b 1-10 preview"
+}
+
+test "a show stays within its budget while machines stand idle" {
+  var night = night_of(1000, [("a", shot())])
+  night.show_budget_minutes["harbor"] = 99
+  expect granted(night) == "a 1-9x2 draft"
+}
+
+test "an upgrade has to pay for a finer simulation" {
+  request = Shot { ..shot(), needs: ["sea"] }
+  expect granted(night_of(149, [("a", request)], [("sea", simulation())])) == "a 1-9x2 draft"
+  expect granted(night_of(150, [("a", request)], [("sea", simulation())])) == "a 1-10 full"
 }
