@@ -54,6 +54,8 @@ pub data Estimates { draft: Minutes? = none, preview: Minutes? = none, full: Min
 // Something that there's only so much of.
 pub type Limit = machine | license(Text) | budget(Text)
 
+pub Limit is Json
+
 // A quality that has no estimate of its own takes that of the next finer one that has.
 pub fn Estimates.at(self, quality: Quality) -> Minutes? {
   match quality {
