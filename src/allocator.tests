@@ -1,5 +1,8 @@
+import random
 import time
-import ./night { Estimates, Simulation }
+import ./model
+import ./random_nights { random_night }
+import ./night { Estimates, Hours, Simulation }
 import ./samples { january, night_of, shot, simulation, version }
 
 // What each shot that isn't left out is granted, as in "a 1-10 full, b 1-9x2 draft".
@@ -110,4 +113,53 @@ test "an upgrade has to pay for a finer simulation" {
   request = Shot { ..shot(), needs: ["sea"] }
   expect granted(night_of(149, [("a", request)], [("sea", simulation())])) == "a 1-9x2 draft"
   expect granted(night_of(150, [("a", request)], [("sea", simulation())])) == "a 1-10 full"
+}
+
+test "matches the plain model" {
+  for seed in 0..1000 {
+    night = random_night(seed)
+    plan = allocate(night)
+    expect (seed, plan.renders) == (seed, model.allocate(night))
+    expect plan.runs == model.runs_for(night, plan.renders)
+    expect model.bill(night, plan.renders).all((limit, minutes) => plan.used(limit) == minutes)
+  }
+}
+
+test "no upgrade takes minutes that would have given a shot something" (seed: Int) {
+  night = random_night(seed)
+  renders = allocate(night).renders
+  before_upgrades = model.smallest_versions(night)
+  for name, _ in night.shots {
+    expect renders.has(name) or model.affordable_step(night, before_upgrades, name) is none
+  }
+}
+
+test "nothing more would fit in the finished plan" (seed: Int) {
+  night = random_night(seed)
+  renders = allocate(night).renders
+  expect model.fits(night, renders)
+  for name, _ in night.shots { expect model.affordable_step(night, renders, name) is none }
+}
+
+test "nobody is cut down on a night that has exactly enough for everyone" (seed: Int) {
+  var night = random_night(seed)
+  wanted = Map.of_pairs(night.shots.map((name, request) => (copy name, request.wants)))
+  for limit, minutes in model.bill(night, wanted) {
+    match limit {
+      :machine => night.machine_minutes = minutes
+      :license(name) => night.license_hours[name] = Hours.units((minutes * 100).ceil_div(60))
+      :budget(name) => night.show_budget_minutes[name] = minutes
+    }
+  }
+
+  expect allocate(night).renders == wanted
+}
+
+test "the order of the input doesn't matter" (seed: Int) {
+  night = random_night(seed)
+  var rng = random.new(seed), entries = night.shots.entry_list()
+  rng.shuffle(edit entries)
+  for edit entry in entries { rng.shuffle(edit entry.value.accepts) }
+  shuffled = Night { ..night, shots: Map.of(entries, entry => (entry.key, entry.value)) }
+  expect allocate(shuffled).renders == allocate(night).renders
 }

@@ -1,0 +1,137 @@
+// A slow, plain allocator, written from the rules in README.md. It keeps no running totals or
+// queues, and works everything out again at each step. It calls none of the real one's rules.
+import ./night { Estimates, Limit, Night, Quality, Shot, Version }
+
+pub type Renders = Map<Text, Version>
+
+fn level(quality: Quality) -> Int { Int(quality) }
+fn frame_count(version: Version) -> Int { version.frames.list().size }
+
+fn estimate(estimates: Estimates, quality: Quality) -> Int {
+  listed = [estimates.draft, estimates.preview, estimates.full]
+  listed[level(quality)..].filter_map(minutes => minutes)[0]
+}
+
+fn reaches(night: Night, needs: [Text], goal: Str) -> Bool {
+  needs.any(name => name == goal or reaches(night, night.simulations[name].needs, goal))
+}
+
+// Each simulation runs once, at the finest quality of the shots that depend on it.
+pub fn runs_for(night: Night, renders: Renders) -> Map<Text, Quality> {
+  var runs = Map<Text, Quality>()
+  for simulation, _ in night.simulations {
+    users = renders.filter((name, _) => reaches(night, night.shots[name].needs, simulation))
+    if users.values().max_by(version => level(version.quality)) is some(finest) {
+      runs[simulation] = finest.quality
+    }
+  }
+
+  runs
+}
+
+pub fn bill(night: Night, renders: Renders) -> Map<Limit, Int> {
+  var work = List<(Text, Set<Text>, Int)>()
+  for name, version in renders {
+    shot = night.shots[name]
+    minutes = frame_count(version) * estimate(shot.minutes_per_frame, version.quality)
+    work.push((shot.show, shot.licenses, minutes))
+  }
+
+  for name, quality in runs_for(night, renders) {
+    simulation = night.simulations[name]
+    work.push((simulation.show, simulation.licenses, estimate(simulation.minutes, quality)))
+  }
+
+  var totals = Map<Limit, Int>()
+  totals[:machine] = work.sum(job => job.2)
+  for name, _ in night.license_hours {
+    totals[:license(name)] = work.filter(job => job.1.has(name)).sum(job => job.2)
+  }
+
+  for name, _ in night.show_budget_minutes {
+    totals[:budget(name)] = work.filter(job => job.0 == name).sum(job => job.2)
+  }
+
+  totals
+}
+
+pub fn fits(night: Night, renders: Renders) -> Bool {
+  bill(night, renders).all((limit, minutes) => match limit {
+    :machine => minutes <= night.machine_minutes
+    :license(name) => minutes * 100 <= night.license_hours[name].units * 60
+    :budget(name) => minutes <= night.show_budget_minutes[name]
+  })
+}
+
+pub fn with_render(renders: Renders, name: Str, version: Version) -> Renders {
+  var changed = renders
+  changed[name] = version
+  changed
+}
+
+fn offers(shot: Shot) -> List<Version> {
+  [shot.wants] + shot.accepts.filter(_ => not shot.is_final)
+}
+
+fn is_upgrade(from: Version, to: Version) -> Bool {
+  (frame_count(to) > frame_count(from) and level(to.quality) >= level(from.quality))
+    or (frame_count(to) == frame_count(from) and level(to.quality) > level(from.quality))
+}
+
+// The cheapest version that's better than what the shot has, and that there's room for.
+pub fn affordable_step(night: Night, renders: Renders, name: Str) -> Version? {
+  steps = offers(night.shots[name]).filter(version => {
+    (not renders.has(name) or is_upgrade(renders[name], version))
+      and fits(night, with_render(renders, name, version))
+  })
+
+  steps.min_by(version => {
+    total = bill(night, with_render(renders, name, version))[:machine]
+    (total, -level(version.quality), -frame_count(version), version.frames.list())
+  })
+}
+
+fn size_alone(night: Night, name: Str) -> Int {
+  sizes = offers(night.shots[name])
+    .map(version => { bill(night, with_render(Map(), name, version))[:machine] })
+  sizes.sorted()[0]
+}
+
+// The tests' budgets are small, so floats tell shares apart exactly.
+fn share(night: Night, renders: Renders, show: Str) -> F64 {
+  used = bill(night, renders)[:budget(show)]
+  if used == 0 { 0.0 } else { F64(used) / F64(night.show_budget_minutes[show]) }
+}
+
+pub fn smallest_versions(night: Night) -> Renders {
+  var renders = Renders()
+  loop {
+    ready = night.shots.keys().filter(name => {
+      not renders.has(name) and affordable_step(night, renders, name) is not none
+    })
+
+    next = ready.min_by(name => {
+      shot = night.shots[name]
+      is_served = renders.any((other, _) => night.shots[other].artist == shot.artist)
+      turn = (share(night, renders, shot.show), shot.show[..], size_alone(night, name), name[..])
+      (shot.due, not shot.is_final, is_served, turn)
+    }) else return renders
+
+    renders[next] = affordable_step(night, renders, next) else panic("it's ready")
+  }
+}
+
+pub fn allocate(night: Night) -> Renders {
+  var renders = smallest_versions(night), upgrades = Map<Text, Int>()
+  loop {
+    ready = renders.keys().filter(name => affordable_step(night, renders, name) is not none)
+    next = ready.min_by(name => {
+      shot = night.shots[name]
+      place = (upgrades.get(name) else 0, size_alone(night, name), name[..])
+      (shot.due, share(night, renders, shot.show), shot.show[..], place)
+    }) else return renders
+
+    renders[next] = affordable_step(night, renders, next) else panic("it's ready")
+    upgrades.increment(next)
+  }
+}
