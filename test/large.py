@@ -1,0 +1,98 @@
+#!/usr/bin/env python3
+"""Plans nights far larger than a studio's with the built program, and audits each plan."""
+import json
+import os
+import random
+import subprocess
+import time
+from collections import Counter
+
+QUALITIES = ["draft", "preview", "full"]
+
+
+def make_night(shot_count, show_count, simulation_count, chain_length):
+    rng = random.Random(1)
+    shows = [f"show{n}" for n in range(show_count)]
+    simulations = {
+        f"sim{n}": {
+            "show": rng.choice(shows),
+            "minutes": {"draft": 10, "preview": 30, "full": rng.randint(30, 200)},
+            "licenses": ["houdini"],
+            "needs": [f"sim{n - 1}"] if n % chain_length else [],
+        }
+        for n in range(simulation_count)
+    }
+    shots = {}
+    for n in range(shot_count):
+        frames = f"1001-{1001 + rng.randint(24, 200)}"
+        shots[f"shot{n}"] = {
+            "show": rng.choice(shows),
+            "artist": f"artist{rng.randrange(shot_count // 4)}",
+            "due": f"2027-01-{rng.randint(10, 16)}",
+            "is_final": rng.random() < 0.05,
+            "wants": {"frames": frames, "quality": "full"},
+            "accepts": [
+                {"frames": frames + step, "quality": quality}
+                for step in ["x8", ""]
+                for quality in ["draft", "preview"]
+            ],
+            "minutes_per_frame": {"draft": 1, "preview": 4, "full": rng.randint(4, 30)},
+            "licenses": [rng.choice(["arnold", "karma"])],
+            "needs": [f"sim{rng.randrange(simulation_count)}"],
+        }
+    return {
+        "machine_minutes": shot_count * 600,
+        "license_hours": {"arnold": shot_count * 4, "karma": shot_count * 8, "houdini": simulation_count},
+        "show_budget_minutes": {show: shot_count * rng.randint(400, 1200) // show_count for show in shows},
+        "simulations": simulations,
+        "shots": shots,
+    }
+
+
+def frames_of(version):
+    span, _, step = version["frames"].partition("x")
+    first, _, last = span.partition("-")
+    return range(int(first), int(last or first) + 1, int(step or 1))
+
+
+def audit(night, plan):
+    """Works the bill out again from the printed plan, and checks the plan against the night."""
+    bill = Counter()
+    ran = {}
+
+    def account_for(job, quality, minutes):
+        for need in job["needs"]:
+            assert QUALITIES.index(ran[need]) >= QUALITIES.index(quality)
+        for limit in ["machine", job["show"], *job["licenses"]]:
+            bill[limit] += minutes
+
+    for line in plan["simulations"]:
+        simulation = night["simulations"][line["name"]]
+        assert line["name"] not in ran
+        account_for(simulation, line["quality"], simulation["minutes"][line["quality"]])
+        ran[line["name"]] = line["quality"]
+
+    assert sorted(line["name"] for line in plan["shots"]) == sorted(night["shots"])
+    for line in plan["shots"]:
+        shot = night["shots"][line["name"]]
+        assert line["outcome"] == "as_wanted" or line["next_step"]["short_of"]
+        if granted := line.get("granted"):
+            frames, quality = frames_of(granted), granted["quality"]
+            offers = [shot["wants"]] + ([] if shot["is_final"] else shot["accepts"])
+            assert (frames, quality) in [(frames_of(offer), offer["quality"]) for offer in offers]
+            account_for(shot, quality, len(frames) * shot["minutes_per_frame"][quality])
+
+    assert 0 < bill["machine"] == plan["limits"][0]["used"] <= night["machine_minutes"]
+    assert all(bill[name] <= hours * 60 for name, hours in night["license_hours"].items())
+    assert all(bill[name] <= budget for name, budget in night["show_budget_minutes"].items())
+
+
+for size in [(100_000, 20, 20_000, 4), (10_000, 1000, 2000, 4), (2000, 20, 1000, 1000)]:
+    night = make_night(*size)
+    source = json.dumps(night).encode()
+    start = time.monotonic()
+    run = subprocess.run([os.environ["PROGRAM"], "--json"], input=source, stdout=subprocess.PIPE, check=True)
+    seconds = time.monotonic() - start
+    plan = json.loads(run.stdout)
+    audit(night, plan)
+    print(f"{size}: {seconds:.1f} s, {dict(Counter(line['outcome'] for line in plan['shots']))}")
