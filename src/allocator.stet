@@ -10,6 +10,8 @@ data ShowQueue { show: Str, requests: Deque<Request> }
 // Gives the shots their smallest versions, and then spends what's left on upgrades. Fails if the
 // night isn't valid.
 pub fn allocate(night: Night) -> Plan {
+  claim if succeeds { identical(result.night, night) }
+
   var plan = Plan(night)
   requests = requests_by_urgency(night, plan)
   grant_smallest_versions(edit plan, requests)

@@ -21,7 +21,11 @@ pub fn Frames.of(first: Int, end: Int, step: Int = 1) -> Frames? {
   Frames { first, last, step: if first == last { 1 } else { step } }
 }
 
-pub fn Frames.count(self) -> Count { (@last - @first) / @step + 1 }
+pub fn Frames.count(self) -> Count {
+  claim @first + (result - 1) * @step == @last
+
+  (@last - @first) / @step + 1
+}
 
 pub fn Frames.has(self, frame: Frame) -> Bool {
   @first <= frame <= @last and (frame - @first) % @step == 0

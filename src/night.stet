@@ -97,6 +97,12 @@ pub fn Night.limits(self) -> List<Limit> {
 
 // A part of a minute is left out. A license or a show that the night doesn't list has no minutes.
 pub fn Night.available(self, limit: Limit) -> Minutes {
+  claim if limit is :machine { result == @machine_minutes }
+  claim if limit is :budget(show) { result == (@show_budget_minutes.get(show) else 0) }
+  claim if limit is :license(name) and @license_hours.get(name) is some(hours) {
+    100 * result <= 60 * hours.units < 100 * (result + 1)
+  }
+
   match limit {
     :machine => @machine_minutes
     :license(name) => if @license_hours.get(name) is some(hours) {

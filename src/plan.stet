@@ -9,6 +9,28 @@ pub type Plan {
   pub readonly runs: Map<Text, Quality>,     // by the simulation's name
   charged: Charges,
 }
+  // The minutes used are those of each granted shot and each simulation, counted once.
+  claim every limit: Limit {
+    amount(@charged, limit)
+      == renders_bill(@night, @renders, limit) + runs_bill(@night, @runs, limit)
+  }
+
+  // No limit is exceeded.
+  claim every limit: Limit { amount(@charged, limit) <= @night.available(limit) }
+
+  // A shot gets what it wants, or else it isn't a final delivery and gets something it accepts.
+  claim every name, version in @renders {
+    @night.shots.get(name) is some(shot)
+      and (version == shot.wants or (not shot.is_final and shot.accepts.has(version)))
+  }
+
+  // Every shot and every simulation has all that it needs, at its own quality or a finer one.
+  claim every name, version in @renders {
+    @night.shots.get(name) is some(shot) and are_run(@runs, shot.needs, version.quality)
+  }
+  claim every name, quality in @runs {
+    @night.simulations.get(name) is some(simulation) and are_run(@runs, simulation.needs, quality)
+  }
 
 // Minutes for each limit. One that isn't listed has 0.
 type Charges = Map<Limit, Int>
@@ -23,22 +45,40 @@ pub data Shortage { limit: Limit, minutes: Int }
 
 // Returns a plan that grants nothing yet. Fails if the night isn't valid.
 pub fn Plan.new(take night: Night) -> Plan {
+  claim if succeeds { identical(result.night, old night) }
+
   validate(night)
   Plan { night, renders: Map(), runs: Map(), charged: Map() }
 }
 
-pub fn Plan.used(self, limit: Limit) -> Int { @charged.get(limit) else 0 }
+pub fn Plan.used(self, limit: Limit) -> Int {
+  claim result == renders_bill(@night, @renders, limit) + runs_bill(@night, @runs, limit)
+  claim result <= @night.available(limit)
+
+  @charged.get(limit) else 0
+}
 
 // Gives the shot this version in place of the one that it has, along with the simulations that it
 // needs. Returns false, and changes nothing, if that's no step up for the shot or doesn't fit.
 pub fn Plan.grant(edit self, name: Str, version: Version) -> Bool {
+  claim identical(@night, old @night)
+  claim if not result { identical(self, old self) }
+  claim if result { @renders.get(name) == version }
+  claim if result and (old @renders).get(name) is some(had) {
+    version.frames.count() >= had.frames.count() and Int(version.quality) >= Int(had.quality)
+  }
+
+  claim every other: Text {
+    other == name or @renders.get(other) == (old @renders).get(other)
+  }
+
   if not @steps_up(name).has(version) { return false }
   quote = @quote(name, version)
   if not @shortages(quote).is_empty() { return false }
 
   @renders[name] = version
-  for simulation in quote.simulations { @runs[simulation] = version.quality }
-  for limit, minutes in quote.charges { add(edit @charged, limit, minutes) }
+  run_all(edit @runs, quote.simulations, version.quality)
+  add_all(edit @charged, quote.charges)
   true
 }
 
@@ -51,13 +91,29 @@ pub fn Plan.steps_up(self, name: Str) -> List<Version> {
 
 // Only the difference from what's already granted is charged.
 pub fn Plan.quote(self, name: Str, version: Version) -> Quote {
+  claim @night.shots.get(name) is some(shot)
+    and completes(@night, @runs, result.simulations, shot.needs, version.quality)
+  claim every limit: Limit {
+    amount(result.charges, limit)
+      == render_bill(@night, name, version, limit)
+        - render_bill(@night, name, @renders.get(name), limit)
+        + rerun_bill(@night, @runs, result.simulations, version.quality, limit)
+  }
+
   shot = shot_named(@night, name)
   var charges = Charges()
   paid = if @renders.get(name) is some(granted) { render_minutes(shot, granted) } else { 0 }
   charge(edit charges, shot.show, shot.licenses, render_minutes(shot, version) - paid)
 
   simulations = @missing_simulations(shot.needs, version.quality)
-  for needed in simulations {
+  for at, needed in simulations {
+    invariant every limit: Limit {
+      amount(charges, limit)
+        == render_bill(@night, name, version, limit)
+          - render_bill(@night, name, @renders.get(name), limit)
+          + rerun_bill(@night, @runs, simulations[..at], version.quality, limit)
+    }
+
     simulation = simulation_named(@night, needed)
     run_paid = if @runs.get(needed) is some(quality) { run_minutes(simulation, quality) } else { 0 }
     extra = run_minutes(simulation, version.quality) - run_paid
@@ -71,8 +127,17 @@ pub fn Quote.machine_minutes(self) -> Int { @charges.get(:machine) else 0 }
 
 // The limits that the quote would go over, and by how much.
 pub fn Plan.shortages(self, quote: Quote) -> List<Shortage> {
+  claim result.is_empty() == every limit: Limit {
+    amount(@charged, limit) + amount(quote.charges, limit) <= @night.available(limit)
+  }
+
   var shortages = List<Shortage>()
   for limit, minutes in quote.charges {
+    invariant shortages.is_empty() == every done: Limit {
+      _rest.has(done)
+        or amount(@charged, done) + amount(quote.charges, done) <= @night.available(done)
+    }
+
     over = @used(limit) + minutes - @night.available(limit)
     if over > 0 { shortages.push(Shortage { limit, minutes: over }) }
   }
@@ -83,8 +148,22 @@ pub fn Plan.shortages(self, quote: Quote) -> List<Shortage> {
 // Follows `needs` all the way down, and lists each simulation that isn't yet run at this quality
 // once. It stops at one that is, since all that it needs is then run at that quality too.
 fn Plan.missing_simulations(self, needs: [Text], quality: Quality) -> List<Text> {
+  claim completes(@night, @runs, result, needs, quality)
+
   var missing = Set<Text>(), pending = copy needs
   while pending.pop() is some(name) {
+    invariant every need in needs {
+      covers(@runs, need, quality) or missing.has(need) or pending.has(need)
+    }
+
+    invariant every found in missing {
+      not covers(@runs, found, quality)
+        and @night.simulations.get(found) is some(simulation)
+        and every need in simulation.needs {
+          covers(@runs, need, quality) or missing.has(need) or pending.has(need)
+        }
+    }
+
     if is_run(@runs, name, quality) or missing.has(name) { continue }
     pending.extend(simulation_named(@night, name).needs)
     missing.add(name)
@@ -93,17 +172,72 @@ fn Plan.missing_simulations(self, needs: [Text], quality: Quality) -> List<Text>
   missing.into_list()
 }
 
+fn run_all(edit runs: Map<Text, Quality>, names: [Text], quality: Quality) {
+  claim every name: Text {
+    runs.get(name) == if names.has(name) { quality } else { (old runs).get(name) }
+  }
+
+  claim every night: Night, limit: Limit {
+    if are_distinct(names) {
+      runs_bill(night, runs, limit)
+        == runs_bill(night, old runs, limit) + rerun_bill(night, old runs, names, quality, limit)
+    }
+  }
+
+  for at, name in names {
+    invariant every other: Text {
+      runs.get(other) == if names[..at].has(other) { quality } else { (old runs).get(other) }
+    }
+
+    invariant every night: Night, limit: Limit {
+      if are_distinct(names) {
+        runs_bill(night, runs, limit)
+          == runs_bill(night, old runs, limit)
+            + rerun_bill(night, old runs, names[..at], quality, limit)
+      }
+    }
+
+    runs[name] = quality
+  }
+}
+
 fn is_run(runs: Map<Text, Quality>, name: Str, at_least: Quality) -> Bool {
   runs.get(name) is some(quality) and quality.rank >= at_least.rank
 }
 
 fn charge(edit charges: Charges, show: Str, licenses: Set<Text>, minutes: Int) {
+  claim every limit: Limit {
+    amount(charges, limit)
+      == amount(old charges, limit) + if draws_on(limit, show, licenses) { minutes } else { 0 }
+  }
+
   add(edit charges, :machine, minutes)
-  for license in licenses { add(edit charges, :license(license), minutes) }
+  for license in licenses {
+    invariant every limit: Limit {
+      is_done = limit is :machine
+        or (limit is :license(name) and licenses.has(name) and not _rest.has(name))
+      amount(charges, limit) == amount(old charges, limit) + if is_done { minutes } else { 0 }
+    }
+
+    add(edit charges, :license(license), minutes)
+  }
+
   add(edit charges, :budget(show), minutes)
 }
 
+fn add_all(edit charges: Charges, more: Charges) {
+  claim every limit: Limit {
+    amount(charges, limit) == amount(old charges, limit) + amount(more, limit)
+  }
+
+  for limit, minutes in more { add(edit charges, limit, minutes) }
+}
+
 fn add(edit charges: Charges, limit: Limit, minutes: Int) {
+  claim every other: Limit {
+    amount(charges, other) == amount(old charges, other) + if other == limit { minutes } else { 0 }
+  }
+
   charges.get_or_insert(limit, 0) += minutes
 }
 
@@ -122,4 +256,84 @@ pub fn shot_named(night: Night, name: Str) -> read Shot {
 
 pub fn simulation_named(night: Night, name: Str) -> read Simulation {
   night.simulations.get(name) else panic("a valid night lists every simulation that's needed")
+}
+
+// The rest defines the terms that the claims use. The bills are worked out from the night itself,
+// apart from the code above, so that one slip can't change both.
+
+spec fn renders_bill(night: Night, renders: Map<Text, Version>, limit: Limit) -> Int {
+  renders.entry_list().sum(render => render_bill(night, render.key, render.value, limit))
+}
+
+spec fn runs_bill(night: Night, runs: Map<Text, Quality>, limit: Limit) -> Int {
+  runs.entry_list().sum(run => run_bill(night, run.key, run.value, limit))
+}
+
+spec fn render_bill(night: Night, name: Str, granted: Version?, limit: Limit) -> Int {
+  shot = night.shots.get(name) else return 0
+  version = granted else return 0
+  if not draws_on(limit, shot.show, shot.licenses) { return 0 }
+  version.frames.count() * (shot.minutes_per_frame.at(version.quality) else 0)
+}
+
+spec fn run_bill(night: Night, name: Str, granted: Quality?, limit: Limit) -> Int {
+  simulation = night.simulations.get(name) else return 0
+  quality = granted else return 0
+  if not draws_on(limit, simulation.show, simulation.licenses) { return 0 }
+  simulation.minutes.at(quality) else 0
+}
+
+spec fn draws_on(limit: Limit, show: Str, licenses: Set<Text>) -> Bool {
+  match limit {
+    :machine => true
+    :license(name) => licenses.has(name)
+    :budget(name) => name == show
+  }
+}
+
+spec fn are_run(runs: Map<Text, Quality>, needs: [Text], quality: Quality) -> Bool {
+  every need in needs { covers(runs, need, quality) }
+}
+
+spec fn covers(runs: Map<Text, Quality>, name: Str, needed: Quality) -> Bool {
+  runs.get(name) is some(quality) and Int(quality) >= Int(needed)
+}
+
+spec fn amount(charges: Charges, limit: Limit) -> Int { charges.get(limit) else 0 }
+
+// What it would add to the bill to run these simulations at this quality.
+spec fn rerun_bill(
+  night: Night,
+  runs: Map<Text, Quality>,
+  names: [Text],
+  quality: Quality,
+  limit: Limit,
+) -> Int {
+  names.sum(
+    name => run_bill(night, name, quality, limit) - run_bill(night, name, runs.get(name), limit)
+  )
+}
+
+// Whether `missing` lists, once each, simulations that aren't yet run at this quality, and leaves
+// out none that `needs` or they themselves depend on.
+spec fn completes(
+  night: Night,
+  runs: Map<Text, Quality>,
+  missing: [Text],
+  needs: [Text],
+  quality: Quality,
+) -> Bool {
+  are_distinct(missing)
+    and (every need in needs { covers(runs, need, quality) or missing.has(need) })
+    and every name in missing {
+      not covers(runs, name, quality)
+        and night.simulations.get(name) is some(simulation)
+        and every need in simulation.needs { covers(runs, need, quality) or missing.has(need) }
+    }
+}
+
+spec fn are_distinct(names: [Text]) -> Bool {
+  every i in 0..names.size {
+    every j in 0..i { names[i] != names[j] }
+  }
 }
