@@ -20,3 +20,20 @@
 5. My shot is never granted without every simulation that it needs, at a quality that's good enough.
 6. Nobody gets an upgrade with minutes that would have given my shot something to review.
 7. Minutes aren't left unused if they could have given me a better version.
+
+## Other rules
+- Minutes are whole numbers, and neither they nor frame numbers can be negative or over a billion. A
+  license can have up to ten million hours, which are rounded down to whole minutes.
+- One mistake refuses the whole night. That's an unknown or repeated name, a missing estimate, a
+  rougher quality that's estimated to take longer than a finer one, an accepted version that goes
+  beyond what the shot wants, or simulations that need each other.
+- Today's date plays no part, so an overdue shot is simply the most urgent.
+- A simulation costs the same however few of a shot's frames are granted.
+- A version's size is its machine minutes. Of two that cost the same, the finer is taken, and then
+  the one with more frames.
+- A shot that starts with a few fine frames can't move to many rough ones, or the other way round,
+  even if its artist accepts both. It can move to a version that's as good in both ways.
+- An upgrade may have different frames, as from every third to every second, but never fewer.
+- Ties between shows or shots go by name, so the order of the input doesn't change who gets what.
+- Shots are served one at a time and nothing is taken back, so the plan may not be the one with the
+  most shots in it.

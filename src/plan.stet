@@ -1,5 +1,6 @@
 // The work that has been granted for a night. `grant` is the only way to add to it, so the rules
-// that are claimed here hold whatever order the shots are served in.
+// that are claimed here hold whatever order the shots are served in. A method that takes a shot's
+// name panics if the night has no such shot.
 import ./night { Limit, Night, Quality, Shot, Simulation, Version }
 import ./validation { validate }
 
