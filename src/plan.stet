@@ -1,6 +1,5 @@
 // The work that has been granted for a night. `grant` is the only way to add to it, so the rules
-// that are claimed here hold whatever order the shots are served in. A method that takes a shot's
-// name panics if the night has no such shot.
+// that are claimed here hold whatever order the shots are served in.
 import ./night { Limit, Night, Quality, Shot, Simulation, Version }
 import ./validation { validate }
 
@@ -62,6 +61,7 @@ pub fn Plan.used(self, limit: Limit) -> Int {
 // Gives the shot this version in place of the one that it has, along with the simulations that it
 // needs. Returns false, and changes nothing, if that's no step up for the shot or doesn't fit.
 pub fn Plan.grant(edit self, name: Str, version: Version) -> Bool {
+  require @night.shots.has(name)
   claim identical(@night, old @night)
   claim if not result { identical(self, old self) }
   claim if result { @renders.get(name) == version }
@@ -85,6 +85,8 @@ pub fn Plan.grant(edit self, name: Str, version: Version) -> Bool {
 
 // The versions that the shot could be granted next, if they fit.
 pub fn Plan.steps_up(self, name: Str) -> List<Version> {
+  require @night.shots.has(name)
+
   versions = shot_named(@night, name).versions()
   granted = @renders.get(name) else return versions
   versions.filter(version => version.improves_on(granted))
@@ -92,6 +94,7 @@ pub fn Plan.steps_up(self, name: Str) -> List<Version> {
 
 // Only the difference from what's already granted is charged.
 pub fn Plan.quote(self, name: Str, version: Version) -> Quote {
+  require @night.shots.get(name) is some(shot) and shot.versions().has(version)
   claim @night.shots.get(name) is some(shot)
     and completes(@night, @runs, result.simulations, shot.needs, version.quality)
   claim every limit: Limit {
