@@ -107,4 +107,4 @@ against a plain model on random nights: the order above, that no upgrade takes m
 have given a shot something, that nothing more would fit at the end, and that no simulation is run
 unless it's needed. Choosing the estimate for a quality, reading and checking the night, and
 printing the plan are only tested too. A script audits the built program's plan for 100,000 shots,
-which it makes in about 3 seconds.
+which it makes in under 4 seconds.
