@@ -125,6 +125,20 @@ test "matches the plain model" {
   }
 }
 
+// The tests on random nights would show little if their limits seldom held a shot back.
+test "the random nights often leave shots out, cut them down and upgrade them" {
+  var left_out = 0, reduced = 0, upgraded = 0
+  for seed in 0..300 {
+    night = random_night(seed)
+    renders = allocate(night).renders
+    left_out += night.shots.size - renders.size
+    reduced += renders.count((name, got) => got != night.shots[name].wants)
+    upgraded += model.smallest_versions(night).count((name, got) => got != renders[name])
+  }
+
+  expect left_out >= 200 and reduced >= 50 and upgraded >= 200
+}
+
 test "no upgrade takes minutes that would have given a shot something" (seed: Int) {
   night = random_night(seed)
   renders = allocate(night).renders
@@ -155,11 +169,21 @@ test "nobody is cut down on a night that has exactly enough for everyone" (seed:
   expect allocate(night).renders == wanted
 }
 
+fn backward<V: Copy>(map: Map<Text, V>) -> Map<Text, V> {
+  Map.of(map.entry_list().reversed(), entry => (entry.key, entry.value))
+}
+
 test "the order of the input doesn't matter" (seed: Int) {
   night = random_night(seed)
   var rng = random.new(seed), entries = night.shots.entry_list()
   rng.shuffle(edit entries)
   for edit entry in entries { rng.shuffle(edit entry.value.accepts) }
-  shuffled = Night { ..night, shots: Map.of(entries, entry => (entry.key, entry.value)) }
+  shuffled = Night {
+    ..night,
+    show_budget_minutes: backward(night.show_budget_minutes),
+    simulations: backward(night.simulations),
+    shots: Map.of(entries, entry => (entry.key, entry.value)),
+  }
+
   expect allocate(shuffled).renders == allocate(night).renders
 }

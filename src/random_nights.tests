@@ -1,19 +1,20 @@
 // Small, valid nights with many ties, shared simulations, and limits that often bind.
 import random { Rng }
-import ./night { Estimates, Hours, Night, Quality, Shot, Simulation }
-import ./samples { january, version }
+import ./frames { Frames }
+import ./night { Estimates, Hours, Night, Quality, Shot, Simulation, Version }
+import ./samples { january }
 
 const shows: List<Text> = ["harbor", "meadow", "moon"]
 const licenses: List<Text> = ["arnold", "houdini"]
 const artists: List<Text> = ["Ana", "Bo", "Cy"]
-const cut_frames: List<Text> = ["1", "1-8x7", "1-8x3", "2-8x3", "1-8x2", "3-6", "1-8"]
+const frame_counts: List<Int> = [1, 2, 5, 8, 8, 8]
 
 pub fn random_night(seed: Int) -> Night {
   var rng = random.new(seed), simulations = Map<Text, Simulation>(), shots = Map<Text, Shot>()
   for number in 0..rng.below(5) {
     simulation = Simulation {
       show: one_of(edit rng, shows),
-      minutes: random_estimates(edit rng, 12),
+      minutes: random_estimates(edit rng, 12, :full),
       licenses: Set.of(some_of(edit rng, licenses)),
       needs: some_of(edit rng, simulations.keys()),
     }
@@ -25,42 +26,87 @@ pub fn random_night(seed: Int) -> Night {
     shots["shot{number}"] = random_shot(edit rng, simulations.keys())
   }
 
+  // A simulation may be listed before those that it needs.
+  var listed = simulations.entry_list()
+  rng.shuffle(edit listed)
   Night {
     machine_minutes: rng.below(300),
     license_hours: Map.of(licenses, name => (name, Hours.units(rng.below(300)))),
     show_budget_minutes: Map.of(shows, name => (name, rng.below(6) * 40)),
-    simulations,
+    simulations: Map.of(listed, entry => (entry.key, entry.value)),
     shots,
   }
 }
 
 fn random_shot(edit rng: Rng, simulations: [Text]) -> Shot {
-  quality = one_of(edit rng, [Quality.preview, :full])
-  allowed = Quality.all.filter(other => other.rank <= quality.rank)
+  first = one_of(edit rng, [0, 1, 1001])
+  step = one_of(edit rng, [1, 1, 2, 3])
+  wants = Version {
+    frames: evenly_spaced(first, one_of(edit rng, frame_counts), step),
+    quality: one_of(edit rng, [Quality.draft, :preview, :preview, :full, :full]),
+  }
+
   Shot {
     show: one_of(edit rng, shows),
     artist: one_of(edit rng, artists),
     due: january(9 + rng.below(2)),
     is_final: rng.chance(0.2),
-    wants: version("1-8", quality),
-    accepts: List.filled_by(rng.below(5), _ => {
-      version(one_of(edit rng, cut_frames), one_of(edit rng, allowed))
-    }),
-    minutes_per_frame: random_estimates(edit rng, 4),
+    wants,
+    accepts: List.filled_by(rng.below(5), _ => random_cut(edit rng, wants)),
+    minutes_per_frame: random_estimates(edit rng, 4, wants.quality),
     licenses: Set.of(some_of(edit rng, licenses)),
-    needs: some_of(edit rng, simulations),
+    needs: some_of(edit rng, simulations) + some_of(edit rng, simulations.first_items(1)),
   }
 }
 
-fn random_estimates(edit rng: Rng, spread: Int) -> Estimates {
+// Any evenly spaced part of the wanted frames, or often all of them, at a quality that's no finer.
+fn random_cut(edit rng: Rng, wants: Version) -> Version {
+  quality = Quality.all[rng.below(Int(wants.quality) + 1)]
+  if rng.chance(0.2) { return Version { ..wants, quality } }
+
+  wanted = wants.frames.list()
+  start = rng.below(wanted.size.ceil_div(2))
+  stride = one_of(edit rng, [1, 1, 2, 2, 3, 7])
+  most = (wanted.size - start).ceil_div(stride)
+  count = if rng.chance(0.6) { most } else { 1 + rng.below(most) }
+  Version { frames: evenly_spaced(wanted[start], count, stride * wants.frames.step), quality }
+}
+
+fn evenly_spaced(first: Int, count: Int, step: Int) -> Frames {
+  Frames.of(first, first + (count - 1) * step, step) else panic("these frames are in range")
+}
+
+// Any estimate may be missing, as long as there's one for `finest` or a finer quality.
+fn random_estimates(edit rng: Rng, spread: Int, finest: Quality) -> Estimates {
   draft = rng.below(spread)
   preview = draft + rng.below(spread)
+  last = one_of(edit rng, Quality.all[Int(finest)..])
   Estimates {
-    draft: if rng.chance(0.8) { draft } else { none },
-    preview: if rng.chance(0.8) { preview } else { none },
-    full: preview + rng.below(spread),
+    draft: if last == :draft or rng.chance(0.8) { draft } else { none },
+    preview: if last == :preview or rng.chance(0.8) { preview } else { none },
+    full: if last == :full { preview + rng.below(spread) } else { none },
   }
 }
 
 fn one_of<T: Copy>(edit rng: Rng, items: [T]) -> T { items[rng.below(items.size)] }
 fn some_of(edit rng: Rng, names: [Text]) -> List<Text> { names.filter(_ => rng.chance(0.35)) }
+
+test "the nights ask for every quality, and for single frames, whole ranges and stepped ones" {
+  var kinds = Map<(Quality, Text), Int>()
+  for seed in 0..200 {
+    for _, shot in random_night(seed).shots {
+      frames = shot.wants.frames
+      shape = if frames.count() == 1 {
+        "single"
+      } else if frames.step == 1 {
+        "whole"
+      } else {
+        "stepped"
+      }
+
+      kinds.increment((shot.wants.quality, shape))
+    }
+  }
+
+  expect kinds.size == 9 and kinds.all((_, count) => count >= 10)
+}
