@@ -32,6 +32,11 @@ pub fn Frames.has(self, frame: Frame) -> Bool {
 }
 
 pub fn Frames.has_all(self, other: Frames) -> Bool {
+  claim result == is_within(other, self)
+
+  // If any frame is missing, then the first, the second or the last is.
+  prove is_among(other.first, other) and is_among(other.last, other)
+  prove other.first == other.last or is_among(other.first + other.step, other)
   @has(other.first) and other.last <= @last and (other.count() == 1 or other.step % @step == 0)
 }
 
@@ -55,3 +60,14 @@ pub Frames is FromText {
 }
 
 fn number(digits: Str) -> Int? { Int.of(try digits.to_u64()) }
+
+// Every frame of `part` is one of `whole`.
+pub spec fn is_within(part: Frames, whole: Frames) -> Bool {
+  every frame: Frame {
+    if is_among(frame, part) { is_among(frame, whole) }
+  }
+}
+
+spec fn is_among(frame: Int, frames: Frames) -> Bool {
+  frames.first <= frame <= frames.last and (frame - frames.first) % frames.step == 0
+}

@@ -58,6 +58,13 @@ pub Limit is Json
 
 // A quality that has no estimate of its own takes that of the next finer one that has.
 pub fn Estimates.at(self, quality: Quality) -> Minutes? {
+  claim result == estimate(self, quality)
+
+  // Work is never priced by a rougher quality's estimate, or by another when it has its own.
+  claim if listed(self, quality) is some(minutes) { result == minutes }
+  claim result is none
+    or any other: Quality { Int(other) >= Int(quality) and result == listed(self, other) }
+
   match quality {
     :draft => @draft else @preview else @full
     :preview => @preview else @full
@@ -67,6 +74,8 @@ pub fn Estimates.at(self, quality: Quality) -> Minutes? {
 
 // An upgrade has more frames or a finer quality, and gives up neither for the other.
 pub fn Version.improves_on(self, other: Version) -> Bool {
+  claim result == is_better(self, other)
+
   more_frames = @frames.count() - other.frames.count()
   finer = @quality.rank - other.quality.rank
   more_frames >= 0 and finer >= 0 and more_frames + finer > 0
@@ -74,6 +83,8 @@ pub fn Version.improves_on(self, other: Version) -> Bool {
 
 // The versions that the shot may be granted. A final delivery's `accepts` doesn't count.
 pub fn Shot.versions(self) -> List<Version> {
+  claim every version: Version { result.has(version) == offers(self, version) }
+
   if @is_final { [@wants] } else { @accepts + [@wants] }
 }
 
@@ -122,4 +133,35 @@ pub Limit is Shown {
       :budget(name) => "{name} budget"
     }
   }
+}
+
+// The rest defines the terms that claims use. They don't call the code above, so that one slip
+// can't change both.
+
+// The estimate of the roughest quality that has one, among those that are at least this fine.
+pub spec fn estimate(estimates: Estimates, quality: Quality) -> Minutes? {
+  if Int(quality) <= Int(Quality.draft) and estimates.draft is some(minutes) { return minutes }
+  if Int(quality) <= Int(Quality.preview) and estimates.preview is some(minutes) { return minutes }
+  estimates.full
+}
+
+spec fn listed(estimates: Estimates, quality: Quality) -> Minutes? {
+  match quality {
+    :draft => estimates.draft
+    :preview => estimates.preview
+    :full => estimates.full
+  }
+}
+
+// The shot wants this version, or else it isn't a final delivery and accepts it.
+pub spec fn offers(shot: Shot, version: Version) -> Bool {
+  version == shot.wants or (not shot.is_final and shot.accepts.has(version))
+}
+
+pub spec fn is_as_good(version: Version, other: Version) -> Bool {
+  version.frames.count() >= other.frames.count() and Int(version.quality) >= Int(other.quality)
+}
+
+pub spec fn is_better(version: Version, other: Version) -> Bool {
+  is_as_good(version, other) and not is_as_good(other, version)
 }

@@ -1,6 +1,6 @@
 // The work that has been granted for a night. `grant` is the only way to add to it, so the rules
 // that are claimed here hold whatever order the shots are served in.
-import ./night { Limit, Night, Quality, Shot, Simulation, Version }
+import ./night { Limit, Night, Quality, Shot, Simulation, Version, estimate }
 import ./validation { validate }
 
 pub type Plan {
@@ -277,14 +277,14 @@ spec fn render_bill(night: Night, name: Str, granted: Version?, limit: Limit) ->
   shot = night.shots.get(name) else return 0
   version = granted else return 0
   if not draws_on(limit, shot.show, shot.licenses) { return 0 }
-  version.frames.count() * (shot.minutes_per_frame.at(version.quality) else 0)
+  version.frames.count() * (estimate(shot.minutes_per_frame, version.quality) else 0)
 }
 
 spec fn run_bill(night: Night, name: Str, granted: Quality?, limit: Limit) -> Int {
   simulation = night.simulations.get(name) else return 0
   quality = granted else return 0
   if not draws_on(limit, simulation.show, simulation.licenses) { return 0 }
-  simulation.minutes.at(quality) else 0
+  estimate(simulation.minutes, quality) else 0
 }
 
 spec fn draws_on(limit: Limit, show: Str, licenses: Set<Text>) -> Bool {
