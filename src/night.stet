@@ -1,4 +1,6 @@
 // What a studio asks for in one night, and what it has to do that with.
+part run_order
+
 import graph
 import json { Json }
 import time
@@ -86,16 +88,6 @@ pub fn Shot.versions(self) -> List<Version> {
   claim every version: Version { result.has(version) == offers(self, version) }
 
   if @is_final { [@wants] } else { @accepts + [@wants] }
-}
-
-// The simulations' names, each after those that it needs, or else some that need each other.
-pub fn Night.simulation_order(self) -> graph.SortResult<Text> {
-  var edges = List<(Text, Text)>()
-  for name, simulation in @simulations {
-    for need in simulation.needs { edges.push((name, need)) }
-  }
-
-  graph.dependency_order(@simulations.keys(), edges)
 }
 
 // Every limit of the night: the machines, then the licenses, and then the shows' budgets.

@@ -1,6 +1,6 @@
 // The work that has been granted for a night. `grant` is the only way to add to it, so the rules
 // that are claimed here hold whatever order the shots are served in.
-import ./night { Limit, Night, Quality, Shot, Simulation, Version, estimate }
+import ./night { Limit, Night, Quality, Shot, Simulation, Version, are_distinct, estimate }
 import ./validation { validate }
 
 pub type Plan {
@@ -334,10 +334,4 @@ spec fn completes(
         and night.simulations.get(name) is some(simulation)
         and every need in simulation.needs { covers(runs, need, quality) or missing.has(need) }
     }
-}
-
-spec fn are_distinct(names: [Text]) -> Bool {
-  every i in 0..names.size {
-    every j in 0..i { names[i] != names[j] }
-  }
 }

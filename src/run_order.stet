@@ -1,0 +1,103 @@
+// Finds an order that a night's simulations can run in.
+part of night
+
+// A simulation that the search is inside, and how many of its needs are already in the order.
+data Visit { name: Text, needs_done: Size }
+
+// The simulations' names, each after those that it needs, or else some that need each other.
+pub fn Night.simulation_order(self) -> graph.SortResult<Text> {
+  require every _, simulation in @simulations {
+    simulation.needs.all(need => @simulations.has(need))
+  }
+
+  claim if result is :sorted(order) { is_run_order(self, order) }
+  claim if result is :cycle(names) { is_cycle(self, names) }
+
+  var order = List<Text>(), is_placed = Map<Text, Bool>()
+  for start, _ in @simulations {
+    invariant are_distinct(order) and follow_their_needs(self, order)
+    invariant every name: Text {
+      is_placed.get(name) == if order.has(name) { true } else { none }
+    }
+
+    invariant every name, _ in @simulations { _rest.has(name) or order.has(name) }
+
+    if is_placed.has(start) { continue }
+    var path: List<Visit> = [Visit { name: start, needs_done: 0 }]
+    is_placed[start] = false
+    while path.pop() is some(visit) {
+      invariant are_distinct(order) and follow_their_needs(self, order)
+      invariant every name: Text { (is_placed.get(name) == true) == order.has(name) }
+      invariant every name: Text {
+        (is_placed.get(name) == false) == any step in path { step.name == name }
+      }
+
+      invariant every i in 0..path.size {
+        every j in 0..i { path[i].name != path[j].name }
+      }
+
+      invariant every i in 1..path.size { needs_directly(self, path[i - 1].name, path[i].name) }
+      invariant every step in path {
+        @simulations.get(step.name) is some(simulation)
+          and step.needs_done <= simulation.needs.size
+          and every at in 0..step.needs_done { order.has(simulation.needs[at]) }
+      }
+
+      invariant is_placed.has(start)
+      invariant every name, _ in @simulations { _rest.has(name) or is_placed.has(name) }
+
+      need = @simulations[visit.name].needs.get(visit.needs_done) else {
+        is_placed[visit.name] = true
+        order.push(visit.name)
+        continue
+      }
+
+      match is_placed.get(need) {
+        some(true) => path.push(Visit { ..visit, needs_done: visit.needs_done + 1 })
+        some(false) => {
+          path.push(visit)
+          at = path.find_where(step => step.name == need) else panic("it's on the path")
+          return :cycle(path[at..].map(step => copy step.name))
+        }
+        none => {
+          path.push(visit)
+          path.push(Visit { name: need, needs_done: 0 })
+          is_placed[need] = false
+        }
+      }
+    }
+  }
+
+  :sorted(order)
+}
+
+// Lists each of the night's simulations once, after all those that it needs.
+pub spec fn is_run_order(night: Night, order: [Text]) -> Bool {
+  are_distinct(order)
+    and follow_their_needs(night, order)
+    and every name, _ in night.simulations { order.has(name) }
+}
+
+pub spec fn follow_their_needs(night: Night, names: [Text]) -> Bool {
+  every at, name in names {
+    night.simulations.get(name) is some(simulation)
+      and every need in simulation.needs { names[..at].has(need) }
+  }
+}
+
+// Each of these simulations needs the next, and the last needs the first.
+pub spec fn is_cycle(night: Night, names: [Text]) -> Bool {
+  names.size > 0
+    and needs_directly(night, names[names.size - 1], names[0])
+    and every at in 1..names.size { needs_directly(night, names[at - 1], names[at]) }
+}
+
+pub spec fn needs_directly(night: Night, name: Str, need: Str) -> Bool {
+  night.simulations.get(name) is some(simulation) and simulation.needs.has(need)
+}
+
+pub spec fn are_distinct(names: [Text]) -> Bool {
+  every i in 0..names.size {
+    every j in 0..i { names[i] != names[j] }
+  }
+}
