@@ -1,6 +1,7 @@
 // The library's entry point. It decides who is served next, and the plan decides what's allowed.
 import ./night { Night, Shot, Version }
 import ./plan { Plan, shot_named }
+import ./validation { is_valid }
 
 data Request { name: Str, shot: read Shot, smallest_minutes: Int }
 
@@ -10,6 +11,7 @@ data ShowQueue { show: Str, requests: Deque<Request> }
 // Gives the shots their smallest versions, and then spends what's left on upgrades. Fails if the
 // night isn't valid.
 pub fn allocate(night: Night) -> Plan {
+  claim succeeds == is_valid(night)
   claim if succeeds { identical(result.night, night) }
 
   var plan = Plan(night)

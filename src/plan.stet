@@ -1,7 +1,7 @@
 // The work that has been granted for a night. `grant` is the only way to add to it, so the rules
 // that are claimed here hold whatever order the shots are served in.
 import ./night { Limit, Night, Quality, Shot, Simulation, Version, are_distinct, estimate }
-import ./validation { validate }
+import ./validation { is_valid, validate }
 
 pub type Plan {
   pub readonly night: Night,
@@ -9,6 +9,8 @@ pub type Plan {
   pub readonly runs: Map<Text, Quality>,     // by the simulation's name
   charged: Charges,
 }
+  claim is_valid(@night)
+
   // The minutes used are those of each granted shot and each simulation, counted once.
   claim every limit: Limit {
     amount(@charged, limit)
@@ -45,7 +47,10 @@ pub data Shortage { limit: Limit, minutes: Int }
 
 // Returns a plan that grants nothing yet. Fails if the night isn't valid.
 pub fn Plan.new(take night: Night) -> Plan {
-  claim if succeeds { identical(result.night, old night) }
+  claim succeeds == is_valid(old night)
+  claim if succeeds {
+    identical(result.night, old night) and result.renders.is_empty()
+  }
 
   validate(night)
   Plan { night, renders: Map(), runs: Map(), charged: Map() }

@@ -71,6 +71,10 @@ pub fn Night.simulation_order(self) -> graph.SortResult<Text> {
   :sorted(order)
 }
 
+pub spec fn has_run_order(night: Night) -> Bool {
+  any order: List<Text> { is_run_order(night, order) }
+}
+
 // Lists each of the night's simulations once, after all those that it needs.
 pub spec fn is_run_order(night: Night, order: [Text]) -> Bool {
   are_distinct(order)
@@ -99,5 +103,26 @@ pub spec fn needs_directly(night: Night, name: Str, need: Str) -> Bool {
 pub spec fn are_distinct(names: [Text]) -> Bool {
   every i in 0..names.size {
     every j in 0..i { names[i] != names[j] }
+  }
+}
+
+// No simulation of a cycle can be the first of them to run.
+pub proof fn cycle_rules_out_order(night: Night, cycle: [Text]) {
+  require is_cycle(night, cycle)
+  claim not has_run_order(night)
+
+  prove every name in cycle {
+    any need in cycle { needs_directly(night, name, need) }
+  } by {
+    at = cycle.find_where(other => other == name) else 0
+    prove needs_directly(night, name, cycle[if at + 1 < cycle.size { at + 1 } else { 0 }])
+  }
+
+  prove every order: List<Text> { not is_run_order(night, order) } by {
+    if is_run_order(night, order) {
+      prove every size in 0..=order.size {
+        every name in cycle { not order[..size].has(name) }
+      }
+    }
   }
 }

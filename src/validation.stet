@@ -1,5 +1,9 @@
 // Finds the mistakes that would make a night impossible to plan, or its plan misleading.
-import ./night { Estimates, Night, Quality, Shot, Simulation, Version }
+import ./frames { is_within }
+import ./night {
+  Estimates, Minutes, Night, Quality, Shot, Simulation, Version, estimate, cycle_rules_out_order,
+  has_run_order, offers,
+}
 
 // `subject` is what has the mistake, such as "shot harbor_010".
 pub data InvalidNight { subject: Text, mistake: Mistake }
@@ -31,6 +35,8 @@ fn Mistake.message(self) -> Text {
 
 // Fails with the first mistake that it finds.
 pub fn validate(night: Night) {
+  claim succeeds == is_valid(night)
+
   for name, simulation in night.simulations {
     if simulation_mistake(night, simulation) is some(mistake) {
       fail InvalidNight { subject: "simulation {name}", mistake }
@@ -44,17 +50,22 @@ pub fn validate(night: Night) {
   }
 
   if night.simulation_order() is :cycle(names) {
+    proof cycle_rules_out_order(night, names)
     fail InvalidNight { subject: "simulation {names[0]}", mistake: :needs_itself(names) }
   }
 }
 
 // A shot of any quality may need the simulation, so it has to have an estimate for the finest.
 fn simulation_mistake(night: Night, simulation: Simulation) -> Mistake? {
+  claim (result is none) == is_sound_simulation(night, simulation)
+
   unknown_name(night, simulation.show, simulation.licenses, simulation.needs)
     else estimate_mistake(simulation.minutes, :full)
 }
 
 fn shot_mistake(night: Night, shot: Shot) -> Mistake? {
+  claim (result is none) == is_sound_shot(night, shot)
+
   for version in shot.versions() {
     if not is_cut_from(version, shot.wants) { return :not_cut_down(version) }
   }
@@ -68,6 +79,8 @@ fn is_cut_from(version: Version, wanted: Version) -> Bool {
 }
 
 fn unknown_name(night: Night, show: Str, licenses: Set<Text>, needs: [Text]) -> Mistake? {
+  claim (result is none) == are_known(night, show, licenses, needs)
+
   if not night.show_budget_minutes.has(show) { return :unknown_show(show) }
   for name in licenses {
     if not night.license_hours.has(name) { return :unknown_license(name) }
@@ -82,7 +95,52 @@ fn unknown_name(night: Night, show: Str, licenses: Set<Text>, needs: [Text]) -> 
 
 // The allocator relies on an upgrade never giving minutes back: what doesn't fit now never will.
 fn estimate_mistake(estimates: Estimates, finest: Quality) -> Mistake? {
+  claim (result is none) == (estimate(estimates, finest) is not none and never_fall(estimates))
+
   if estimates.at(finest) is none { return :no_estimate(finest) }
   rising = Quality.all.filter_map(quality => estimates.at(quality))
   if rising.is_sorted() { none } else { :rougher_costs_more }
+}
+
+// The rest says what a valid night is, for the claims.
+
+pub spec fn is_valid(night: Night) -> Bool {
+  (every _, simulation in night.simulations { is_sound_simulation(night, simulation) })
+    and (every _, shot in night.shots { is_sound_shot(night, shot) })
+    and has_run_order(night)
+}
+
+pub spec fn is_sound_simulation(night: Night, simulation: Simulation) -> Bool {
+  are_known(night, simulation.show, simulation.licenses, simulation.needs)
+    and estimate(simulation.minutes, :full) is not none
+    and never_fall(simulation.minutes)
+}
+
+pub spec fn is_sound_shot(night: Night, shot: Shot) -> Bool {
+  are_known(night, shot.show, shot.licenses, shot.needs)
+    and estimate(shot.minutes_per_frame, shot.wants.quality) is not none
+    and never_fall(shot.minutes_per_frame)
+    and every version: Version {
+      if offers(shot, version) {
+        Int(version.quality) <= Int(shot.wants.quality)
+          and is_within(version.frames, shot.wants.frames)
+      }
+    }
+}
+
+spec fn are_known(night: Night, show: Str, licenses: Set<Text>, needs: [Text]) -> Bool {
+  night.show_budget_minutes.has(show)
+    and (every name in licenses { night.license_hours.has(name) })
+    and every name in needs { night.simulations.has(name) }
+}
+
+// A rougher quality is never estimated to take longer than a finer one.
+pub spec fn never_fall(estimates: Estimates) -> Bool {
+  is_at_most(estimates.draft, estimates.preview)
+    and is_at_most(estimates.preview, estimates.full)
+    and is_at_most(estimates.draft, estimates.full)
+}
+
+spec fn is_at_most(rougher: Minutes?, finer: Minutes?) -> Bool {
+  if rougher is some(low) and finer is some(high) { low <= high } else { true }
 }
