@@ -1,5 +1,7 @@
 // The work that has been granted for a night. `grant` is the only way to add to it, so the rules
 // that are claimed here hold whatever order the shots are served in.
+part proofs/plan
+
 import ./night { Limit, Night, Quality, Shot, Simulation, Version, are_distinct, estimate }
 import ./validation { is_valid, validate }
 
@@ -33,6 +35,9 @@ pub type Plan {
   claim every name, quality in @runs {
     @night.simulations.get(name) is some(simulation) and are_run(@runs, simulation.needs, quality)
   }
+
+  // A simulation is only run if a granted shot depends on it, and no finer than such a shot is.
+  claim every name, quality in @runs { is_called_for(@night, @renders, name, quality) }
 
 // Minutes for each limit. One that isn't listed has 0.
 type Charges = Map<Limit, Int>
@@ -102,6 +107,11 @@ pub fn Plan.quote(self, name: Str, version: Version) -> Quote {
   require @night.shots.get(name) is some(shot) and shot.versions().has(version)
   claim @night.shots.get(name) is some(shot)
     and completes(@night, @runs, result.simulations, shot.needs, version.quality)
+  claim every needed in result.simulations { depends_on(@night, @night.shots[name].needs, needed) }
+  claim every limit: Limit {
+    amount(result.charges, limit) == @added_bill(name, version, limit)
+  }
+
   claim every limit: Limit {
     amount(result.charges, limit)
       == render_bill(@night, name, version, limit)
@@ -127,6 +137,13 @@ pub fn Plan.quote(self, name: Str, version: Version) -> Quote {
     run_paid = if @runs.get(needed) is some(quality) { run_minutes(simulation, quality) } else { 0 }
     extra = run_minutes(simulation, version.quality) - run_paid
     charge(edit charges, simulation.show, simulation.licenses, extra)
+  }
+
+  prove every limit: Limit {
+    rerun_bill(@night, @runs, simulations, version.quality, limit)
+      == needs_bill(@night, @runs, shot.needs, version.quality, limit)
+  } by {
+    missing_are_billed(self, simulations, shot.needs, version.quality, limit)
   }
 
   Quote { simulations, charges }
@@ -158,9 +175,16 @@ pub fn Plan.shortages(self, quote: Quote) -> List<Shortage> {
 // once. It stops at one that is, since all that it needs is then run at that quality too.
 fn Plan.missing_simulations(self, needs: [Text], quality: Quality) -> List<Text> {
   claim completes(@night, @runs, result, needs, quality)
+  claim every name in result { depends_on(@night, needs, name) }
 
   var missing = Set<Text>(), pending = copy needs
+  prove every need in needs { depends_on(@night, needs, need) } by {
+    depends_on_need(@night, needs, need)
+  }
+
   while pending.pop() is some(name) {
+    invariant every next in pending { depends_on(@night, needs, next) }
+    invariant every found in missing { depends_on(@night, needs, found) }
     invariant every need in needs {
       covers(@runs, need, quality) or missing.has(need) or pending.has(need)
     }
@@ -176,6 +200,7 @@ fn Plan.missing_simulations(self, needs: [Text], quality: Quality) -> List<Text>
     if is_run(@runs, name, quality) or missing.has(name) { continue }
     pending.extend(simulation_named(@night, name).needs)
     missing.add(name)
+    proof depends_on_their_needs(@night, needs, name)
   }
 
   missing.into_list()
@@ -269,6 +294,67 @@ pub fn simulation_named(night: Night, name: Str) -> read Simulation {
 
 // The rest defines the terms that the claims use. The bills are worked out from the night itself,
 // apart from the code above, so that one slip can't change both.
+
+// What it would add to the bill to give the shot this version in place of the one that it has.
+pub spec fn Plan.added_bill(self, name: Str, version: Version, limit: Limit) -> Int {
+  shot = @night.shots.get(name) else return 0
+  render_bill(@night, name, version, limit)
+    - render_bill(@night, name, @renders.get(name), limit)
+    + needs_bill(@night, @runs, shot.needs, version.quality, limit)
+}
+
+// What it would add to the bill to bring all that `needs` depends on up to this quality.
+spec fn needs_bill(
+  night: Night,
+  runs: Map<Text, Quality>,
+  needs: [Text],
+  quality: Quality,
+  limit: Limit,
+) -> Int {
+  night.simulations.keys().sum(name => raise_bill(night, runs, needs, quality, name, limit))
+}
+
+spec fn raise_bill(
+  night: Night,
+  runs: Map<Text, Quality>,
+  needs: [Text],
+  quality: Quality,
+  name: Str,
+  limit: Limit,
+) -> Int {
+  if covers(runs, name, quality) or not depends_on(night, needs, name) { return 0 }
+  run_bill(night, name, quality, limit) - run_bill(night, name, runs.get(name), limit)
+}
+
+spec fn is_called_for(
+  night: Night,
+  renders: Map<Text, Version>,
+  simulation: Str,
+  quality: Quality,
+) -> Bool {
+  any name, version in renders {
+    Int(version.quality) >= Int(quality)
+      and night.shots.get(name) is some(shot)
+      and depends_on(night, shot.needs, simulation)
+  }
+}
+
+spec data Depth { levels: Int }
+
+// The simulation is one of `needs`, or is needed by one of them, however indirectly.
+spec fn depends_on(night: Night, needs: [Text], name: Str) -> Bool {
+  opaque
+  any depth: Depth { is_needed_at(night, needs, name, depth.levels) }
+}
+
+spec fn is_needed_at(night: Night, needs: [Text], name: Str, levels: Int) -> Bool {
+  decreases levels
+
+  if levels <= 0 { return needs.has(name) }
+  any user, simulation in night.simulations {
+    simulation.needs.has(name) and is_needed_at(night, needs, user, levels - 1)
+  }
+}
 
 spec fn renders_bill(night: Night, renders: Map<Text, Version>, limit: Limit) -> Int {
   renders.entry_list().sum(render => render_bill(night, render.key, render.value, limit))

@@ -1,0 +1,90 @@
+// The lemmas behind a plan's claims.
+part of plan
+
+proof fn needed_at_depends(night: Night, needs: [Text], name: Str, depth: Depth) {
+  require is_needed_at(night, needs, name, depth.levels)
+  claim depends_on(night, needs, name)
+}
+
+proof fn depends_on_need(night: Night, needs: [Text], name: Str) {
+  require needs.has(name)
+  claim depends_on(night, needs, name)
+
+  needed_at_depends(night, needs, name, Depth { levels: 0 })
+}
+
+proof fn depends_on_their_needs(night: Night, needs: [Text], user: Str) {
+  require depends_on(night, needs, user), night.simulations.has(user)
+  claim every name in night.simulations[user].needs { depends_on(night, needs, name) }
+
+  prove every depth: Depth, name: Text {
+    if is_needed_at(night, needs, user, depth.levels) and night.simulations[user].needs.has(name) {
+      depends_on(night, needs, name)
+    }
+  } by {
+    needed_at_depends(night, needs, name, Depth { levels: max(depth.levels, 0) + 1 })
+  }
+}
+
+// A search that leaves out no direct need leaves out no indirect one.
+proof fn reaches_all(plan: Plan, missing: [Text], needs: [Text], quality: Quality) {
+  require completes(plan.night, plan.runs, missing, needs, quality)
+  claim every name: Text {
+    if depends_on(plan.night, needs, name) { covers(plan.runs, name, quality) or missing.has(name) }
+  }
+
+  prove every name: Text, depth: Depth {
+    if is_needed_at(plan.night, needs, name, depth.levels) {
+      covers(plan.runs, name, quality) or missing.has(name)
+    }
+  } by {
+    reaches_level(plan, missing, needs, quality, depth.levels)
+  }
+}
+
+proof fn reaches_level(plan: Plan, missing: [Text], needs: [Text], quality: Quality, levels: Int) {
+  require completes(plan.night, plan.runs, missing, needs, quality)
+  decreases levels
+  claim every name: Text {
+    if is_needed_at(plan.night, needs, name, levels) {
+      covers(plan.runs, name, quality) or missing.has(name)
+    }
+  }
+
+  if levels > 0 { reaches_level(plan, missing, needs, quality, levels - 1) }
+}
+
+proof fn missing_are_billed(
+  plan: Plan,
+  missing: [Text],
+  needs: [Text],
+  quality: Quality,
+  limit: Limit,
+) {
+  require completes(plan.night, plan.runs, missing, needs, quality)
+  require every name in missing { depends_on(plan.night, needs, name) }
+  claim rerun_bill(plan.night, plan.runs, missing, quality, limit)
+    == needs_bill(plan.night, plan.runs, needs, quality, limit)
+
+  reaches_all(plan, missing, needs, quality)
+  sum_of_part(
+    missing,
+    plan.night.simulations.keys(),
+    name => raise_bill(plan.night, plan.runs, needs, quality, name, limit),
+  )
+}
+
+// A sum may leave out the names that add nothing to it.
+proof fn sum_of_part(some_names: [Text], names: [Text], f: fn(Text) -> Int) {
+  require are_distinct(some_names), are_distinct(names)
+  require every name in some_names { names.has(name) }
+  require every name in names { some_names.has(name) or f(name) == 0 }
+  decreases some_names.size
+  claim some_names.sum(f) == names.sum(f)
+
+  if some_names.last() is some(last) {
+    at = names.find_where(name => name == last) else 0
+    sum_without(names, at, f)
+    sum_of_part(some_names[..some_names.size - 1], names.without(at), f)
+  }
+}
