@@ -2,7 +2,10 @@
 // that are claimed here hold whatever order the shots are served in.
 part proofs/plan
 
-import ./night { Limit, Night, Quality, Shot, Simulation, Version, are_distinct, estimate }
+import ./night {
+  Limit, Night, Quality, Shot, Simulation, Version, are_distinct, estimate, is_as_good, is_better,
+  offers,
+}
 import ./validation { is_valid, validate }
 
 pub type Plan {
@@ -62,7 +65,7 @@ pub fn Plan.new(take night: Night) -> Plan {
 }
 
 pub fn Plan.used(self, limit: Limit) -> Int {
-  claim result == renders_bill(@night, @renders, limit) + runs_bill(@night, @runs, limit)
+  claim result == @bill(limit)
   claim result <= @night.available(limit)
 
   @charged.get(limit) else 0
@@ -73,7 +76,14 @@ pub fn Plan.used(self, limit: Limit) -> Int {
 pub fn Plan.grant(edit self, name: Str, version: Version) -> Bool {
   require @night.shots.has(name)
   claim identical(@night, old @night)
+  claim result == ((old self).is_step_up(name, version) and (old self).has_room(name, version))
   claim if not result { identical(self, old self) }
+  claim if result {
+    every limit: Limit {
+      @bill(limit) == (old self).bill(limit) + (old self).added_bill(name, version, limit)
+    }
+  }
+
   claim if result { @renders.get(name) == version }
   claim if result and (old @renders).get(name) is some(had) {
     version.frames.count() >= had.frames.count() and Int(version.quality) >= Int(had.quality)
@@ -96,6 +106,7 @@ pub fn Plan.grant(edit self, name: Str, version: Version) -> Bool {
 // The versions that the shot could be granted next, if they fit.
 pub fn Plan.steps_up(self, name: Str) -> List<Version> {
   require @night.shots.has(name)
+  claim every version: Version { result.has(version) == @is_step_up(name, version) }
 
   versions = shot_named(@night, name).versions()
   granted = @renders.get(name) else return versions
@@ -294,6 +305,41 @@ pub fn simulation_named(night: Night, name: Str) -> read Simulation {
 
 // The rest defines the terms that the claims use. The bills are worked out from the night itself,
 // apart from the code above, so that one slip can't change both.
+
+pub spec fn Plan.bill(self, limit: Limit) -> Int {
+  renders_bill(@night, @renders, limit) + runs_bill(@night, @runs, limit)
+}
+
+// The shot offers this version, and has nothing yet or has a worse one.
+pub spec fn Plan.is_step_up(self, name: Str, version: Version) -> Bool {
+  @night.shots.get(name) is some(shot)
+    and offers(shot, version)
+    and if @renders.get(name) is some(had) { is_better(version, had) } else { true }
+}
+
+pub spec fn Plan.has_room(self, name: Str, version: Version) -> Bool {
+  every limit: Limit {
+    @bill(limit) + @added_bill(name, version, limit) <= @night.available(limit)
+  }
+}
+
+// Both plans are for the same night, and no shot is worse off in this one.
+pub spec fn Plan.includes(self, other: Plan) -> Bool {
+  identical(@night, other.night) and every name, had in other.renders {
+    @renders.get(name) is some(version) and is_as_good(version, had)
+  }
+}
+
+// This plan is better for the shot, and worse for none.
+pub spec fn Plan.gives_more(self, name: Str, other: Plan) -> Bool {
+  @includes(other) and @renders.get(name) is some(version) and other.is_step_up(name, version)
+}
+
+// No plan that keeps the rules could give the shot more, unless it took from another.
+pub spec fn Plan.is_at_best(self, name: Str) -> Bool {
+  opaque
+  every other: Plan { not other.gives_more(name, self) }
+}
 
 // What it would add to the bill to give the shot this version in place of the one that it has.
 pub spec fn Plan.added_bill(self, name: Str, version: Version, limit: Limit) -> Int {

@@ -74,6 +74,119 @@ proof fn missing_are_billed(
   )
 }
 
+// No plan can give a shot a step up for less than it would add to the bill now. So one that doesn't
+// fit now never will.
+pub proof fn costs_at_least(plan: Plan, other: Plan, name: Str, limit: Limit) {
+  require other.gives_more(name, plan)
+  claim plan.bill(limit) + plan.added_bill(name, other.renders[name], limit) <= other.bill(limit)
+
+  renders_cost_at_least(plan, other, name, limit)
+  runs_cost_at_least(plan, other, name, limit)
+}
+
+proof fn renders_cost_at_least(plan: Plan, other: Plan, name: Str, limit: Limit) {
+  require other.gives_more(name, plan)
+  claim renders_bill(plan.night, plan.renders, limit)
+      + render_bill(plan.night, name, other.renders[name], limit)
+      - render_bill(plan.night, name, plan.renders.get(name), limit)
+    <= renders_bill(plan.night, other.renders, limit)
+
+  night = plan.night
+  names = night.shots.keys()
+  renders_bill_by_shot(plan, limit)
+  renders_bill_by_shot(other, limit)
+  prove every shot in names {
+    render_bill(night, shot, plan.renders.get(shot), limit)
+      <= render_bill(night, shot, other.renders.get(shot), limit)
+  } by {
+    render_costs_at_least(plan, other, shot, limit)
+  }
+
+  at = names.find_where(shot => shot == name) else 0
+  sum_without(names, at, shot => render_bill(night, shot, plan.renders.get(shot), limit))
+  sum_without(names, at, shot => render_bill(night, shot, other.renders.get(shot), limit))
+  sum_le(
+    names.without(at),
+    shot => render_bill(night, shot, plan.renders.get(shot), limit),
+    shot => render_bill(night, shot, other.renders.get(shot), limit),
+  )
+}
+
+proof fn render_costs_at_least(plan: Plan, other: Plan, name: Str, limit: Limit) {
+  require other.includes(plan)
+  claim render_bill(plan.night, name, plan.renders.get(name), limit)
+    <= render_bill(plan.night, name, other.renders.get(name), limit)
+}
+
+proof fn runs_cost_at_least(plan: Plan, other: Plan, name: Str, limit: Limit) {
+  require other.gives_more(name, plan)
+  claim runs_bill(plan.night, plan.runs, limit) + needs_bill(
+    plan.night,
+    plan.runs,
+    plan.night.shots[name].needs,
+    other.renders[name].quality,
+    limit,
+  ) <= runs_bill(plan.night, other.runs, limit)
+
+  night = plan.night
+  needs = night.shots[name].needs
+  quality = other.renders[name].quality
+  runs_bill_by_simulation(plan, limit)
+  runs_bill_by_simulation(other, limit)
+  reaches_all(other, [], needs, quality)
+  prove every simulation in night.simulations.keys() {
+    run_bill(night, simulation, plan.runs.get(simulation), limit)
+        + raise_bill(night, plan.runs, needs, quality, simulation, limit)
+      <= run_bill(night, simulation, other.runs.get(simulation), limit)
+  } by {
+    runs_are_included(plan, other, simulation)
+  }
+}
+
+// A plan that includes another's shots has to include its simulations too, as they're all needed.
+proof fn runs_are_included(plan: Plan, other: Plan, simulation: Str) {
+  require other.includes(plan)
+  claim if plan.runs.get(simulation) is some(quality) { covers(other.runs, simulation, quality) }
+
+  prove every name, version in plan.renders {
+    if depends_on(plan.night, plan.night.shots[name].needs, simulation) {
+      covers(other.runs, simulation, version.quality)
+    }
+  } by {
+    reaches_all(other, [], plan.night.shots[name].needs, version.quality)
+  }
+}
+
+proof fn renders_bill_by_shot(plan: Plan, limit: Limit) {
+  claim renders_bill(plan.night, plan.renders, limit) == plan.night.shots.keys()
+    .sum(name => render_bill(plan.night, name, plan.renders.get(name), limit))
+
+  sum_of_part(
+    plan.renders.keys(),
+    plan.night.shots.keys(),
+    name => render_bill(plan.night, name, plan.renders.get(name), limit),
+  )
+}
+
+proof fn runs_bill_by_simulation(plan: Plan, limit: Limit) {
+  claim runs_bill(plan.night, plan.runs, limit) == plan.night.simulations.keys()
+    .sum(name => run_bill(plan.night, name, plan.runs.get(name), limit))
+
+  sum_of_part(
+    plan.runs.keys(),
+    plan.night.simulations.keys(),
+    name => run_bill(plan.night, name, plan.runs.get(name), limit),
+  )
+}
+
+// A shot that's at its best stays so, whatever else is granted.
+pub proof fn stays_at_best(plan: Plan, later: Plan) {
+  require later.includes(plan)
+  claim every name: Text {
+    if plan.is_at_best(name) { later.is_at_best(name) }
+  }
+}
+
 // A sum may leave out the names that add nothing to it.
 proof fn sum_of_part(some_names: [Text], names: [Text], f: fn(Text) -> Int) {
   require are_distinct(some_names), are_distinct(names)
