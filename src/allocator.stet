@@ -1,6 +1,6 @@
 // The library's entry point. It decides who is served next, and the plan decides what's allowed.
 import ./night { Night, Shot, Version }
-import ./plan { Plan, shot_named }
+import ./plan { Plan, had_room, shot_named, stays_at_best }
 import ./validation { is_valid }
 
 data Request { name: Str, shot: read Shot, smallest_minutes: Int }
@@ -14,6 +14,11 @@ pub fn allocate(night: Night) -> Plan {
   claim succeeds == is_valid(night)
   claim if succeeds { identical(result.night, night) }
 
+  // Minutes aren't left unused if they could have given a shot something, or something better.
+  claim if succeeds {
+    every name, _ in night.shots { result.is_at_best(name) }
+  }
+
   var plan = Plan(night)
   requests = requests_by_urgency(night, plan)
   grant_smallest_versions(edit plan, requests)
@@ -26,6 +31,7 @@ pub fn allocate(night: Night) -> Plan {
 // doesn't.
 fn requests_by_urgency(night: Night, empty: Plan) -> List<Request> {
   from night
+  claim every name, _ in night.shots { lists(result, name) }
 
   var requests = List<Request>()
   for name, shot in night.shots {
@@ -43,6 +49,8 @@ fn requests_by_urgency(night: Night, empty: Plan) -> List<Request> {
 
 // Among equally urgent requests, artists who have nothing yet go before those who have something.
 fn grant_smallest_versions(edit plan: Plan, requests: [Request]) {
+  claim identical(plan.night, old plan.night)
+
   var served_artists = Set<Text>()
   for equally_urgent in requests.chunks_by(request => (request.shot.due, request.shot.is_final)) {
     for is_first_round in [true, false] {
@@ -60,9 +68,25 @@ fn grant_smallest_versions(edit plan: Plan, requests: [Request]) {
 // Each day's shots go as far as they can before the next day's get anything. A turn is one step up,
 // after which the shot goes to the back of its show's queue.
 fn grant_upgrades(edit plan: Plan, requests: [Request]) {
-  for same_day in requests.chunks_by(request => request.shot.due) {
+  claim identical(plan.night, old plan.night)
+  claim every request in requests { plan.is_at_best(request.name) }
+
+  days = requests.chunks_by(request => request.shot.due)
+  for done, same_day in days {
+    invariant every day in days[..done] {
+      every request in day { plan.is_at_best(request.name) }
+    }
+
     var queues = queues_by_show(same_day)
     while next_turn(plan, queues) is some(at) {
+      invariant every day in days[..done] {
+        every request in day { plan.is_at_best(request.name) }
+      }
+
+      invariant every request in same_day {
+        plan.is_at_best(request.name) or is_waiting(queues, request.name)
+      }
+
       request = queues[at].requests.pop_front() else panic("a show with a turn has a request")
       if grant_next_step(edit plan, request.name) { queues[at].requests.push_back(request) }
     }
@@ -71,8 +95,31 @@ fn grant_upgrades(edit plan: Plan, requests: [Request]) {
 
 // Grants the cheapest step up that fits. Returns false if none does.
 fn grant_next_step(edit plan: Plan, name: Str) -> Bool {
-  for version in steps_by_cost(plan, name) {
-    if plan.grant(name, version) { return true }
+  claim identical(plan.night, old plan.night)
+  claim if result {
+    plan.gives_more(name, old plan)
+  } else {
+    identical(plan, old plan) and plan.is_at_best(name)
+  }
+
+  claim every other: Text {
+    if (old plan).is_at_best(other) { plan.is_at_best(other) }
+  }
+
+  spec before = plan
+  steps = steps_by_cost(plan, name)
+  for tried, version in steps {
+    invariant identical(plan, before)
+    invariant every step in steps[..tried] { not plan.has_room(name, step) }
+
+    if plan.grant(name, version) {
+      proof stays_at_best(before, plan)
+      return true
+    }
+  }
+
+  prove every other: Plan { not other.gives_more(name, plan) } by {
+    if other.gives_more(name, plan) { had_room(plan, other, name) }
   }
 
   false
@@ -81,6 +128,13 @@ fn grant_next_step(edit plan: Plan, name: Str) -> Bool {
 // The shot's steps up, by the machine minutes that each would add with its simulations. At the same
 // cost, the better version comes first.
 pub fn steps_by_cost(plan: Plan, name: Str) -> List<Version> {
+  claim every version: Version { result.has(version) == plan.is_step_up(name, version) }
+  claim every j in 0..result.size {
+    every i in 0..j {
+      plan.added_bill(name, result[i], :machine) <= plan.added_bill(name, result[j], :machine)
+    }
+  }
+
   priced =
     plan.steps_up(name).map(version => (plan.quote(name, version).machine_minutes(), version))
   by_cost = priced.sorted_by(((minutes, version)) => {
@@ -92,8 +146,14 @@ pub fn steps_by_cost(plan: Plan, name: Str) -> List<Version> {
 }
 
 fn queues_by_show(requests: [Request]) -> List<ShowQueue> {
+  claim every request in requests { is_waiting(result, request.name) }
+
   var queues = Map<Text, ShowQueue>()
-  for request in requests {
+  for at, request in requests {
+    invariant every done in requests[..at] {
+      queues.get(done.shot.show) is some(queue) and lists(queue.requests.items(), done.name)
+    }
+
     show = request.shot.show
     queues.get_or_insert(show, ShowQueue { show, requests: Deque() }).requests.push_back(request)
   }
@@ -104,6 +164,12 @@ fn queues_by_show(requests: [Request]) -> List<ShowQueue> {
 // Finds the show that has used the smallest share of its budget, among those with a request left.
 // Of two with equal shares, it takes the first.
 fn next_turn(plan: Plan, queues: [ShowQueue]) -> Int? {
+  claim if result is some(at) {
+    0 <= at < queues.size and not queues[at].requests.is_empty()
+  } else {
+    every queue in queues { queue.requests.is_empty() }
+  }
+
   var next: (Int, Share)? = none
   for at, queue in queues {
     if queue.requests.is_empty() { continue }
@@ -124,3 +190,11 @@ fn share_of(plan: Plan, show: Str) -> Share {
 }
 
 fn Share.is_below(self, other: Share) -> Bool { @used * other.budget < other.used * @budget }
+
+spec fn lists(requests: [Request], name: Str) -> Bool {
+  any request in requests { request.name == name }
+}
+
+spec fn is_waiting(queues: [ShowQueue], name: Str) -> Bool {
+  any queue in queues { lists(queue.requests.items(), name) }
+}

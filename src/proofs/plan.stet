@@ -76,7 +76,20 @@ proof fn missing_are_billed(
 
 // No plan can give a shot a step up for less than it would add to the bill now. So one that doesn't
 // fit now never will.
-pub proof fn costs_at_least(plan: Plan, other: Plan, name: Str, limit: Limit) {
+pub proof fn had_room(plan: Plan, other: Plan, name: Str) {
+  require other.gives_more(name, plan)
+  claim plan.has_room(name, other.renders[name])
+  claim plan.bill(:machine) + plan.added_bill(name, other.renders[name], :machine)
+    <= other.bill(:machine)
+
+  prove every limit: Limit {
+    plan.bill(limit) + plan.added_bill(name, other.renders[name], limit) <= other.bill(limit)
+  } by {
+    costs_at_least(plan, other, name, limit)
+  }
+}
+
+proof fn costs_at_least(plan: Plan, other: Plan, name: Str, limit: Limit) {
   require other.gives_more(name, plan)
   claim plan.bill(limit) + plan.added_bill(name, other.renders[name], limit) <= other.bill(limit)
 
