@@ -14,6 +14,14 @@ pub fn allocate(night: Night) -> Plan {
   claim succeeds == is_valid(night)
   claim if succeeds { identical(result.night, night) }
 
+  // Nobody is upgraded while there's any way to give something to a shot that has nothing.
+  claim before Plan.grant(plan, name, _) {
+    if plan.renders.has(name) { none_can_be_added(plan) }
+  }
+
+  // Nor is an upgrade hidden in a first version: no plan could serve the shot in fewer minutes.
+  claim before Plan.grant(plan, name, version) { is_cheapest(plan, name, version) }
+
   // Minutes aren't left unused if they could have given a shot something, or something better.
   claim if succeeds {
     every name, _ in night.shots { result.is_at_best(name) }
@@ -50,12 +58,33 @@ fn requests_by_urgency(night: Night, empty: Plan) -> List<Request> {
 // Among equally urgent requests, artists who have nothing yet go before those who have something.
 fn grant_smallest_versions(edit plan: Plan, requests: [Request]) {
   claim identical(plan.night, old plan.night)
+  claim every request in requests { has_had_its_turn(plan, request.name) }
 
   var served_artists = Set<Text>()
-  for equally_urgent in requests.chunks_by(request => (request.shot.due, request.shot.is_final)) {
-    for is_first_round in [true, false] {
+  groups = requests.chunks_by(request => (request.shot.due, request.shot.is_final))
+  for done, equally_urgent in groups {
+    invariant every group in groups[..done] {
+      every request in group { has_had_its_turn(plan, request.name) }
+    }
+
+    for round, is_first_round in [true, false] {
+      invariant every group in groups[..done] {
+        every request in group { has_had_its_turn(plan, request.name) }
+      }
+
+      invariant round < 2
+        or every request in equally_urgent { has_had_its_turn(plan, request.name) }
+
       var queues = queues_by_show(equally_urgent)
       while next_turn(plan, queues) is some(at) {
+        invariant every group in groups[..done] {
+          every request in group { has_had_its_turn(plan, request.name) }
+        }
+
+        invariant is_first_round or every request in equally_urgent {
+          has_had_its_turn(plan, request.name) or is_waiting(queues, request.name)
+        }
+
         request = queues[at].requests.pop_front() else panic("a show with a turn has a request")
         if plan.renders.has(request.name) { continue }
         if is_first_round and served_artists.has(request.shot.artist) { continue }
@@ -68,17 +97,20 @@ fn grant_smallest_versions(edit plan: Plan, requests: [Request]) {
 // Each day's shots go as far as they can before the next day's get anything. A turn is one step up,
 // after which the shot goes to the back of its show's queue.
 fn grant_upgrades(edit plan: Plan, requests: [Request]) {
+  proved require none_can_be_added(plan)
   claim identical(plan.night, old plan.night)
   claim every request in requests { plan.is_at_best(request.name) }
 
   days = requests.chunks_by(request => request.shot.due)
   for done, same_day in days {
+    invariant none_can_be_added(plan)
     invariant every day in days[..done] {
       every request in day { plan.is_at_best(request.name) }
     }
 
     var queues = queues_by_show(same_day)
     while next_turn(plan, queues) is some(at) {
+      invariant none_can_be_added(plan)
       invariant every day in days[..done] {
         every request in day { plan.is_at_best(request.name) }
       }
@@ -106,11 +138,21 @@ fn grant_next_step(edit plan: Plan, name: Str) -> Bool {
     if (old plan).is_at_best(other) { plan.is_at_best(other) }
   }
 
+  proved require not plan.renders.has(name) or none_can_be_added(plan)
+
   spec before = plan
   steps = steps_by_cost(plan, name)
   for tried, version in steps {
     invariant identical(plan, before)
     invariant every step in steps[..tried] { not plan.has_room(name, step) }
+
+    prove every other: Plan {
+      if other.gives_more(name, plan) {
+        plan.bill(:machine) + plan.added_bill(name, version, :machine) <= other.bill(:machine)
+      }
+    } by {
+      had_room(plan, other, name)
+    }
 
     if plan.grant(name, version) {
       proof stays_at_best(before, plan)
@@ -190,6 +232,24 @@ fn share_of(plan: Plan, show: Str) -> Share {
 }
 
 fn Share.is_below(self, other: Share) -> Bool { @used * other.budget < other.used * @budget }
+
+spec fn none_can_be_added(plan: Plan) -> Bool {
+  every name, _ in plan.night.shots { has_had_its_turn(plan, name) }
+}
+
+// The shot has something, or else there's no way to give it anything.
+spec fn has_had_its_turn(plan: Plan, name: Str) -> Bool {
+  plan.renders.has(name) or plan.is_at_best(name)
+}
+
+// No plan could give the shot more than it has in fewer machine minutes than this version would.
+spec fn is_cheapest(plan: Plan, name: Str, version: Version) -> Bool {
+  every other: Plan {
+    if other.gives_more(name, plan) {
+      plan.bill(:machine) + plan.added_bill(name, version, :machine) <= other.bill(:machine)
+    }
+  }
+}
 
 spec fn lists(requests: [Request], name: Str) -> Bool {
   any request in requests { request.name == name }
