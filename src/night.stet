@@ -92,6 +92,10 @@ pub fn Shot.versions(self) -> List<Version> {
 
 // Every limit of the night: the machines, then the licenses, and then the shows' budgets.
 pub fn Night.limits(self) -> List<Limit> {
+  claim every limit: Limit {
+    result.count_of(limit) == if has_limit(self, limit) { 1 } else { 0 }
+  }
+
   var limits: List<Limit> = [:machine]
   for name, _ in @license_hours { limits.push(:license(name)) }
   for name, _ in @show_budget_minutes { limits.push(:budget(name)) }
@@ -142,6 +146,14 @@ spec fn listed(estimates: Estimates, quality: Quality) -> Minutes? {
     :draft => estimates.draft
     :preview => estimates.preview
     :full => estimates.full
+  }
+}
+
+pub spec fn has_limit(night: Night, limit: Limit) -> Bool {
+  match limit {
+    :machine => true
+    :license(name) => night.license_hours.has(name)
+    :budget(name) => night.show_budget_minutes.has(name)
   }
 }
 

@@ -3,7 +3,10 @@ import json { Json }
 import time
 import unicode
 import ./allocator { steps_by_cost }
-import ./night { Limit, Quality, Version }
+import ./night {
+  Limit, Quality, Version, are_distinct, cycle_rules_out_order, estimate, follow_their_needs,
+  has_limit, may_run_next,
+}
 import ./plan { Plan, Shortage, render_minutes, run_minutes, shot_named, simulation_named }
 
 pub data Report {
@@ -38,20 +41,39 @@ pub data SimulationLine { name: Text, quality: Quality, minutes: Int, show: Text
 pub data LimitLine { limit: Limit, used: Int, available: Int }
 
 pub fn Report.new(plan: Plan) -> Report {
-  night = plan.night
-  :sorted(order) = night.simulation_order() else panic("a valid night has no cycle")
-  Report {
-    shots: night.shots
-      .map((name, _) => shot_line(plan, name))
-      .sorted_by(line => (line.due, line.name[..])),
-    simulations: order.filter_map(name => simulation_line(plan, name)),
-    limits: night.limits().map(limit => {
-      LimitLine { limit, used: plan.used(limit), available: night.available(limit) }
-    }),
+  // Each shot is listed once, by deadline and then by name, with just what the plan grants it.
+  claim lists_shots(result.shots, plan)
+
+  // Each granted simulation is listed once, after those that it needs, and no other is listed.
+  claim lists_runs(result.simulations, plan)
+
+  // Each of the night's limits is listed once, with the minutes that are used and available.
+  claim lists_limits(result.limits, plan)
+
+  Report { shots: shot_lines(plan), simulations: simulation_lines(plan), limits: limit_lines(plan) }
+}
+
+fn shot_lines(plan: Plan) -> List<ShotLine> {
+  claim lists_shots(result, plan)
+
+  names = plan.night.shots.keys()
+  var lines = List<ShotLine>()
+  for at, name in names {
+    invariant lines.map(line => line.name) == names[..at]
+    invariant every line in lines { describes_shot(line, plan) }
+
+    lines.push(shot_line(plan, name))
   }
+
+  spec unsorted = lines
+  lines.sort_by(line => (line.due, line.name[..]))
+  proof permutation_map(lines, unsorted, line => line.name)
+  lines
 }
 
 fn shot_line(plan: Plan, name: Str) -> ShotLine {
+  claim result.name == name and describes_shot(result, plan)
+
   shot = shot_named(plan.night, name)
   granted = plan.renders.get(name)
   ShotLine {
@@ -78,10 +100,41 @@ fn next_step(plan: Plan, name: Str) -> NextStep? {
   NextStep { version, short_of: plan.shortages(plan.quote(name, version)) }
 }
 
-fn simulation_line(plan: Plan, name: Str) -> SimulationLine? {
-  quality = try plan.runs.get(name)
-  simulation = simulation_named(plan.night, name)
-  SimulationLine { name, quality, minutes: run_minutes(simulation, quality), show: simulation.show }
+fn simulation_lines(plan: Plan) -> List<SimulationLine> {
+  claim lists_runs(result, plan)
+
+  found = plan.night.simulation_order()
+  proof if found is :cycle(names) { cycle_rules_out_order(plan.night, names) }
+  :sorted(order) = found else panic("a valid night has no cycle")
+  var lines = List<SimulationLine>()
+  for at, name in order {
+    invariant every line in lines { describes_run(line, plan) }
+    invariant are_distinct(names_of(lines)) and follow_their_needs(plan.night, names_of(lines))
+    invariant every other: Text {
+      names_of(lines).has(other) == (plan.runs.has(other) and order[..at].has(other))
+    }
+
+    quality = plan.runs.get(name) else continue
+    simulation = simulation_named(plan.night, name)
+    prove every need in simulation.needs { order[..at].has(need) and plan.runs.has(need) }
+    proof may_run_next(plan.night, names_of(lines), name)
+    lines.push(SimulationLine {
+      name,
+      quality,
+      minutes: run_minutes(simulation, quality),
+      show: simulation.show,
+    })
+  }
+
+  lines
+}
+
+fn limit_lines(plan: Plan) -> List<LimitLine> {
+  claim lists_limits(result, plan)
+
+  plan.night.limits().map(limit => {
+    LimitLine { limit, used: plan.used(limit), available: plan.night.available(limit) }
+  })
 }
 
 // Returns a summary and then aligned tables, with a blank line between them.
@@ -146,4 +199,59 @@ fn table_of(headings: List<Text>, rows: List<List<Text>>) -> Text {
   })
 
   unicode.format_table([headings] + rows, alignments)
+}
+
+// The rest defines the terms that the claims use.
+
+spec fn lists_shots(lines: [ShotLine], plan: Plan) -> Bool {
+  is_permutation(lines.map(line => line.name), plan.night.shots.keys())
+    and (every line in lines { describes_shot(line, plan) })
+    and every j in 0..lines.size {
+      every i in 0..j {
+        (lines[i].due, lines[i].name) <= (lines[j].due, lines[j].name)
+      }
+    }
+}
+
+spec fn describes_shot(line: ShotLine, plan: Plan) -> Bool {
+  shot = plan.night.shots.get(line.name) else return false
+  granted = plan.renders.get(line.name)
+  line.artist == shot.artist
+    and line.due == shot.due
+    and line.is_final == shot.is_final
+    and line.granted == granted
+    and (line.outcome == :left_out) == (granted is none)
+    and (line.outcome == :as_wanted) == (granted == shot.wants)
+    and if granted is some(version) {
+      estimate(shot.minutes_per_frame, version.quality) is some(per_frame)
+        and line.minutes == version.frames.count() * per_frame
+    } else {
+      line.minutes == 0
+    }
+}
+
+spec fn lists_runs(lines: [SimulationLine], plan: Plan) -> Bool {
+  are_distinct(names_of(lines))
+    and follow_their_needs(plan.night, names_of(lines))
+    and (every name: Text { names_of(lines).has(name) == plan.runs.has(name) })
+    and every line in lines { describes_run(line, plan) }
+}
+
+spec fn names_of(lines: [SimulationLine]) -> [Text] { lines.map(line => line.name) }
+
+spec fn describes_run(line: SimulationLine, plan: Plan) -> Bool {
+  simulation = plan.night.simulations.get(line.name) else return false
+  plan.runs.get(line.name) == line.quality
+    and line.show == simulation.show
+    and estimate(simulation.minutes, line.quality) is some(minutes)
+    and line.minutes == minutes
+}
+
+spec fn lists_limits(lines: [LimitLine], plan: Plan) -> Bool {
+  (every limit: Limit {
+    lines.count(line => line.limit == limit) == if has_limit(plan.night, limit) { 1 } else { 0 }
+  })
+    and every line in lines {
+      line.used == plan.bill(line.limit) and line.available == plan.night.available(line.limit)
+    }
 }
