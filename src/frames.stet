@@ -71,3 +71,11 @@ pub spec fn is_within(part: Frames, whole: Frames) -> Bool {
 spec fn is_among(frame: Int, frames: Frames) -> Bool {
   frames.first <= frame <= frames.last and (frame - frames.first) % frames.step == 0
 }
+
+pub proof fn part_has_fewer(part: Frames, whole: Frames) {
+  require is_within(part, whole)
+  claim part == whole or part.count() < whole.count()
+
+  prove whole.has_all(part)
+  prove part.first == part.last or part.step >= whole.step
+}

@@ -2,6 +2,7 @@
 // that are claimed here hold whatever order the shots are served in.
 part proofs/plan
 
+import ./frames { part_has_fewer }
 import ./night {
   Limit, Night, Quality, Shot, Simulation, Version, are_distinct, estimate, is_as_good, is_better,
   offers,
@@ -168,11 +169,23 @@ pub fn Plan.shortages(self, quote: Quote) -> List<Shortage> {
     amount(@charged, limit) + amount(quote.charges, limit) <= @night.available(limit)
   }
 
+  claim every limit: Limit {
+    result.count(shortage => shortage.limit == limit)
+      == if @overrun(quote, limit) > 0 { 1 } else { 0 }
+  }
+
+  claim every shortage in result { shortage.minutes == @overrun(quote, shortage.limit) }
+
   var shortages = List<Shortage>()
   for limit, minutes in quote.charges {
     invariant shortages.is_empty() == every done: Limit {
       _rest.has(done)
         or amount(@charged, done) + amount(quote.charges, done) <= @night.available(done)
+    }
+
+    invariant every done: Limit {
+      shortages.count(shortage => shortage.limit == done)
+        == if not _rest.has(done) and @overrun(quote, done) > 0 { 1 } else { 0 }
     }
 
     over = @used(limit) + minutes - @night.available(limit)
@@ -321,6 +334,10 @@ pub spec fn Plan.has_room(self, name: Str, version: Version) -> Bool {
   every limit: Limit {
     @bill(limit) + @added_bill(name, version, limit) <= @night.available(limit)
   }
+}
+
+spec fn Plan.overrun(self, quote: Quote, limit: Limit) -> Int {
+  @bill(limit) + amount(quote.charges, limit) - @night.available(limit)
 }
 
 // Both plans are for the same night, and no shot is worse off in this one.

@@ -7,7 +7,9 @@ import ./night {
   Limit, Quality, Version, are_distinct, cycle_rules_out_order, estimate, follow_their_needs,
   has_limit, may_run_next,
 }
-import ./plan { Plan, Shortage, render_minutes, run_minutes, shot_named, simulation_named }
+import ./plan {
+  Plan, Shortage, render_minutes, run_minutes, shot_named, simulation_named, wanted_is_best,
+}
 
 pub data Report {
   shots: List<ShotLine>,              // by deadline, and then by name
@@ -44,6 +46,10 @@ pub fn Report.new(plan: Plan) -> Report {
   // Each shot is listed once, by deadline and then by name, with just what the plan grants it.
   claim lists_shots(result.shots, plan)
 
+  // A shot that lacks what it wants is told its cheapest step up, and the exact minutes short for
+  // it.
+  claim every line in result.shots { explains(line.next_step, plan, line.name) }
+
   // Each granted simulation is listed once, after those that it needs, and no other is listed.
   claim lists_runs(result.simulations, plan)
 
@@ -55,12 +61,15 @@ pub fn Report.new(plan: Plan) -> Report {
 
 fn shot_lines(plan: Plan) -> List<ShotLine> {
   claim lists_shots(result, plan)
+  claim every line in result { explains(line.next_step, plan, line.name) }
 
   names = plan.night.shots.keys()
   var lines = List<ShotLine>()
   for at, name in names {
     invariant lines.map(line => line.name) == names[..at]
-    invariant every line in lines { describes_shot(line, plan) }
+    invariant every line in lines {
+      describes_shot(line, plan) and explains(line.next_step, plan, line.name)
+    }
 
     lines.push(shot_line(plan, name))
   }
@@ -72,7 +81,9 @@ fn shot_lines(plan: Plan) -> List<ShotLine> {
 }
 
 fn shot_line(plan: Plan, name: Str) -> ShotLine {
-  claim result.name == name and describes_shot(result, plan)
+  claim result.name == name
+    and describes_shot(result, plan)
+    and explains(result.next_step, plan, name)
 
   shot = shot_named(plan.night, name)
   granted = plan.renders.get(name)
@@ -95,6 +106,10 @@ fn shot_line(plan: Plan, name: Str) -> ShotLine {
 }
 
 fn next_step(plan: Plan, name: Str) -> NextStep? {
+  require plan.night.shots.has(name)
+  claim explains(result, plan, name)
+
+  proof wanted_is_best(plan, name)
   steps = steps_by_cost(plan, name)
   version = try steps.first()
   NextStep { version, short_of: plan.shortages(plan.quote(name, version)) }
@@ -228,6 +243,38 @@ spec fn describes_shot(line: ShotLine, plan: Plan) -> Bool {
     } else {
       line.minutes == 0
     }
+}
+
+spec fn explains(next_step: NextStep?, plan: Plan, name: Str) -> Bool {
+  shot = plan.night.shots.get(name) else return false
+  has_all_it_wants = plan.renders.get(name) == shot.wants
+  step = next_step else return has_all_it_wants
+  not has_all_it_wants
+    and is_cheapest_step(plan, name, step.version)
+    and lists_shortages(step.short_of, plan, name, step.version)
+}
+
+spec fn is_cheapest_step(plan: Plan, name: Str, version: Version) -> Bool {
+  plan.is_step_up(name, version) and every other: Version {
+    if plan.is_step_up(name, other) {
+      plan.added_bill(name, version, :machine) <= plan.added_bill(name, other, :machine)
+    }
+  }
+}
+
+// Each limit that the version would go over is listed once, with the minutes that it's over by.
+spec fn lists_shortages(shortages: [Shortage], plan: Plan, name: Str, version: Version) -> Bool {
+  (every shortage in shortages {
+    shortage.minutes == lacking(plan, name, version, shortage.limit)
+  })
+    and every limit: Limit {
+      shortages.count(shortage => shortage.limit == limit)
+        == if lacking(plan, name, version, limit) > 0 { 1 } else { 0 }
+    }
+}
+
+spec fn lacking(plan: Plan, name: Str, version: Version, limit: Limit) -> Int {
+  plan.bill(limit) + plan.added_bill(name, version, limit) - plan.night.available(limit)
 }
 
 spec fn lists_runs(lines: [SimulationLine], plan: Plan) -> Bool {

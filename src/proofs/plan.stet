@@ -200,6 +200,23 @@ pub proof fn stays_at_best(plan: Plan, later: Plan) {
   }
 }
 
+// What a shot wants is a step up from anything else, and nothing is a step up from that.
+pub proof fn wanted_is_best(plan: Plan, name: Str) {
+  require plan.night.shots.has(name)
+  claim if plan.renders.get(name) == plan.night.shots[name].wants {
+    every version: Version { not plan.is_step_up(name, version) }
+  } else {
+    plan.is_step_up(name, plan.night.shots[name].wants)
+  }
+
+  shot = plan.night.shots[name]
+  prove every version: Version {
+    if offers(shot, version) { version == shot.wants or is_better(shot.wants, version) }
+  } by {
+    part_has_fewer(version.frames, shot.wants.frames)
+  }
+}
+
 // A sum may leave out the names that add nothing to it.
 proof fn sum_of_part(some_names: [Text], names: [Text], f: fn(Text) -> Int) {
   require are_distinct(some_names), are_distinct(names)
