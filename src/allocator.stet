@@ -1,5 +1,5 @@
 // The library's entry point. It decides who is served next, and the plan decides what's allowed.
-import ./night { Night, Shot, Version }
+import ./night { Minutes, Night, Shot, Version }
 import ./plan { Plan, had_room, shot_named, stays_at_best }
 import ./validation { is_valid }
 
@@ -12,6 +12,7 @@ data ShowQueue { show: Str, requests: Deque<Request> }
 // night isn't valid.
 pub fn allocate(night: Night) -> Plan {
   claim succeeds == is_valid(night)
+  claim never panics
   claim if succeeds { identical(result.night, night) }
 
   // Nobody is upgraded while there's any way to give something to a shot that has nothing.
@@ -39,7 +40,9 @@ pub fn allocate(night: Night) -> Plan {
 // doesn't.
 fn requests_by_urgency(night: Night, empty: Plan) -> List<Request> {
   from night
+  proved require identical(empty.night, night)
   claim every name, _ in night.shots { lists(result, name) }
+  claim are_shots(night, result)
 
   var requests = List<Request>()
   for name, shot in night.shots {
@@ -57,6 +60,7 @@ fn requests_by_urgency(night: Night, empty: Plan) -> List<Request> {
 
 // Among equally urgent requests, artists who have nothing yet go before those who have something.
 fn grant_smallest_versions(edit plan: Plan, requests: [Request]) {
+  proved require are_shots(plan.night, requests)
   claim identical(plan.night, old plan.night)
   claim every request in requests { has_had_its_turn(plan, request.name) }
 
@@ -77,6 +81,7 @@ fn grant_smallest_versions(edit plan: Plan, requests: [Request]) {
 
       var queues = queues_by_show(equally_urgent)
       while next_turn(plan, queues) is some(at) {
+        invariant every queue in queues { are_shots(plan.night, queue.requests.items()) }
         invariant every group in groups[..done] {
           every request in group { has_had_its_turn(plan, request.name) }
         }
@@ -97,6 +102,7 @@ fn grant_smallest_versions(edit plan: Plan, requests: [Request]) {
 // Each day's shots go as far as they can before the next day's get anything. A turn is one step up,
 // after which the shot goes to the back of its show's queue.
 fn grant_upgrades(edit plan: Plan, requests: [Request]) {
+  proved require are_shots(plan.night, requests)
   proved require none_can_be_added(plan)
   claim identical(plan.night, old plan.night)
   claim every request in requests { plan.is_at_best(request.name) }
@@ -110,6 +116,7 @@ fn grant_upgrades(edit plan: Plan, requests: [Request]) {
 
     var queues = queues_by_show(same_day)
     while next_turn(plan, queues) is some(at) {
+      invariant every queue in queues { are_shots(plan.night, queue.requests.items()) }
       invariant none_can_be_added(plan)
       invariant every day in days[..done] {
         every request in day { plan.is_at_best(request.name) }
@@ -127,6 +134,8 @@ fn grant_upgrades(edit plan: Plan, requests: [Request]) {
 
 // Grants the cheapest step up that fits. Returns false if none does.
 fn grant_next_step(edit plan: Plan, name: Str) -> Bool {
+  proved require plan.night.shots.has(name)
+  proved require not plan.renders.has(name) or none_can_be_added(plan)
   claim identical(plan.night, old plan.night)
   claim if result {
     plan.gives_more(name, old plan)
@@ -137,8 +146,6 @@ fn grant_next_step(edit plan: Plan, name: Str) -> Bool {
   claim every other: Text {
     if (old plan).is_at_best(other) { plan.is_at_best(other) }
   }
-
-  proved require not plan.renders.has(name) or none_can_be_added(plan)
 
   spec before = plan
   steps = steps_by_cost(plan, name)
@@ -170,6 +177,7 @@ fn grant_next_step(edit plan: Plan, name: Str) -> Bool {
 // The shot's steps up, by the machine minutes that each would add with its simulations. At the same
 // cost, the better version comes first.
 pub fn steps_by_cost(plan: Plan, name: Str) -> List<Version> {
+  require plan.night.shots.has(name)
   claim every version: Version { result.has(version) == plan.is_step_up(name, version) }
   claim every j in 0..result.size {
     every i in 0..j {
@@ -189,11 +197,18 @@ pub fn steps_by_cost(plan: Plan, name: Str) -> List<Version> {
 
 fn queues_by_show(requests: [Request]) -> List<ShowQueue> {
   claim every request in requests { is_waiting(result, request.name) }
+  claim every queue in result {
+    every request in queue.requests { lists(requests, request.name) }
+  }
 
   var queues = Map<Text, ShowQueue>()
   for at, request in requests {
     invariant every done in requests[..at] {
       queues.get(done.shot.show) is some(queue) and lists(queue.requests.items(), done.name)
+    }
+
+    invariant every _, queue in queues {
+      every waiting in queue.requests { lists(requests, waiting.name) }
     }
 
     show = request.shot.show
@@ -224,7 +239,7 @@ fn next_turn(plan: Plan, queues: [ShowQueue]) -> Int? {
 }
 
 // A fraction, kept exact so that equal shares tie.
-data Share { used: Int, budget: Int }
+data Share { used: Minutes, budget: Minutes }
 
 // A show with no budget can't have used any, so its share is 0 of 1.
 fn share_of(plan: Plan, show: Str) -> Share {
@@ -249,6 +264,10 @@ spec fn is_cheapest(plan: Plan, name: Str, version: Version) -> Bool {
       plan.bill(:machine) + plan.added_bill(name, version, :machine) <= other.bill(:machine)
     }
   }
+}
+
+spec fn are_shots(night: Night, requests: [Request]) -> Bool {
+  every request in requests { night.shots.has(request.name) }
 }
 
 spec fn lists(requests: [Request], name: Str) -> Bool {

@@ -51,6 +51,10 @@ pub type Quote {
   simulations: List<Text>,  // those that would have to be run, or run at a finer quality
   charges: Charges,
 }
+  // Even the most frames, with as many simulations as a Map can hold, are far from overflowing.
+  claim every limit: Limit { -most_quoted <= amount(@charges, limit) <= most_quoted }
+
+const most_quoted = 6_000_000_000_000_000_000
 
 pub data Shortage { limit: Limit, minutes: Int }
 
@@ -67,7 +71,7 @@ pub fn Plan.new(take night: Night) -> Plan {
 
 pub fn Plan.used(self, limit: Limit) -> Int {
   claim result == @bill(limit)
-  claim result <= @night.available(limit)
+  claim 0 <= result <= @night.available(limit)
 
   @charged.get(limit) else 0
 }
@@ -139,6 +143,10 @@ pub fn Plan.quote(self, name: Str, version: Version) -> Quote {
   simulations = @missing_simulations(shot.needs, version.quality)
   for at, needed in simulations {
     invariant every limit: Limit {
+      amount(charges, limit).abs() <= 1_000_000_001_000_000_000 + at * 1_000_000_000
+    }
+
+    invariant every limit: Limit {
       amount(charges, limit)
         == render_bill(@night, name, version, limit)
           - render_bill(@night, name, @renders.get(name), limit)
@@ -199,6 +207,7 @@ pub fn Plan.shortages(self, quote: Quote) -> List<Shortage> {
 // once. It stops at one that is, since all that it needs is then run at that quality too.
 fn Plan.missing_simulations(self, needs: [Text], quality: Quality) -> List<Text> {
   claim completes(@night, @runs, result, needs, quality)
+  claim result.size <= 1 << 32
   claim every name in result { depends_on(@night, needs, name) }
 
   var missing = Set<Text>(), pending = copy needs
@@ -264,6 +273,7 @@ fn is_run(runs: Map<Text, Quality>, name: Str, at_least: Quality) -> Bool {
 }
 
 fn charge(edit charges: Charges, show: Str, licenses: Set<Text>, minutes: Int) {
+  proved require every limit: Limit { fits_an_int(amount(charges, limit) + minutes) }
   claim every limit: Limit {
     amount(charges, limit)
       == amount(old charges, limit) + if draws_on(limit, show, licenses) { minutes } else { 0 }
@@ -284,6 +294,7 @@ fn charge(edit charges: Charges, show: Str, licenses: Set<Text>, minutes: Int) {
 }
 
 fn add_all(edit charges: Charges, more: Charges) {
+  proved require every limit: Limit { fits_an_int(amount(charges, limit) + amount(more, limit)) }
   claim every limit: Limit {
     amount(charges, limit) == amount(old charges, limit) + amount(more, limit)
   }
@@ -292,6 +303,7 @@ fn add_all(edit charges: Charges, more: Charges) {
 }
 
 fn add(edit charges: Charges, limit: Limit, minutes: Int) {
+  proved require fits_an_int(amount(charges, limit) + minutes)
   claim every other: Limit {
     amount(charges, other) == amount(old charges, other) + if other == limit { minutes } else { 0 }
   }
@@ -456,6 +468,8 @@ spec fn are_run(runs: Map<Text, Quality>, needs: [Text], quality: Quality) -> Bo
 spec fn covers(runs: Map<Text, Quality>, name: Str, needed: Quality) -> Bool {
   runs.get(name) is some(quality) and Int(quality) >= Int(needed)
 }
+
+spec fn fits_an_int(number: Int) -> Bool { Int.min_value() <= number <= Int.max_value() }
 
 spec fn amount(charges: Charges, limit: Limit) -> Int { charges.get(limit) else 0 }
 

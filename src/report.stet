@@ -43,6 +43,8 @@ pub data SimulationLine { name: Text, quality: Quality, minutes: Int, show: Text
 pub data LimitLine { limit: Limit, used: Int, available: Int }
 
 pub fn Report.new(plan: Plan) -> Report {
+  claim never panics
+
   // Each shot is listed once, by deadline and then by name, with just what the plan grants it.
   claim lists_shots(result.shots, plan)
 
