@@ -40,7 +40,15 @@ pub fn Frames.has_all(self, other: Frames) -> Bool {
   @has(other.first) and other.last <= @last and (other.count() == 1 or other.step % @step == 0)
 }
 
-pub fn Frames.list(self) -> List<Int> { List.filled_by(@count(), at => @first + at * @step) }
+pub fn Frames.list(self) -> List<Int> {
+  // These are just the frames that are charged for.
+  claim result.size == @count()
+  claim every at, frame in result {
+    is_among(frame, self) and (at == 0 or result[at - 1] < frame)
+  }
+
+  List.filled_by(@count(), at => @first + at * @step)
+}
 
 pub Frames is Shown {
   fn text(self) -> Text {

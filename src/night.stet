@@ -104,6 +104,7 @@ pub fn Night.limits(self) -> List<Limit> {
 
 // A part of a minute is left out. A license or a show that the night doesn't list has no minutes.
 pub fn Night.available(self, limit: Limit) -> Minutes {
+  claim has_limit(self, limit) or result == 0
   claim if limit is :machine { result == @machine_minutes }
   claim if limit is :budget(show) { result == (@show_budget_minutes.get(show) else 0) }
   claim if limit is :license(name) and @license_hours.get(name) is some(hours) {
