@@ -1,5 +1,8 @@
 // These tests run the real main on a simulated machine.
 import server/scenarios { CommandResult, run_command, start_command }
+import ./model
+import ./night { Limit }
+import ./random_nights { random_night }
 
 const demo: Str = embed "../demo/night.json"
 const demo_plan: Str = embed "../demo/plan.txt"
@@ -59,4 +62,79 @@ test "a reader that goes away ends the tool with 141" with scenarios {
     process.close_output()
     expect process.wait_for_exit(1m) == 141
   })
+}
+
+fn limit_name(limit: Limit) -> Text {
+  match limit {
+    :machine => "machines"
+    :license(name) => "{name} license"
+    :budget(name) => "{name} budget"
+  }
+}
+
+// The rows of the table that has this first heading, with one space between their words.
+fn printed_rows(output: Str, heading: Str) -> List<Text> {
+  section = output.split_text("\n\n").first_where(part => part.starts_with(heading)) else return []
+  section.lines()[1..].map(line => line.words().list().join(" "))
+}
+
+fn shot_row(night: Night, renders: model.Renders, name: Str) -> Text {
+  shot = night.shots[name]
+  start = "{name} {shot.artist} {shot.due}"
+  kind = if shot.is_final { "final, " } else { "" }
+  got = renders.get(name) else return "{start} - - 0 {kind}left out"
+  minutes = got.frames.list().size * model.estimate(shot.minutes_per_frame, got.quality)
+  outcome = if got == shot.wants { "as wanted" } else { "reduced" }
+  "{start} {got.frames} {got.quality.name} {minutes} {kind}{outcome}"
+}
+
+fn expect_held_back(row: Str, night: Night, renders: model.Renders, name: Str) {
+  step = model.steps_up(night, renders, name)[0]
+  shortages = model.bill(night, model.with_render(renders, name, step))
+    .filter_map((limit, minutes) => {
+      over = minutes - model.available(night, limit)
+      if over > 0 { "{limit_name(limit)} {over}" } else { none }
+    })
+
+  start = "{name} {step.frames} {step.quality.name} "
+  expect row.starts_with(start)
+  expect row.trim_prefix(start).split_text(", ").map(part => copy part).sorted()
+    == shortages.sorted()
+}
+
+// The proofs stop at a Night and a Report. This goes from the text that's read to what's printed.
+test "the printed tables say what the plain model does" {
+  for seed in 0..300 {
+    night = random_night(seed)
+    output = planned(json.encode(night), false)
+    renders = model.allocate(night)
+    names = night.shots.keys().sorted_by(name => (night.shots[name].due, copy name))
+    expect printed_rows(output, "SHOT") == names.map(name => shot_row(night, renders, name))
+
+    held_back = names.filter(name => renders.get(name) != night.shots[name].wants)
+    rows = printed_rows(output, "HELD BACK")
+    expect rows.size == held_back.size
+    for at, name in held_back { expect_held_back(rows[at], night, renders, name) }
+
+    runs = model.runs_for(night, renders).map((name, quality) => {
+      work = night.simulations[name]
+      "{name} {quality.name} {model.estimate(work.minutes, quality)} {work.show}"
+    })
+
+    printed_runs = printed_rows(output, "SIMULATION")
+    expect printed_runs.sorted() == runs.sorted()
+    order = printed_runs.map(row => copy row.cut(' ').0)
+    for at, name in order {
+      expect night.simulations[name].needs.all(need => order[..at].has(need))
+    }
+
+    expect printed_rows(output, "LIMIT") == model.bill(night, renders).map((limit, minutes) => {
+      "{limit_name(limit)} {minutes} {model.available(night, limit)}"
+    })
+  }
+}
+
+test "the printed JSON reads back as the report" (seed: Int) {
+  night = random_night(seed)
+  expect json.decode_strict<Report>(planned(json.encode(night), true)) == Report(allocate(night))
 }

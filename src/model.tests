@@ -7,7 +7,7 @@ pub type Renders = Map<Text, Version>
 fn level(quality: Quality) -> Int { Int(quality) }
 fn frame_count(version: Version) -> Int { version.frames.list().size }
 
-fn estimate(estimates: Estimates, quality: Quality) -> Int {
+pub fn estimate(estimates: Estimates, quality: Quality) -> Int {
   listed = [estimates.draft, estimates.preview, estimates.full]
   listed[level(quality)..].filter_map(minutes => minutes)[0]
 }
@@ -55,12 +55,16 @@ pub fn bill(night: Night, renders: Renders) -> Map<Limit, Int> {
   totals
 }
 
+pub fn available(night: Night, limit: Limit) -> Int {
+  match limit {
+    :machine => night.machine_minutes
+    :license(name) => night.license_hours[name].units * 60 / 100
+    :budget(name) => night.show_budget_minutes[name]
+  }
+}
+
 pub fn fits(night: Night, renders: Renders) -> Bool {
-  bill(night, renders).all((limit, minutes) => match limit {
-    :machine => minutes <= night.machine_minutes
-    :license(name) => minutes * 100 <= night.license_hours[name].units * 60
-    :budget(name) => minutes <= night.show_budget_minutes[name]
-  })
+  bill(night, renders).all((limit, minutes) => minutes <= available(night, limit))
 }
 
 pub fn with_render(renders: Renders, name: Str, version: Version) -> Renders {
@@ -78,17 +82,21 @@ fn is_upgrade(from: Version, to: Version) -> Bool {
     or (frame_count(to) == frame_count(from) and level(to.quality) > level(from.quality))
 }
 
-// The cheapest version that's better than what the shot has, and that there's room for.
-pub fn affordable_step(night: Night, renders: Renders, name: Str) -> Version? {
-  steps = offers(night.shots[name]).filter(version => {
-    (not renders.has(name) or is_upgrade(renders[name], version))
-      and fits(night, with_render(renders, name, version))
-  })
+// The versions that are better than what the shot has, cheapest first.
+pub fn steps_up(night: Night, renders: Renders, name: Str) -> List<Version> {
+  steps = offers(night.shots[name])
+    .filter(version => { not renders.has(name) or is_upgrade(renders[name], version) })
 
-  steps.min_by(version => {
+  steps.sorted_by(version => {
     total = bill(night, with_render(renders, name, version))[:machine]
     (total, -level(version.quality), -frame_count(version), version.frames.list())
   })
+}
+
+// The cheapest version that's better than what the shot has, and that there's room for.
+pub fn affordable_step(night: Night, renders: Renders, name: Str) -> Version? {
+  steps = steps_up(night, renders, name)
+  steps.first_where(version => fits(night, with_render(renders, name, version)))
 }
 
 fn size_alone(night: Night, name: Str) -> Int {
