@@ -85,5 +85,4 @@ pub proof fn part_has_fewer(part: Frames, whole: Frames) {
   claim part == whole or part.count() < whole.count()
 
   prove whole.has_all(part)
-  prove part.first == part.last or part.step >= whole.step
 }

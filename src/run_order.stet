@@ -113,9 +113,6 @@ pub proof fn cycle_rules_out_order(night: Night, cycle: [Text]) {
 
   prove every name in cycle {
     any need in cycle { needs_directly(night, name, need) }
-  } by {
-    at = cycle.find_where(other => other == name) else 0
-    prove needs_directly(night, name, cycle[if at + 1 < cycle.size { at + 1 } else { 0 }])
   }
 
   prove every order: List<Text> { not is_run_order(night, order) } by {

@@ -9,8 +9,6 @@ proof fn needed_at_depends(night: Night, needs: [Text], name: Str, depth: Depth)
 proof fn depends_on_need(night: Night, needs: [Text], name: Str) {
   require needs.has(name)
   claim depends_on(night, needs, name)
-
-  needed_at_depends(night, needs, name, Depth { levels: 0 })
 }
 
 proof fn depends_on_their_needs(night: Night, needs: [Text], user: Str) {
@@ -106,6 +104,8 @@ proof fn renders_cost_at_least(plan: Plan, other: Plan, name: Str, limit: Limit)
 
   night = plan.night
   names = night.shots.keys()
+
+  // Both bills are sums over all the night's shots, so they can be compared a shot at a time.
   renders_bill_by_shot(plan, limit)
   renders_bill_by_shot(other, limit)
   prove every shot in names {
@@ -227,7 +227,6 @@ proof fn sum_of_part(some_names: [Text], names: [Text], f: fn(Text) -> Int) {
 
   if some_names.last() is some(last) {
     at = names.find_where(name => name == last) else 0
-    sum_without(names, at, f)
     sum_of_part(some_names[..some_names.size - 1], names.without(at), f)
   }
 }
