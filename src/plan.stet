@@ -142,6 +142,7 @@ pub fn Plan.quote(self, name: Str, version: Version) -> Quote {
 
   simulations = @missing_simulations(shot.needs, version.quality)
   for at, needed in simulations {
+    // That's the most frames at the largest estimate, and that estimate for each simulation.
     invariant every limit: Limit {
       amount(charges, limit).abs() <= 1_000_000_001_000_000_000 + at * 1_000_000_000
     }
@@ -414,6 +415,7 @@ spec fn is_called_for(
   }
 }
 
+// A count with no limit, since `any levels: Int` would stop at 64 bits.
 spec data Depth { levels: Int }
 
 // The simulation is one of `needs`, or is needed by one of them, however indirectly.

@@ -13,6 +13,8 @@ pub fn Night.simulation_order(self) -> graph.SortResult<Text> {
   claim if result is :sorted(order) { is_run_order(self, order) }
   claim if result is :cycle(names) { is_cycle(self, names) }
 
+  // The search goes depth first, and `is_placed` is false for the simulations that it's inside. It
+  // keeps its own stack, so a long chain can't overflow the real one.
   var order = List<Text>(), is_placed = Map<Text, Bool>()
   for start, _ in @simulations {
     invariant are_distinct(order) and follow_their_needs(self, order)
