@@ -10,6 +10,9 @@
   which pays for all of it, so the bill doesn't depend on whose shot came first.
 - **Do the minutes have to fit on the clock?** Here they're only added up. Nothing checks that a long
   chain of simulations, run one after another, ends before morning.
+- **Should a shot's first version make way for a shot that's left out?** Here it doesn't. It's the
+  one that takes the fewest machine minutes at its turn, even if another that its artist accepts
+  would have spared a license or a budget for someone else. Rule 6 is only about upgrades.
 
 ## Rules that must always hold
 1. The night's work never takes more machine minutes or license minutes than there are, and no show
@@ -19,7 +22,11 @@
 4. A simulation is charged once, however many shots need it.
 5. My shot is never granted without every simulation that it needs, at a quality that's good enough.
 6. Nobody gets an upgrade with minutes that would have given my shot something to review.
-7. Minutes aren't left unused if they could have given me a better version.
+7. Minutes aren't left unused if they could have given me a better version, which is one with
+   more frames or a finer quality that gives up neither.
+8. No simulation is run unless a granted shot needs it, or finer than such a shot needs.
+9. The report lists my shot once, with the version that was granted and the true minutes short. It
+   lists each granted simulation once, after those that it needs.
 
 ## Other rules
 - Minutes are whole numbers, and neither they nor frame numbers can be negative or over a billion. A

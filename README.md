@@ -91,20 +91,50 @@ pub fn frames_to_render(source: [u8], shot: Str) -> List<Int> {
 
 A `Night` can also be built in code. `allocate` fails with `InvalidNight`, or returns a `Plan`, which
 has `renders`, `runs` and `used(limit)`. `Report(plan)` is what the command prints. To serve shots
-in an order of your own, start from `Plan(night)` and call `grant`, which keeps the proved rules.
+in an order of your own, start from `Plan(night)` and call `grant`, which keeps the rules that
+are proved of every `Plan`.
 
 ## What's proved, and what's tested
+Here a *better* version has more frames or a finer quality, and gives up neither for the other.
+
 Proved, of every `Plan`:
 - The granted work never takes more than the machine minutes, a license's hours or a show's budget.
 - The minutes used are exactly those of each granted shot and each granted simulation, counted once.
+  Each is priced by its own quality's estimate, or else by that of the next finer one that has one.
 - A final delivery gets exactly what it wants, or nothing. Any other shot only gets a version that
   it wants or accepts.
 - Every granted shot or simulation has all the simulations that it needs, at its quality or finer.
-- A grant never lowers a shot's frame count or quality, and never changes another shot's version.
+- A simulation is only run if a granted shot depends on it, and no finer than such a shot is.
+- `grant` succeeds just when the version is offered, is better than any that the shot has, and fits.
+  It never changes another shot's version.
 
-A plan that granted nothing would keep those rules. That shots do get their turns is only tested,
-against a plain model on random nights: the order above, that no upgrade takes minutes that would
-have given a shot something, that nothing more would fit at the end, and that no simulation is run
-unless it's needed. Choosing the estimate for a quality, reading and checking the night, and
-printing the plan are only tested too. A script audits the built program's plan for 100,000 shots,
-which it makes in under 4 seconds.
+Proved, of `allocate`:
+- It refuses a night just when a name is unknown, an estimate is missing or falls as the quality
+  rises, a review accepts something beyond what it wants, or simulations need each other.
+- No shot is upgraded while there's any way to add a shot that has nothing. Each grant, including a
+  shot's first, is the step that adds the fewest machine minutes, of those that fit.
+- At the end, no plan that keeps the rules above could give a shot something, or something better,
+  unless it took frames or quality from another shot.
+- It never panics, so no sum of minutes overflows.
+
+Proved, of `Report(plan)`, which never panics either:
+- Each shot is listed once, by deadline and then by name, with its artist, the version that was
+  granted, its minutes and its outcome.
+- Each shot that lacks what it wants is given its cheapest next step. Every limit which that step
+  would go over is listed once, with the exact minutes short.
+- Each granted simulation is listed once, after those that it needs, with its quality, its minutes
+  and its show. No other is listed.
+- Each limit is listed once, with the minutes that are used and available.
+
+The proofs start at a `Night` and stop at a `Report`. They don't show that a call ends, or that it
+has enough memory. Nor do they say that a plan has the most shots possible, which it may not.
+
+Only tested:
+- **Whose turn it is:** the order by deadline, final delivery, artist and show share, and the choice
+  between versions that cost the same. This is compared with a plain model on random nights.
+- **Reading and printing:** the JSON, the notation for frames, and the tables. On random nights, the
+  printed tables are compared with the model's figures, and the JSON with the report.
+- **Refusals and exit codes:** which mistake a refusal names, and the refusal of a repeated name, an
+  unknown field or a number that's out of range.
+- **Size:** a script audits the built program's plan for 100,000 shots, which it makes in under 4
+  seconds.
