@@ -22,8 +22,7 @@
 4. A simulation is charged once, however many shots need it.
 5. My shot is never granted without every simulation that it needs, at a quality that's good enough.
 6. Nobody gets an upgrade with minutes that would have given my shot something to review.
-7. Minutes aren't left unused if they could have given me a better version, which is one with
-   more frames or a finer quality that gives up neither.
+7. Minutes aren't left unused if they could have given me a better version.
 8. No simulation is run unless a granted shot needs it, or finer than such a shot needs.
 9. The report lists my shot once, with the version that was granted and the true minutes short. It
    lists each granted simulation once, after those that it needs.
