@@ -29,5 +29,14 @@ expect_text err show_budget_minutes
 expect_exit 2 "$PROGRAM" missing
 expect_text err 'no such file or folder'
 
+expect_exit 2 "$PROGRAM" --jason
+expect_text err jason
+
+# Every write to /dev/full fails, as on a full disk. Not every system has it.
+if [ -c /dev/full ]; then
+  expect_exit 3 sh -c '"$PROGRAM" "$1" > /dev/full' sh "$demo/night.json"
+  expect_text err 'the output is incomplete'
+fi
+
 expect_exit 0 "$PROGRAM" --help
 expect_text out usage
