@@ -75,12 +75,12 @@ Among shots that are otherwise equal, the turn goes to the show that has used th
 its budget. A show's own shots take turns, smallest first.
 
 ## As a library
-From a module in src/:
+In your own Stet project, run `stet add DIR studio/render_shares`, where DIR is this folder. You can
+then use the names in [render_shares.stet](render_shares.stet):
 
 ```stet
 import json
-import ./allocator { allocate }
-import ./night { Night }
+import studio/render_shares { Night, allocate }
 
 pub fn frames_to_render(source: [u8], shot: Str) -> List<Int> {
   plan = allocate(json.decode_strict<Night>(source))

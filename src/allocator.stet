@@ -1,4 +1,4 @@
-// The library's entry point. It decides who is served next, and the plan decides what's allowed.
+// Decides who is served next. The plan decides what's allowed.
 import ./night { Minutes, Night, Shot, Version }
 import ./plan { Plan, had_room, shot_named, stays_at_best }
 import ./validation { is_valid }

@@ -4,11 +4,8 @@
 import cli
 import io
 import json
+import render_shares { InvalidNight, Night, Report, allocate }
 import system
-import ./allocator { allocate }
-import ./night { Night }
-import ./report { Report }
-import ./validation { InvalidNight }
 
 // Shares one night of rendering among shots, and lists the frames and quality that each is granted.
 data Options {

@@ -7,7 +7,7 @@ import ./night {
   Limit, Night, Quality, Shot, Simulation, Version, are_distinct, estimate, is_as_good, is_better,
   offers,
 }
-import ./validation { is_valid, validate }
+import ./validation { InvalidNight, is_valid, validate }
 
 pub type Plan {
   pub readonly night: Night,
@@ -47,7 +47,7 @@ pub type Plan {
 type Charges = Map<Limit, Int>
 
 // What a grant would add to the plan as it stands.
-pub type Quote {
+internal type Quote {
   simulations: List<Text>,  // those that would have to be run, or run at a finer quality
   charges: Charges,
 }
@@ -59,7 +59,7 @@ const most_quoted = 6_000_000_000_000_000_000
 pub data Shortage { limit: Limit, minutes: Int }
 
 // Returns a plan that grants nothing yet. Fails if the night isn't valid.
-pub fn Plan.new(take night: Night) -> Plan {
+pub fn Plan.new(take night: Night) -> Plan fails InvalidNight {
   claim succeeds == is_valid(old night)
   claim if succeeds {
     identical(result.night, old night) and result.renders.is_empty()
@@ -119,7 +119,7 @@ pub fn Plan.steps_up(self, name: Str) -> List<Version> {
 }
 
 // Only the difference from what's already granted is charged.
-pub fn Plan.quote(self, name: Str, version: Version) -> Quote {
+internal fn Plan.quote(self, name: Str, version: Version) -> Quote {
   require @night.shots.get(name) is some(shot) and shot.versions().has(version)
   claim @night.shots.get(name) is some(shot)
     and completes(@night, @runs, result.simulations, shot.needs, version.quality)
@@ -170,10 +170,10 @@ pub fn Plan.quote(self, name: Str, version: Version) -> Quote {
   Quote { simulations, charges }
 }
 
-pub fn Quote.machine_minutes(self) -> Int { @charges.get(:machine) else 0 }
+internal fn Quote.machine_minutes(self) -> Int { @charges.get(:machine) else 0 }
 
 // The limits that the quote would go over, and by how much.
-pub fn Plan.shortages(self, quote: Quote) -> List<Shortage> {
+internal fn Plan.shortages(self, quote: Quote) -> List<Shortage> {
   claim result.is_empty() == every limit: Limit {
     amount(@charged, limit) + amount(quote.charges, limit) <= @night.available(limit)
   }

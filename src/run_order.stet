@@ -5,7 +5,7 @@ part of night
 data Visit { name: Text, needs_done: Size }
 
 // The simulations' names, each after those that it needs, or else some that need each other.
-pub fn Night.simulation_order(self) -> graph.SortResult<Text> {
+internal fn Night.simulation_order(self) -> graph.SortResult<Text> {
   require every _, simulation in @simulations {
     simulation.needs.all(need => @simulations.has(need))
   }
