@@ -87,12 +87,30 @@ def audit(night, plan):
     assert all(bill[name] <= budget for name, budget in night["show_budget_minutes"].items())
 
 
-for size in [(100_000, 20, 20_000, 4), (10_000, 1000, 2000, 4), (2000, 20, 1000, 1000)]:
-    night = make_night(*size)
+def night_of_many_versions(count):
+    """Has one shot, whose artist accepts any number of its first frames."""
+    night = make_night(4, 1, 1, 1)
+    versions = [{"frames": f"1-{last}", "quality": "full"} for last in range(1, count + 1)]
+    shot = {"wants": versions[-1], "accepts": versions, "minutes_per_frame": {"full": 1}}
+    night["shots"] = {"long": night["shots"]["shot0"] | shot | {"is_final": False, "licenses": []}}
+    night["machine_minutes"] = night["show_budget_minutes"]["show0"] = count
+    night["license_hours"]["houdini"] = 10
+    return night
+
+
+def plan_and_audit(title, night, most_seconds=None):
     source = json.dumps(night).encode()
+    command = [os.environ["PROGRAM"], "--json"]
     start = time.monotonic()
-    run = subprocess.run([os.environ["PROGRAM"], "--json"], input=source, stdout=subprocess.PIPE, check=True)
+    run = subprocess.run(command, input=source, stdout=subprocess.PIPE, check=True, timeout=most_seconds)
     seconds = time.monotonic() - start
     plan = json.loads(run.stdout)
     audit(night, plan)
-    print(f"{size}: {seconds:.1f} s, {dict(Counter(line['outcome'] for line in plan['shots']))}")
+    print(f"{title}: {seconds:.1f} s, {dict(Counter(line['outcome'] for line in plan['shots']))}")
+
+
+for size in [(100_000, 20, 20_000, 4), (10_000, 1000, 2000, 4), (2000, 20, 1000, 1000)]:
+    plan_and_audit(size, make_night(*size))
+
+# This should take about a second. The limit leaves room for a slow or busy machine.
+plan_and_audit("5,000 versions", night_of_many_versions(5000), most_seconds=20)
