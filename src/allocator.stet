@@ -187,11 +187,13 @@ pub fn steps_by_cost(plan: Plan, name: Str) -> List<Version> {
 
   priced =
     plan.steps_up(name).map(version => (plan.quote(name, version).machine_minutes(), version))
+  prove every step in priced { step.0 == plan.added_bill(name, step.1, :machine) }
   by_cost = priced.sorted_by(((minutes, version)) => {
     frames = version.frames
     (minutes, -version.quality.rank, -Int(frames.count()), frames.first, frames.step)
   })
 
+  prove every step in by_cost { step.0 == plan.added_bill(name, step.1, :machine) }
   by_cost.map(((_, version)) => version)
 }
 

@@ -6,8 +6,8 @@ data Visit { name: Text, needs_done: Size }
 
 // The simulations' names, each after those that it needs, or else some that need each other.
 internal fn Night.simulation_order(self) -> graph.SortResult<Text> {
-  require every _, simulation in @simulations {
-    simulation.needs.all(need => @simulations.has(need))
+  proved require every _, simulation in @simulations {
+    every need in simulation.needs { @simulations.has(need) }
   }
 
   claim if result is :sorted(order) { is_run_order(self, order) }
