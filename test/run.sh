@@ -36,6 +36,11 @@ expect_text err jason
 if [ -c /dev/full ]; then
   expect_exit 3 sh -c '"$PROGRAM" "$1" > /dev/full' sh "$demo/night.json"
   expect_text err 'the output is incomplete'
+
+  for option in --json --help -h; do
+    expect_exit 3 sh -c '"$PROGRAM" "$1" < "$2" > /dev/full' sh "$option" "$demo/night.json"
+    expect_text err 'the output is incomplete'
+  done
 fi
 
 expect_exit 0 "$PROGRAM" --help
