@@ -25,8 +25,21 @@ fn report_error(exit_code: u8, message: Str) -> u8 {
   io.report(exit_code, "render-shares: {system.unquoted_line(message)}")
 }
 
+// Returns the exit code.
+fn print(output: Str) -> u8 {
+  io.with_stdout(printer => printer(output)) catch e {
+    return report_error(3, "the output is incomplete: {e}")
+  }
+
+  0
+}
+
 fn main() -> u8 {
-  options = cli.read<Options>("render-shares") catch e { return cli.report(e) }
+  options = cli.read<Options>("render-shares", prints_help: false) catch e {
+    if e.reason is :help { return print(e.help.map(line => "{line}\n").join("")) }
+    return cli.report(e)
+  }
+
   input = io.reader_or_stdin(options.file?.path()).read_all() catch e {
     return report_error(2, "{e}")
   }
@@ -38,9 +51,5 @@ fn main() -> u8 {
     }
   }
 
-  io.with_stdout(printer => printer(output)) catch e {
-    return report_error(3, "the output is incomplete: {e}")
-  }
-
-  0
+  print(output)
 }
