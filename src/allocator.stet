@@ -1,4 +1,6 @@
 // Decides who is served next. The plan decides what's allowed.
+part proofs/allocator
+
 import ./night { Minutes, Night, Shot, Version }
 import ./plan { Plan, had_room, shot_named, stays_at_best }
 import ./validation { is_valid }
@@ -23,6 +25,9 @@ pub fn allocate(night: Night) -> Plan {
   // Nor is an upgrade hidden in a first version: no plan could serve the shot in fewer minutes.
   claim before Plan.grant(plan, name, version) { is_cheapest(plan, name, version) }
 
+  // No shot is served while there's any way to do the same for one that's more urgent.
+  claim before Plan.grant(plan, name, _) { overtakes_nobody(plan, name) }
+
   // Minutes aren't left unused if they could have given a shot something, or something better.
   claim if succeeds {
     every name, _ in night.shots { result.is_at_best(name) }
@@ -43,6 +48,7 @@ fn requests_by_urgency(night: Night, empty: Plan) -> List<Request> {
   proved require identical(empty.night, night)
   claim every name, _ in night.shots { lists(result, name) }
   claim are_shots(night, result)
+  claim are_by_urgency(result)
 
   var requests = List<Request>()
   for name, shot in night.shots {
@@ -60,12 +66,19 @@ fn requests_by_urgency(night: Night, empty: Plan) -> List<Request> {
 
 // Among equally urgent requests, artists who have nothing yet go before those who have something.
 fn grant_smallest_versions(edit plan: Plan, requests: [Request]) {
-  proved require are_shots(plan.night, requests)
+  proved require are_shots(plan.night, requests), are_by_urgency(requests)
+  proved require every name, _ in plan.night.shots { lists(requests, name) }
   claim identical(plan.night, old plan.night)
   claim every request in requests { has_had_its_turn(plan, request.name) }
 
   var served_artists = Set<Text>()
   groups = requests.chunks_by(request => (request.shot.due, request.shot.is_final))
+  proof ahead_is_in_earlier_group(
+    requests,
+    request => (request.shot.due, request.shot.is_final),
+    (a, b) => is_more_urgent(a.shot, b.shot),
+  )
+
   for done, equally_urgent in groups {
     invariant every group in groups[..done] {
       every request in group { has_had_its_turn(plan, request.name) }
@@ -81,7 +94,7 @@ fn grant_smallest_versions(edit plan: Plan, requests: [Request]) {
 
       var queues = queues_by_show(equally_urgent)
       while next_turn(plan, queues) is some(at) {
-        invariant every queue in queues { are_shots(plan.night, queue.requests.items()) }
+        invariant are_from(queues, equally_urgent)
         invariant every group in groups[..done] {
           every request in group { has_had_its_turn(plan, request.name) }
         }
@@ -93,6 +106,13 @@ fn grant_smallest_versions(edit plan: Plan, requests: [Request]) {
         request = queues[at].requests.pop_front() else panic("a show with a turn has a request")
         if plan.renders.has(request.name) { continue }
         if is_first_round and served_artists.has(request.shot.artist) { continue }
+        prove lists(equally_urgent, request.name)
+        prove every other in requests {
+          if is_more_urgent(other.shot, plan.night.shots[request.name]) {
+            has_had_its_turn(plan, other.name)
+          }
+        }
+
         if grant_next_step(edit plan, request.name) { served_artists.add(request.shot.artist) }
       }
     }
@@ -102,12 +122,19 @@ fn grant_smallest_versions(edit plan: Plan, requests: [Request]) {
 // Each day's shots go as far as they can before the next day's get anything. A turn is one step up,
 // after which the shot goes to the back of its show's queue.
 fn grant_upgrades(edit plan: Plan, requests: [Request]) {
-  proved require are_shots(plan.night, requests)
+  proved require are_shots(plan.night, requests), are_by_urgency(requests)
+  proved require every name, _ in plan.night.shots { lists(requests, name) }
   proved require none_can_be_added(plan)
   claim identical(plan.night, old plan.night)
   claim every request in requests { plan.is_at_best(request.name) }
 
   days = requests.chunks_by(request => request.shot.due)
+  proof ahead_is_in_earlier_group(
+    requests,
+    request => request.shot.due,
+    (a, b) => a.shot.due < b.shot.due,
+  )
+
   for done, same_day in days {
     invariant none_can_be_added(plan)
     invariant every day in days[..done] {
@@ -116,7 +143,7 @@ fn grant_upgrades(edit plan: Plan, requests: [Request]) {
 
     var queues = queues_by_show(same_day)
     while next_turn(plan, queues) is some(at) {
-      invariant every queue in queues { are_shots(plan.night, queue.requests.items()) }
+      invariant are_from(queues, same_day)
       invariant none_can_be_added(plan)
       invariant every day in days[..done] {
         every request in day { plan.is_at_best(request.name) }
@@ -127,6 +154,11 @@ fn grant_upgrades(edit plan: Plan, requests: [Request]) {
       }
 
       request = queues[at].requests.pop_front() else panic("a show with a turn has a request")
+      prove lists(same_day, request.name)
+      prove every other in requests {
+        if other.shot.due < plan.night.shots[request.name].due { plan.is_at_best(other.name) }
+      }
+
       if grant_next_step(edit plan, request.name) { queues[at].requests.push_back(request) }
     }
   }
@@ -136,6 +168,7 @@ fn grant_upgrades(edit plan: Plan, requests: [Request]) {
 fn grant_next_step(edit plan: Plan, name: Str) -> Bool {
   proved require plan.night.shots.has(name)
   proved require not plan.renders.has(name) or none_can_be_added(plan)
+  proved require overtakes_nobody(plan, name)
   claim identical(plan.night, old plan.night)
   claim if result {
     plan.gives_more(name, old plan)
@@ -199,9 +232,7 @@ pub fn steps_by_cost(plan: Plan, name: Str) -> List<Version> {
 
 fn queues_by_show(requests: [Request]) -> List<ShowQueue> {
   claim every request in requests { is_waiting(result, request.name) }
-  claim every queue in result {
-    every request in queue.requests { lists(requests, request.name) }
-  }
+  claim are_from(result, requests)
 
   var queues = Map<Text, ShowQueue>()
   for at, request in requests {
@@ -259,6 +290,23 @@ spec fn has_had_its_turn(plan: Plan, name: Str) -> Bool {
   plan.renders.has(name) or plan.is_at_best(name)
 }
 
+// A first version waits for those of more urgent shots, and an upgrade waits for all the upgrades
+// of shots that are due sooner.
+spec fn overtakes_nobody(plan: Plan, name: Str) -> Bool {
+  shot = plan.night.shots.get(name) else return false
+  every other, rival in plan.night.shots {
+    if plan.renders.has(name) {
+      if rival.due < shot.due { plan.is_at_best(other) }
+    } else {
+      if is_more_urgent(rival, shot) { has_had_its_turn(plan, other) }
+    }
+  }
+}
+
+spec fn is_more_urgent(shot: Shot, other: Shot) -> Bool {
+  shot.due < other.due or (shot.due == other.due and shot.is_final and not other.is_final)
+}
+
 // No plan could give the shot more than it has in fewer machine minutes than this version would.
 spec fn is_cheapest(plan: Plan, name: Str, version: Version) -> Bool {
   every other: Plan {
@@ -269,7 +317,21 @@ spec fn is_cheapest(plan: Plan, name: Str, version: Version) -> Bool {
 }
 
 spec fn are_shots(night: Night, requests: [Request]) -> Bool {
-  every request in requests { night.shots.has(request.name) }
+  every request in requests {
+    night.shots.get(request.name) is some(shot) and identical(shot, request.shot)
+  }
+}
+
+spec fn are_by_urgency(requests: [Request]) -> Bool {
+  every j in 0..requests.size {
+    every i in 0..j { not is_more_urgent(requests[j].shot, requests[i].shot) }
+  }
+}
+
+spec fn are_from(queues: [ShowQueue], requests: [Request]) -> Bool {
+  every queue in queues {
+    every request in queue.requests { lists(requests, request.name) }
+  }
 }
 
 spec fn lists(requests: [Request], name: Str) -> Bool {
