@@ -28,6 +28,11 @@ pub fn allocate(night: Night) -> Plan {
   // No shot is served while there's any way to do the same for one that's more urgent.
   claim before Plan.grant(plan, name, _) { overtakes_nobody(plan, name) }
 
+  // Nor is a shot upgraded while one that's due that day could be, in a show that has had less.
+  claim before Plan.grant(plan, name, _) {
+    if plan.renders.has(name) { has_least_share(plan, name) }
+  }
+
   // Minutes aren't left unused if they could have given a shot something, or something better.
   claim if succeeds {
     every name, _ in night.shots { result.is_at_best(name) }
@@ -135,6 +140,8 @@ fn grant_upgrades(edit plan: Plan, requests: [Request]) {
     (a, b) => a.shot.due < b.shot.due,
   )
 
+  proof day_is_in_one_group(requests)
+
   for done, same_day in days {
     invariant none_can_be_added(plan)
     invariant every day in days[..done] {
@@ -143,7 +150,8 @@ fn grant_upgrades(edit plan: Plan, requests: [Request]) {
 
     var queues = queues_by_show(same_day)
     while next_turn(plan, queues) is some(at) {
-      invariant are_from(queues, same_day)
+      invariant are_from(queues, same_day) and are_by_show(queues)
+      invariant every queue in queues { are_shots(plan.night, queue.requests.items()) }
       invariant none_can_be_added(plan)
       invariant every day in days[..done] {
         every request in day { plan.is_at_best(request.name) }
@@ -153,8 +161,19 @@ fn grant_upgrades(edit plan: Plan, requests: [Request]) {
         plan.is_at_best(request.name) or is_waiting(queues, request.name)
       }
 
+      prove every rival in same_day {
+        plan.is_at_best(rival.name) or not has_had_less(plan, rival.shot.show, queues[at].show)
+      }
+
       request = queues[at].requests.pop_front() else panic("a show with a turn has a request")
       prove lists(same_day, request.name)
+      prove plan.night.shots[request.name].show == queues[at].show
+      prove every other in requests {
+        if other.shot.due == plan.night.shots[request.name].due {
+          plan.is_at_best(other.name) or lists(same_day, other.name)
+        }
+      }
+
       prove every other in requests {
         if other.shot.due < plan.night.shots[request.name].due { plan.is_at_best(other.name) }
       }
@@ -169,6 +188,7 @@ fn grant_next_step(edit plan: Plan, name: Str) -> Bool {
   proved require plan.night.shots.has(name)
   proved require not plan.renders.has(name) or none_can_be_added(plan)
   proved require overtakes_nobody(plan, name)
+  proved require not plan.renders.has(name) or has_least_share(plan, name)
   claim identical(plan.night, old plan.night)
   claim if result {
     plan.gives_more(name, old plan)
@@ -232,7 +252,12 @@ pub fn steps_by_cost(plan: Plan, name: Str) -> List<Version> {
 
 fn queues_by_show(requests: [Request]) -> List<ShowQueue> {
   claim every request in requests { is_waiting(result, request.name) }
-  claim are_from(result, requests)
+  claim are_from(result, requests) and are_by_show(result)
+  claim every night: Night {
+    if are_shots(night, requests) {
+      every queue in result { are_shots(night, queue.requests.items()) }
+    }
+  }
 
   var queues = Map<Text, ShowQueue>()
   for at, request in requests {
@@ -240,8 +265,10 @@ fn queues_by_show(requests: [Request]) -> List<ShowQueue> {
       queues.get(done.shot.show) is some(queue) and lists(queue.requests.items(), done.name)
     }
 
-    invariant every _, queue in queues {
-      every waiting in queue.requests { lists(requests, waiting.name) }
+    invariant every show, queue in queues {
+      queue.show == show and every waiting in queue.requests {
+        waiting.shot.show == show and any given in requests { identical(given, waiting) }
+      }
     }
 
     show = request.shot.show
@@ -260,8 +287,25 @@ fn next_turn(plan: Plan, queues: [ShowQueue]) -> Int? {
     every queue in queues { queue.requests.is_empty() }
   }
 
+  claim if result is some(at) {
+    every queue in queues {
+      queue.requests.is_empty() or not has_had_less(plan, queue.show, queues[at].show)
+    }
+  }
+
   var next: (Int, Share)? = none
   for at, queue in queues {
+    invariant if next is some((best, least)) {
+      0 <= best < at
+        and not queues[best].requests.is_empty()
+        and least == share_of(plan, queues[best].show)
+        and every seen in queues[..at] {
+          seen.requests.is_empty() or not has_had_less(plan, seen.show, queues[best].show)
+        }
+    } else {
+      every seen in queues[..at] { seen.requests.is_empty() }
+    }
+
     if queue.requests.is_empty() { continue }
     share = share_of(plan, queue.show)
     if next is some((_, least)) and not share.is_below(least) { continue }
@@ -303,6 +347,22 @@ spec fn overtakes_nobody(plan: Plan, name: Str) -> Bool {
   }
 }
 
+// Of the shots that are due that day and could be given more, none is in a show that has had less.
+spec fn has_least_share(plan: Plan, name: Str) -> Bool {
+  shot = plan.night.shots.get(name) else return false
+  every other, rival in plan.night.shots {
+    if rival.due == shot.due and has_had_less(plan, rival.show, shot.show) {
+      plan.is_at_best(other)
+    }
+  }
+}
+
+// The show has used a smaller share of its budget than the other has.
+spec fn has_had_less(plan: Plan, show: Str, other: Str) -> Bool {
+  plan.bill(:budget(show)) * max(plan.night.available(:budget(other)), 1)
+    < plan.bill(:budget(other)) * max(plan.night.available(:budget(show)), 1)
+}
+
 spec fn is_more_urgent(shot: Shot, other: Shot) -> Bool {
   shot.due < other.due or (shot.due == other.due and shot.is_final and not other.is_final)
 }
@@ -331,6 +391,12 @@ spec fn are_by_urgency(requests: [Request]) -> Bool {
 spec fn are_from(queues: [ShowQueue], requests: [Request]) -> Bool {
   every queue in queues {
     every request in queue.requests { lists(requests, request.name) }
+  }
+}
+
+spec fn are_by_show(queues: [ShowQueue]) -> Bool {
+  every queue in queues {
+    every request in queue.requests { request.shot.show == queue.show }
   }
 }
 

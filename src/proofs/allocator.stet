@@ -48,3 +48,43 @@ proof fn ahead_is_in_earlier_group<K: Equal + Exact>(
     }
   }
 }
+
+// If a sorted list is cut into days, no day comes up twice.
+proof fn day_is_in_one_group(requests: [Request]) {
+  require are_by_urgency(requests)
+  decreases requests.size
+
+  spec days = requests.chunks_by(request => request.shot.due)
+  claim every day in days {
+    every request in day {
+      every other in requests {
+        if other.shot.due == request.shot.due { lists(day, other.name) }
+      }
+    }
+  }
+
+  if requests.size > 0 {
+    size = days[0].size
+    rest = requests[size..]
+    day_is_in_one_group(rest)
+    prove identical(days, [requests[..size]] + rest.chunks_by(request => request.shot.due))
+    prove every i in 0..size { requests[i].shot.due == requests[0].shot.due }
+    prove size == requests.size or requests[0].shot.due < requests[size].shot.due
+    prove every i in size..requests.size { requests[0].shot.due < requests[i].shot.due }
+    prove every j in 1..days.size {
+      identical(days[j], rest.chunks_by(request => request.shot.due)[j - 1])
+    }
+
+    prove every j in 1..days.size {
+      every request in days[j] { requests[0].shot.due < request.shot.due }
+    }
+
+    prove every at in 0..requests.size {
+      if at < size {
+        lists(days[0], requests[at].name)
+      } else {
+        identical(requests[at], rest[at - size])
+      }
+    }
+  }
+}
