@@ -15,6 +15,7 @@ data ShowQueue { show: Str, requests: Deque<Request> }
 pub fn allocate(night: Night) -> Plan {
   claim succeeds == is_valid(night)
   claim never panics
+  claim terminates
   claim if succeeds { identical(result.night, night) }
 
   // Nobody is upgraded while there's any way to give something to a shot that has nothing.
@@ -99,6 +100,7 @@ fn grant_smallest_versions(edit plan: Plan, requests: [Request]) {
 
       var queues = queues_by_show(equally_urgent)
       while next_turn(plan, queues) is some(at) {
+        decreases waiting_count(queues)
         invariant are_from(queues, equally_urgent)
         invariant every group in groups[..done] {
           every request in group { has_had_its_turn(plan, request.name) }
@@ -150,6 +152,7 @@ fn grant_upgrades(edit plan: Plan, requests: [Request]) {
 
     var queues = queues_by_show(same_day)
     while next_turn(plan, queues) is some(at) {
+      decreases (room_to_improve(plan), waiting_count(queues))
       invariant are_from(queues, same_day) and are_by_show(queues)
       invariant every queue in queues { are_shots(plan.night, queue.requests.items()) }
       invariant none_can_be_added(plan)
@@ -196,6 +199,7 @@ fn grant_next_step(edit plan: Plan, name: Str) -> Bool {
     identical(plan, old plan) and plan.is_at_best(name)
   }
 
+  claim if result { room_to_improve(plan) < room_to_improve(old plan) }
   claim every other: Text {
     if (old plan).is_at_best(other) { plan.is_at_best(other) }
   }
@@ -216,6 +220,7 @@ fn grant_next_step(edit plan: Plan, name: Str) -> Bool {
 
     if plan.grant(name, version) {
       proof stays_at_best(before, plan)
+      proof leaves_less_room(before, plan, name)
       return true
     }
   }
@@ -375,6 +380,25 @@ spec fn is_cheapest(plan: Plan, name: Str, version: Version) -> Bool {
     }
   }
 }
+
+// A number that each grant makes smaller, so the upgrades come to an end.
+spec fn room_to_improve(plan: Plan) -> Int {
+  opaque
+
+  claim result >= 0
+
+  plan.night.shots.keys().sum(name => room_above(plan.renders.get(name)))
+}
+
+// No version has as many frames, added to its quality, as a shot with nothing has room for.
+spec fn room_above(granted: Version?) -> Int {
+  claim result >= 0
+
+  2_000_000_000
+    - if granted is some(version) { version.frames.count() + Int(version.quality) } else { 0 }
+}
+
+spec fn waiting_count(queues: [ShowQueue]) -> Int { queues.sum(queue => queue.requests.size) }
 
 spec fn are_shots(night: Night, requests: [Request]) -> Bool {
   every request in requests {

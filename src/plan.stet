@@ -218,6 +218,7 @@ fn Plan.missing_simulations(self, needs: [Text], quality: Quality) -> List<Text>
   }
 
   while pending.pop() is some(name) {
+    decreases (@night.simulations.keys().count(other => not missing.has(other)), pending.size)
     invariant every next in pending { depends_on(@night, needs, next) }
     invariant every found in missing { depends_on(@night, needs, found) }
     invariant every need in needs {

@@ -44,6 +44,7 @@ pub data LimitLine { limit: Limit, used: Int, available: Int }
 
 pub fn Report.new(plan: Plan) -> Report {
   claim never panics
+  claim terminates
 
   // Each shot is listed once, by deadline and then by name, with just what the plan grants it.
   claim lists_shots(result.shots, plan)

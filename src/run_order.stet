@@ -28,6 +28,12 @@ internal fn Night.simulation_order(self) -> graph.SortResult<Text> {
     var path: List<Visit> = [Visit { name: start, needs_done: 0 }]
     is_placed[start] = false
     while path.pop() is some(visit) {
+      decreases (
+        @simulations.keys().count(name => not is_placed.has(name)),
+        path.size,
+        needs_left(self, path),
+      )
+
       invariant are_distinct(order) and follow_their_needs(self, order)
       invariant every name: Text { (is_placed.get(name) == true) == order.has(name) }
       invariant every name: Text {
@@ -71,6 +77,13 @@ internal fn Night.simulation_order(self) -> graph.SortResult<Text> {
   }
 
   :sorted(order)
+}
+
+// How many needs the search has yet to look at, for the simulation that it's in now.
+spec fn needs_left(night: Night, path: [Visit]) -> Int {
+  visit = path.last() else return 0
+  simulation = night.simulations.get(visit.name) else return 0
+  simulation.needs.size - visit.needs_done
 }
 
 pub spec fn has_run_order(night: Night) -> Bool {

@@ -88,3 +88,18 @@ proof fn day_is_in_one_group(requests: [Request]) {
     }
   }
 }
+
+proof fn leaves_less_room(plan: Plan, later: Plan, name: Str) {
+  require later.gives_more(name, plan)
+  claim room_to_improve(later) < room_to_improve(plan)
+
+  names = plan.night.shots.keys()
+  at = names.find_where(shot => shot == name) else 0
+  sum_without(names, at, shot => room_above(later.renders.get(shot)))
+  sum_without(names, at, shot => room_above(plan.renders.get(shot)))
+  sum_le(
+    names.without(at),
+    shot => room_above(later.renders.get(shot)),
+    shot => room_above(plan.renders.get(shot)),
+  )
+}
