@@ -35,8 +35,22 @@ test "a mistake in the night is named, and nothing is planned" with scenarios {
       == refusal(`"shots.harbor_020.minutes_per_frame.draft": must be 0 to 1000000000`)
     expect run_command("", input: demo.replace(`["foam"]`, `["fog"]`))
       == refusal("shot harbor_020: it needs fog, which isn't in simulations")
+    expect run_command("", input: demo.replace("1001-1096x4", "1001-1097x4")) == refusal(
+      "shot harbor_020: it accepts 1001-1097x4 at draft quality, which goes beyond what it wants"
+    )
     expect run_command("", input: demo.replace("meadow_120", "meadow_110"))
       == refusal(`"shots.meadow_110": appears twice`)
+  })
+}
+
+test "a license can have ten million hours, and is never rounded up" with scenarios {
+  with_tool(() => {
+    most = run_command("", input: demo.replace("7.5", "10000000")).stdout
+    expect printed_rows(most, "LIMIT").has("houdini license 480 600000000")
+    expect run_command("", input: demo.replace("7.5", "10000000.01"))
+      == refusal(`"license_hours.houdini": must be 0 to 10000000`)
+    expect run_command("", input: demo.replace("7.5", "7.499"))
+      == refusal(`"license_hours.houdini": must have at most 2 digits after the point`)
   })
 }
 
@@ -78,6 +92,19 @@ fn printed_rows(output: Str, heading: Str) -> List<Text> {
   section.lines()[1..].map(line => line.words().list().join(" "))
 }
 
+fn summary(night: Night, renders: model.Renders) -> Text {
+  total = night.shots.size
+  whole = renders.count((name, got) => got == night.shots[name].wants)
+  counts = "{whole} as wanted, {renders.size - whole} reduced, {total - renders.size} left out"
+  warning = match night.shots.count((name, shot) => shot.is_final and not renders.has(name)) {
+    0 => ""
+    1 => "\nWarning: 1 final delivery is left out."
+    missed => "\nWarning: {missed} final deliveries are left out."
+  }
+
+  "{total} {if total == 1 { "shot" } else { "shots" }}: {counts}.{warning}"
+}
+
 fn shot_row(night: Night, renders: model.Renders, name: Str) -> Text {
   shot = night.shots[name]
   start = "{name} {shot.artist} {shot.due}"
@@ -108,6 +135,8 @@ test "the printed tables say what the plain model does" {
     night = random_night(seed)
     output = planned(json.encode(night), false)
     renders = model.allocate(night)
+    expect output.cut_text("\n\n").0 == summary(night, renders)
+
     names = night.shots.keys().sorted_by(name => (night.shots[name].due, copy name))
     expect printed_rows(output, "SHOT") == names.map(name => shot_row(night, renders, name))
 
