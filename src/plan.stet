@@ -340,6 +340,7 @@ pub spec fn Plan.bill(self, limit: Limit) -> Int {
 
 // The shot offers this version, and has nothing yet or has a worse one.
 pub spec fn Plan.is_step_up(self, name: Str, version: Version) -> Bool {
+  opaque
   @night.shots.get(name) is some(shot)
     and offers(shot, version)
     and if @renders.get(name) is some(had) { is_better(version, had) } else { true }
