@@ -126,10 +126,6 @@ pub proof fn cycle_rules_out_order(night: Night, cycle: [Text]) {
   require is_cycle(night, cycle)
   claim not has_run_order(night)
 
-  prove every name in cycle {
-    any need in cycle { needs_directly(night, name, need) }
-  }
-
   prove every order: List<Text> { not is_run_order(night, order) } by {
     if is_run_order(night, order) {
       prove every size in 0..=order.size {

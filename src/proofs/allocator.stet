@@ -33,19 +33,6 @@ proof fn ahead_is_in_earlier_group<K: Equal + Exact>(
     rest = requests[size..]
     ahead_is_in_earlier_group(rest, key, is_ahead)
     prove identical(groups, [requests[..size]] + rest.chunks_by(key))
-    prove every i in 0..size { key(requests[i]) == key(requests[0]) }
-    prove every i in 0..size {
-      every j in 0..requests.size { not is_ahead(requests[j], requests[i]) }
-    }
-
-    prove every j in 1..groups.size { identical(groups[j], rest.chunks_by(key)[j - 1]) }
-    prove every at in 0..requests.size {
-      if at < size {
-        lists(groups[0], requests[at].name)
-      } else {
-        identical(requests[at], rest[at - size])
-      }
-    }
   }
 }
 
