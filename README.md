@@ -35,7 +35,7 @@ meadow budget    1560       2000
 
 `1001-1199x2` is every second frame from 1001 to 1199. The command exits with 0 when it has a plan,
 even one that leaves shots out, with 1 for a mistake in the night, with 2 for a wrong option or a
-file that it can't read, and with 3 if output was lost.
+file that it can't read, with 3 if output was lost, and with 141 if its reader went away.
 
 ## Describing a night
 [demo/night.json](demo/night.json) uses every field. Those marked ? may be left out, and an unknown
@@ -72,7 +72,8 @@ A quality with no estimate takes that of the next finer one.
    difference is charged. An upgrade never has fewer frames or a rougher quality.
 
 Among shots that are otherwise equal, the turn goes to the show that has used the smallest share of
-its budget. A show's own shots take turns, smallest first.
+its budget. A show's own shots take turns, starting with the one that would be smallest on an empty
+night, where it would need all of its simulations run.
 
 ## As a library
 In your own Stet project, run `stet add DIR studio/render_shares`, where DIR is this folder. You can
@@ -113,11 +114,15 @@ Proved, of `allocate`:
   rises, a review accepts something beyond what it wants, or simulations need each other.
 - No shot is upgraded while there's any way to add a shot that has nothing. Each grant, including a
   shot's first, is the step that adds the fewest machine minutes, of those that fit.
+- No shot gets its first version while there's any way to add one that's due sooner. Nor does a
+  review while there's any way to add a final delivery that's due the same day.
+- No shot is upgraded while there's any way to upgrade one that's due sooner, or one that's due the
+  same day in a show that has used a smaller share of its budget.
 - At the end, no plan that keeps the rules above could give a shot something, or something better,
   unless it took frames or quality from another shot.
-- It never panics, so no sum of minutes overflows.
+- It always ends, and never panics, so no sum of minutes overflows.
 
-Proved, of `Report(plan)`, which never panics either:
+Proved, of `Report(plan)`, which also ends and never panics:
 - Each shot is listed once, by deadline and then by name, with its artist, the version that was
   granted, its minutes and its outcome.
 - Each shot that lacks what it wants is given its cheapest next step. Every limit which that step
@@ -126,15 +131,19 @@ Proved, of `Report(plan)`, which never panics either:
   and its show. No other is listed.
 - Each limit is listed once, with the minutes that are used and available.
 
-The proofs start at a `Night` and stop at a `Report`. They don't show that a call ends, or that it
-has enough memory. Nor do they say that a plan has the most shots possible, which it may not.
+The proofs start at a `Night` and stop at a `Report`. They don't show how long a call takes, or that
+it has enough memory. Nor do they say that a plan has the most shots possible, which it may not.
 
 Only tested:
-- **Whose turn it is:** the order by deadline, final delivery, artist and show share, and the choice
-  between versions that cost the same. This is compared with a plain model on random nights.
+- **The rest of whose turn it is:** the order of first versions by artist and show share, the order
+  of a show's own shots, and the choice between versions that cost the same. This is compared with a
+  plain model on random nights.
 - **Reading and printing:** the JSON, the notation for frames, and the tables. On random nights, the
   printed tables are compared with the model's figures, and the JSON with the report.
 - **Refusals and exit codes:** which mistake a refusal names, and the refusal of a repeated name, an
   unknown field or a number that's out of range.
 - **Size:** a script audits the built program's plan for 100,000 shots, which it makes in under 4
-  seconds.
+  seconds. Time also grows with the shots times the shows, with the shots times the simulations that
+  each depends on, and with the square of one shot's versions. The script tries a thousand shows, a
+  chain of a thousand simulations and 5,000 versions, which take about a second each.
+- **Use as a library:** a script adds it to a new project, and runs the example above.

@@ -47,8 +47,8 @@ pub fn allocate(night: Night) -> Plan {
 }
 
 // The earliest deadline comes first, and on one day, the final deliveries. After that small
-// requests go before large ones, so that more of them fit. Names settle ties, so the input's order
-// doesn't.
+// requests go before large ones, so that more of them fit. Each is sized on an empty night, with
+// all of its simulations. Names settle ties, so the input's order doesn't.
 fn requests_by_urgency(night: Night, empty: Plan) -> List<Request> {
   from night
   proved require identical(empty.night, night)
