@@ -120,7 +120,8 @@ pub fn Plan.steps_up(self, name: Str) -> List<Version> {
 
 // Only the difference from what's already granted is charged.
 internal fn Plan.quote(self, name: Str, version: Version) -> Quote {
-  proved require @night.shots.get(name) is some(shot) and offers(shot, version)
+  require @night.shots.has(name)
+  proved require offers(@night.shots[name], version)
   claim never panics
   claim @night.shots.get(name) is some(shot)
     and completes(@night, @runs, result.simulations, shot.needs, version.quality)
