@@ -364,6 +364,7 @@ spec fn has_least_share(plan: Plan, name: Str) -> Bool {
 
 // The show has used a smaller share of its budget than the other has.
 spec fn has_had_less(plan: Plan, show: Str, other: Str) -> Bool {
+  opaque
   plan.bill(:budget(show)) * max(plan.night.available(:budget(other)), 1)
     < plan.bill(:budget(other)) * max(plan.night.available(:budget(show)), 1)
 }
