@@ -1,7 +1,7 @@
 import random
 import time
 import ./model
-import ./random_nights { random_night }
+import ./random_nights { both_nights, random_night, resumed_night }
 import ./night { Estimates, Hours, Simulation }
 import ./samples { january, night_of, shot, simulation, version }
 
@@ -117,11 +117,12 @@ test "an upgrade has to pay for a finer simulation" {
 
 test "matches the plain model" {
   for seed in 0..1000 {
-    night = random_night(seed)
-    plan = allocate(night)
-    expect (seed, plan.renders) == (seed, model.allocate(night))
-    expect plan.runs == model.runs_for(night, plan.renders)
-    expect model.bill(night, plan.renders).all((limit, minutes) => plan.used(limit) == minutes)
+    for night in both_nights(seed) {
+      plan = allocate(night)
+      expect (seed, plan.renders) == (seed, model.allocate(night))
+      expect plan.runs == model.runs_for(night, plan.renders)
+      expect model.bill(night, plan.renders).all((limit, minutes) => plan.used(limit) == minutes)
+    }
   }
 }
 
@@ -140,7 +141,7 @@ test "the random nights often leave shots out, cut them down and upgrade them" {
 }
 
 test "no upgrade takes minutes that would have given a shot something" (seed: Int) {
-  night = random_night(seed)
+  night = each(random_night(seed), resumed_night(seed))
   renders = allocate(night).renders
   before_upgrades = model.smallest_versions(night)
   for name, _ in night.shots {
@@ -149,14 +150,14 @@ test "no upgrade takes minutes that would have given a shot something" (seed: In
 }
 
 test "nothing more would fit in the finished plan" (seed: Int) {
-  night = random_night(seed)
+  night = each(random_night(seed), resumed_night(seed))
   renders = allocate(night).renders
   expect model.fits(night, renders)
   for name, _ in night.shots { expect model.affordable_step(night, renders, name) is none }
 }
 
 test "nobody is cut down on a night that has exactly enough for everyone" (seed: Int) {
-  var night = random_night(seed)
+  var night = each(random_night(seed), resumed_night(seed))
   wanted = Map.of_pairs(night.shots.map((name, request) => (copy name, request.wants)))
   for limit, minutes in model.bill(night, wanted) {
     match limit {
@@ -174,7 +175,7 @@ fn backward<V: Copy>(map: Map<Text, V>) -> Map<Text, V> {
 }
 
 test "the order of the input doesn't matter" (seed: Int) {
-  night = random_night(seed)
+  night = each(random_night(seed), resumed_night(seed))
   var rng = random.new(seed), entries = night.shots.entry_list()
   rng.shuffle(edit entries)
   for edit entry in entries { rng.shuffle(edit entry.value.accepts) }

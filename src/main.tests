@@ -2,7 +2,7 @@
 import server/scenarios { CommandResult, run_command, start_command }
 import ./model
 import ./night { Limit }
-import ./random_nights { random_night }
+import ./random_nights { random_night, resumed_night }
 
 const demo: Str = embed "../demo/night.json"
 const demo_plan: Str = embed "../demo/plan.txt"
@@ -131,8 +131,9 @@ fn expect_held_back(row: Str, night: Night, renders: model.Renders, name: Str) {
 
 // The proofs stop at a Night and a Report. This goes from the text that's read to what's printed.
 test "the printed tables say what the plain model does" {
+  is_resumed = each(false, true)
   for seed in 0..300 {
-    night = random_night(seed)
+    night = if is_resumed { resumed_night(seed) } else { random_night(seed) }
     output = planned(json.encode(night), false)
     renders = model.allocate(night)
     expect output.cut_text("\n\n").0 == summary(night, renders)
@@ -154,7 +155,7 @@ test "the printed tables say what the plain model does" {
     expect printed_runs.sorted() == runs.sorted()
     order = printed_runs.map(row => copy row.cut(' ').0)
     for at, name in order {
-      expect night.simulations[name].needs.all(need => order[..at].has(need))
+      expect night.simulations[name].needs.all(need => order[..at].has(need) or not order.has(need))
     }
 
     expect printed_rows(output, "LIMIT") == model.bill(night, renders).map((limit, minutes) => {
@@ -164,6 +165,6 @@ test "the printed tables say what the plain model does" {
 }
 
 test "the printed JSON reads back as the report" (seed: Int) {
-  night = random_night(seed)
+  night = each(random_night(seed), resumed_night(seed))
   expect json.decode_strict<Report>(planned(json.encode(night), true)) == Report(allocate(night))
 }

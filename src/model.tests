@@ -16,13 +16,25 @@ fn reaches(night: Night, needs: [Text], goal: Str) -> Bool {
   needs.any(name => name == goal or reaches(night, night.simulations[name].needs, goal))
 }
 
-// Each simulation runs once, at the finest quality of the shots that depend on it.
+// Work at this quality is stale unless all that it needs is done, isn't stale, and is as fine.
+pub fn is_stale(night: Night, needs: [Text], quality: Quality) -> Bool {
+  not needs.all(name => serves(night, name, quality))
+}
+
+fn serves(night: Night, name: Str, quality: Quality) -> Bool {
+  simulation = night.simulations[name]
+  done = simulation.done else return false
+  level(done) >= level(quality) and not is_stale(night, simulation.needs, done)
+}
+
+// Each simulation runs once, at the finest quality of the shots that depend on it, unless its saved
+// result serves them.
 pub fn runs_for(night: Night, renders: Renders) -> Map<Text, Quality> {
   var runs = Map<Text, Quality>()
   for simulation, _ in night.simulations {
     users = renders.filter((name, _) => reaches(night, night.shots[name].needs, simulation))
     if users.values().max_by(version => level(version.quality)) is some(finest) {
-      runs[simulation] = finest.quality
+      if not serves(night, simulation, finest.quality) { runs[simulation] = finest.quality }
     }
   }
 

@@ -34,6 +34,7 @@ pub data Simulation {
   minutes: Estimates,
   licenses: Set<Text> = Set(),  // each is held for as long as the work runs
   needs: List<Text> = [],       // the simulations that have to run first
+  done: Quality? = none,        // the quality of its saved result
 }
 
 pub data Shot {

@@ -2,6 +2,7 @@
 // that are claimed here hold whatever order the shots are served in.
 part proofs/plan
 
+import ./finished { Depth, Finished, has_result, is_saved }
 import ./frames { part_has_fewer }
 import ./night {
   Limit, Night, Quality, Shot, Simulation, Version, are_distinct, estimate, is_as_good, is_better,
@@ -13,9 +14,11 @@ pub type Plan {
   pub readonly night: Night,
   pub readonly renders: Map<Text, Version>,  // by the shot's name
   pub readonly runs: Map<Text, Quality>,     // by the simulation's name
+  finished: Finished,
   charged: Charges,
 }
   claim is_valid(@night)
+  claim @finished.describes(@night)
 
   // The minutes used are those of each granted shot and each simulation, counted once.
   claim every limit: Limit {
@@ -32,16 +35,21 @@ pub type Plan {
       and (version == shot.wants or (not shot.is_final and shot.accepts.has(version)))
   }
 
-  // Every shot and every simulation has all that it needs, at its own quality or a finer one.
+  // Every shot and every simulation has all that it needs, at its own quality or a finer one. Each
+  // is either run tonight, or done and not stale.
   claim every name, version in @renders {
-    @night.shots.get(name) is some(shot) and are_run(@runs, shot.needs, version.quality)
+    @night.shots.get(name) is some(shot) and are_covered(@night, @runs, shot.needs, version.quality)
   }
   claim every name, quality in @runs {
-    @night.simulations.get(name) is some(simulation) and are_run(@runs, simulation.needs, quality)
+    @night.simulations.get(name) is some(simulation)
+      and are_covered(@night, @runs, simulation.needs, quality)
   }
 
   // A simulation is only run if a granted shot depends on it, and no finer than such a shot is.
   claim every name, quality in @runs { is_called_for(@night, @renders, name, quality) }
+
+  // Nor is it run if its saved result would do.
+  claim every name, quality in @runs { not is_saved(@night, name, quality) }
 
 // Minutes for each limit. One that isn't listed has 0.
 type Charges = Map<Limit, Int>
@@ -66,7 +74,8 @@ pub fn Plan.new(take night: Night) -> Plan fails InvalidNight {
   }
 
   validate(night)
-  Plan { night, renders: Map(), runs: Map(), charged: Map() }
+  finished = Finished(night)
+  Plan { night, renders: Map(), runs: Map(), finished, charged: Map() }
 }
 
 pub fn Plan.used(self, limit: Limit) -> Int {
@@ -206,8 +215,8 @@ internal fn Plan.shortages(self, quote: Quote) -> List<Shortage> {
   shortages
 }
 
-// Follows `needs` all the way down, and lists each simulation that isn't yet run at this quality
-// once. It stops at one that is, since all that it needs is then run at that quality too.
+// Follows `needs` all the way down, and lists each simulation that isn't yet run or saved at
+// this quality once. It stops at one that is, since all that it needs then is too.
 fn Plan.missing_simulations(self, needs: [Text], quality: Quality) -> List<Text> {
   claim completes(@night, @runs, result, needs, quality)
   claim result.size <= 1 << 32
@@ -223,18 +232,19 @@ fn Plan.missing_simulations(self, needs: [Text], quality: Quality) -> List<Text>
     invariant every next in pending { depends_on(@night, needs, next) }
     invariant every found in missing { depends_on(@night, needs, found) }
     invariant every need in needs {
-      covers(@runs, need, quality) or missing.has(need) or pending.has(need)
+      covers(@night, @runs, need, quality) or missing.has(need) or pending.has(need)
     }
 
     invariant every found in missing {
-      not covers(@runs, found, quality)
+      not covers(@night, @runs, found, quality)
         and @night.simulations.get(found) is some(simulation)
         and every need in simulation.needs {
-          covers(@runs, need, quality) or missing.has(need) or pending.has(need)
+          covers(@night, @runs, need, quality) or missing.has(need) or pending.has(need)
         }
     }
 
-    if is_run(@runs, name, quality) or missing.has(name) { continue }
+    if has_result(@runs, name, quality) or missing.has(name) { continue }
+    if has_result(@finished.results, name, quality) { continue }
     pending.extend(simulation_named(@night, name).needs)
     missing.add(name)
     proof depends_on_their_needs(@night, needs, name)
@@ -270,10 +280,6 @@ fn run_all(edit runs: Map<Text, Quality>, names: [Text], quality: Quality) {
 
     runs[name] = quality
   }
-}
-
-fn is_run(runs: Map<Text, Quality>, name: Str, at_least: Quality) -> Bool {
-  runs.get(name) is some(quality) and quality.rank >= at_least.rank
 }
 
 fn charge(edit charges: Charges, show: Str, licenses: Set<Text>, minutes: Int) {
@@ -402,7 +408,7 @@ spec fn raise_bill(
   name: Str,
   limit: Limit,
 ) -> Int {
-  if covers(runs, name, quality) or not depends_on(night, needs, name) { return 0 }
+  if covers(night, runs, name, quality) or not depends_on(night, needs, name) { return 0 }
   run_bill(night, name, quality, limit) - run_bill(night, name, runs.get(name), limit)
 }
 
@@ -418,9 +424,6 @@ spec fn is_called_for(
       and depends_on(night, shot.needs, simulation)
   }
 }
-
-// A count with no limit, since `any levels: Int` would stop at 64 bits.
-spec data Depth { levels: Int }
 
 // The simulation is one of `needs`, or is needed by one of them, however indirectly.
 spec fn depends_on(night: Night, needs: [Text], name: Str) -> Bool {
@@ -467,12 +470,17 @@ spec fn draws_on(limit: Limit, show: Str, licenses: Set<Text>) -> Bool {
   }
 }
 
-spec fn are_run(runs: Map<Text, Quality>, needs: [Text], quality: Quality) -> Bool {
-  every need in needs { covers(runs, need, quality) }
+spec fn are_covered(
+  night: Night,
+  runs: Map<Text, Quality>,
+  needs: [Text],
+  quality: Quality,
+) -> Bool {
+  every need in needs { covers(night, runs, need, quality) }
 }
 
-spec fn covers(runs: Map<Text, Quality>, name: Str, needed: Quality) -> Bool {
-  runs.get(name) is some(quality) and Int(quality) >= Int(needed)
+spec fn covers(night: Night, runs: Map<Text, Quality>, name: Str, needed: Quality) -> Bool {
+  is_saved(night, name, needed) or (runs.get(name) is some(quality) and Int(quality) >= Int(needed))
 }
 
 spec fn fits_an_int(number: Int) -> Bool { Int.min_value() <= number <= Int.max_value() }
@@ -492,8 +500,8 @@ spec fn rerun_bill(
   )
 }
 
-// Whether `missing` lists, once each, simulations that aren't yet run at this quality, and leaves
-// out none that `needs` or they themselves depend on.
+// Whether `missing` lists, once each, simulations that aren't yet run or saved at this quality,
+// and leaves out none that `needs` or they themselves depend on.
 spec fn completes(
   night: Night,
   runs: Map<Text, Quality>,
@@ -502,10 +510,12 @@ spec fn completes(
   quality: Quality,
 ) -> Bool {
   are_distinct(missing)
-    and (every need in needs { covers(runs, need, quality) or missing.has(need) })
+    and (every need in needs { covers(night, runs, need, quality) or missing.has(need) })
     and every name in missing {
-      not covers(runs, name, quality)
+      not covers(night, runs, name, quality)
         and night.simulations.get(name) is some(simulation)
-        and every need in simulation.needs { covers(runs, need, quality) or missing.has(need) }
+        and every need in simulation.needs {
+          covers(night, runs, need, quality) or missing.has(need)
+        }
     }
 }

@@ -65,6 +65,26 @@ test "a simulation that's reached by two routes is granted, and charged once" {
   expect not short.grant("a", rough()) and short.runs.is_empty()
 }
 
+test "a done simulation serves its quality or rougher, and a finer run is charged in full" {
+  sea = Simulation { ..simulation(), done: :preview }
+  var plan = Plan(night_of(500, [("a", needing(["sea"]))], [("sea", sea)]))
+  expect plan.grant("a", rough()) and plan.runs.is_empty() and plan.used(:machine) == 10
+  expect plan.grant("a", whole()) and plan.runs.get("sea") == :full
+  expect plan.used(:machine) == 100 + 50
+}
+
+test "a result is stale if what it's built on is missing, rougher or stale, even if that runs" {
+  simulations: List<(Text, Simulation)> = [
+    ("spray", Simulation { ..simulation(), needs: ["foam"], done: :draft }),
+    ("foam", Simulation { ..simulation(), needs: ["sea"], done: :full }),
+    ("sea", Simulation { ..simulation(), done: each(none, Quality.preview) }),
+  ]
+  var plan = Plan(night_of(500, [("a", needing(["spray"]))], simulations))
+  expect plan.grant("a", rough())
+  expect plan.runs.get("spray") == :draft and plan.runs.get("foam") == :draft
+  expect plan.runs.has("sea") == (simulations[2].1.done is none)
+}
+
 test "the largest estimate times the most frames doesn't overflow" {
   request = Shot {
     ..shot(),

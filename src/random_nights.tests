@@ -38,6 +38,18 @@ pub fn random_night(seed: Int) -> Night {
   }
 }
 
+// The same night, with some of its work done, and some of that stale.
+pub fn resumed_night(seed: Int) -> Night {
+  var night = random_night(seed), rng = random.new(~seed)
+  for _, edit simulation in night.simulations {
+    if rng.chance(0.75) { simulation.done = one_of(edit rng, Quality.all) }
+  }
+
+  night
+}
+
+pub fn both_nights(seed: Int) -> List<Night> { [random_night(seed), resumed_night(seed)] }
+
 fn random_shot(edit rng: Rng, simulations: [Text]) -> Shot {
   first = one_of(edit rng, [0, 1, 1001])
   step = one_of(edit rng, [1, 1, 2, 3])

@@ -3,10 +3,7 @@ import json { Json }
 import time
 import unicode
 import ./allocator { steps_by_cost }
-import ./night {
-  Limit, Quality, Version, are_distinct, cycle_rules_out_order, estimate, follow_their_needs,
-  has_limit, may_run_next,
-}
+import ./night { Limit, Quality, Version, are_distinct, cycle_rules_out_order, estimate, has_limit }
 import ./plan {
   Plan, Shortage, render_minutes, run_minutes, shot_named, simulation_named, wanted_is_best,
 }
@@ -53,7 +50,8 @@ pub fn Report.new(plan: Plan) -> Report {
   // it.
   claim every line in result.shots { explains(line.next_step, plan, line.name) }
 
-  // Each granted simulation is listed once, after those that it needs, and no other is listed.
+  // Each simulation that runs is listed once, after those that it needs and that run too. No other
+  // is listed.
   claim lists_runs(result.simulations, plan)
 
   // Each of the night's limits is listed once, with the minutes that are used and available.
@@ -127,15 +125,15 @@ fn simulation_lines(plan: Plan) -> List<SimulationLine> {
   var lines = List<SimulationLine>()
   for at, name in order {
     invariant every line in lines { describes_run(line, plan) }
-    invariant are_distinct(names_of(lines)) and follow_their_needs(plan.night, names_of(lines))
+    invariant are_distinct(names_of(lines)) and follow_their_runs(plan, names_of(lines))
     invariant every other: Text {
       names_of(lines).has(other) == (plan.runs.has(other) and order[..at].has(other))
     }
 
     quality = plan.runs.get(name) else continue
     simulation = simulation_named(plan.night, name)
-    prove every need in simulation.needs { order[..at].has(need) and plan.runs.has(need) }
-    proof may_run_next(plan.night, names_of(lines), name)
+    prove every need in simulation.needs { order[..at].has(need) }
+    proof may_run_next(plan, names_of(lines), name)
     lines.push(SimulationLine {
       name,
       quality,
@@ -282,9 +280,24 @@ spec fn lacking(plan: Plan, name: Str, version: Version, limit: Limit) -> Int {
 
 spec fn lists_runs(lines: [SimulationLine], plan: Plan) -> Bool {
   are_distinct(names_of(lines))
-    and follow_their_needs(plan.night, names_of(lines))
+    and follow_their_runs(plan, names_of(lines))
     and (every name: Text { names_of(lines).has(name) == plan.runs.has(name) })
     and every line in lines { describes_run(line, plan) }
+}
+
+// A need that isn't run tonight is met by its saved result, as every Plan claims.
+spec fn follow_their_runs(plan: Plan, names: [Text]) -> Bool {
+  every at, name in names {
+    plan.night.simulations.get(name) is some(simulation)
+      and every need in simulation.needs { names[..at].has(need) or not plan.runs.has(need) }
+  }
+}
+
+proof fn may_run_next(plan: Plan, names: [Text], next: Text) {
+  require follow_their_runs(plan, names)
+  require plan.night.simulations.get(next) is some(simulation)
+    and every need in simulation.needs { names.has(need) or not plan.runs.has(need) }
+  claim follow_their_runs(plan, names + [next])
 }
 
 spec fn names_of(lines: [SimulationLine]) -> [Text] { lines.map(line => line.name) }

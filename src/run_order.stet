@@ -134,10 +134,3 @@ pub proof fn cycle_rules_out_order(night: Night, cycle: [Text]) {
     }
   }
 }
-
-pub proof fn may_run_next(night: Night, names: [Text], next: Text) {
-  require follow_their_needs(night, names)
-  require night.simulations.get(next) is some(simulation)
-    and every need in simulation.needs { names.has(need) }
-  claim follow_their_needs(night, names + [next])
-}

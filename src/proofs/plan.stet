@@ -28,12 +28,14 @@ proof fn depends_on_their_needs(night: Night, needs: [Text], user: Str) {
 proof fn reaches_all(plan: Plan, missing: [Text], needs: [Text], quality: Quality) {
   require completes(plan.night, plan.runs, missing, needs, quality)
   claim every name: Text {
-    if depends_on(plan.night, needs, name) { covers(plan.runs, name, quality) or missing.has(name) }
+    if depends_on(plan.night, needs, name) {
+      covers(plan.night, plan.runs, name, quality) or missing.has(name)
+    }
   }
 
   prove every name: Text, depth: Depth {
     if is_needed_at(plan.night, needs, name, depth.levels) {
-      covers(plan.runs, name, quality) or missing.has(name)
+      covers(plan.night, plan.runs, name, quality) or missing.has(name)
     }
   } by {
     reaches_level(plan, missing, needs, quality, depth.levels)
@@ -45,7 +47,7 @@ proof fn reaches_level(plan: Plan, missing: [Text], needs: [Text], quality: Qual
   decreases levels
   claim every name: Text {
     if is_needed_at(plan.night, needs, name, levels) {
-      covers(plan.runs, name, quality) or missing.has(name)
+      covers(plan.night, plan.runs, name, quality) or missing.has(name)
     }
   }
 
@@ -159,11 +161,13 @@ proof fn runs_cost_at_least(plan: Plan, other: Plan, name: Str, limit: Limit) {
 // A plan that includes another's shots has to include its simulations too, as they're all needed.
 proof fn runs_are_included(plan: Plan, other: Plan, simulation: Str) {
   require other.includes(plan)
-  claim if plan.runs.get(simulation) is some(quality) { covers(other.runs, simulation, quality) }
+  claim if plan.runs.get(simulation) is some(quality) {
+    covers(other.night, other.runs, simulation, quality)
+  }
 
   prove every name, version in plan.renders {
     if depends_on(plan.night, plan.night.shots[name].needs, simulation) {
-      covers(other.runs, simulation, version.quality)
+      covers(other.night, other.runs, simulation, version.quality)
     }
   } by {
     reaches_all(other, [], plan.night.shots[name].needs, version.quality)
