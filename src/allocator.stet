@@ -47,8 +47,8 @@ pub fn allocate(night: Night) -> Plan {
 }
 
 // The earliest deadline comes first, and on one day, the final deliveries. After that small
-// requests go before large ones, so that more of them fit. Each is sized on an empty night, with
-// all of its simulations. Names settle ties, so the input's order doesn't.
+// requests go before large ones, so that more of them fit. Each is sized on an empty plan, with
+// all of its work that isn't done. Names settle ties, so the input's order doesn't.
 fn requests_by_urgency(night: Night, empty: Plan) -> List<Request> {
   from night
   proved require identical(empty.night, night)
@@ -71,6 +71,7 @@ fn requests_by_urgency(night: Night, empty: Plan) -> List<Request> {
 }
 
 // Among equally urgent requests, artists who have nothing yet go before those who have something.
+// A version that's all done already doesn't count.
 fn grant_smallest_versions(edit plan: Plan, requests: [Request]) {
   proved require are_shots(plan.night, requests), are_by_urgency(requests)
   proved require every name, _ in plan.night.shots { lists(requests, name) }
@@ -120,7 +121,9 @@ fn grant_smallest_versions(edit plan: Plan, requests: [Request]) {
           }
         }
 
-        if grant_next_step(edit plan, request.name) { served_artists.add(request.shot.artist) }
+        if grant_next_step(edit plan, request.name) and plan.has_frames_to_render(request.name) {
+          served_artists.add(request.shot.artist)
+        }
       }
     }
   }

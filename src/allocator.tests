@@ -115,6 +115,32 @@ test "an upgrade has to pay for a finer simulation" {
   expect granted(night_of(150, [("a", request)], [("sea", simulation())])) == "a 1-10 full"
 }
 
+test "a final that's two frames short is only charged for those" {
+  request = Shot { ..final(), done: [version("1-8", :full)] }
+  expect granted(night_of(20, [("a", request)])) == "a 1-10 full"
+  expect granted(night_of(19, [("a", request)])) == ""
+}
+
+test "a better version that's done goes before a smaller one, and leaves its minutes for others" {
+  request = Shot {
+    ..shot(),
+    accepts: [version("1", :draft), version("2-9", :preview)],
+    done: [version("2-9", :preview)],
+  }
+
+  expect granted(night_of(10, [("a", request), ("b", shot())])) == "a 2-9 preview, b 1-9x2 draft"
+}
+
+test "a version with nothing to render doesn't count as its artist having something" {
+  others: List<(Text, Shot)> = [("b", shot()), ("c", Shot { ..shot(), artist: "Bo" })]
+  all_done = Shot { ..shot(), done: [version("1-10", :full)] }
+  expect granted(night_of(10, others + [("a", all_done)])) == "a 1-10 full, b 1-9x2 draft"
+
+  // Frames to render do count, even if they take no minutes.
+  instant = Shot { ..shot(), minutes_per_frame: Estimates { full: 0 } }
+  expect granted(night_of(10, others + [("a", instant)])) == "a 1-10 full, c 1-9x2 draft"
+}
+
 test "matches the plain model" {
   for seed in 0..1000 {
     for night in both_nights(seed) {
@@ -138,6 +164,21 @@ test "the random nights often leave shots out, cut them down and upgrade them" {
   }
 
   expect left_out >= 200 and reduced >= 50 and upgraded >= 200
+}
+
+test "the resumed nights often have versions that are partly done, all done and stale" {
+  var partly = 0, wholly = 0, stale = 0
+  for seed in 0..300 {
+    night = resumed_night(seed)
+    for name, got in allocate(night).renders {
+      request = night.shots[name]
+      left = model.to_render(night, name, got).size
+      if left == 0 { wholly += 1 } else if left < got.frames.count() { partly += 1 }
+      stale += request.done.count(entry => model.is_stale(night, request.needs, entry.quality))
+    }
+  }
+
+  expect partly >= 100 and wholly >= 100 and stale >= 100
 }
 
 test "no upgrade takes minutes that would have given a shot something" (seed: Int) {

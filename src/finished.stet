@@ -1,17 +1,34 @@
 // The work that earlier nights finished, and which of it can still be used.
-import ./night { Night, Quality, cycle_rules_out_order }
+import ./frames { frame_at, is_among, is_within, listing }
+import ./night { Night, Quality, Shot, Version, cycle_rules_out_order, offers }
 import ./validation { is_valid }
 
 // What a night can reuse, worked out once. It has nothing that's stale.
 pub type Finished {
-  pub readonly results: Map<Text, Quality>,  // by the simulation's name
+  pub readonly results: Map<Text, Quality>,   // by the simulation's name
+  frames_left: Map<Text, Map<Version, Int>>,  // for each version of each shot that has `done`
 }
 
 pub fn Finished.new(night: Night) -> Finished {
   proved require is_valid(night)
   claim result.describes(night)
 
-  Finished { results: fresh_results(night) }
+  results = fresh_results(night)
+  var frames_left = Map<Text, Map<Version, Int>>()
+  for name, shot in night.shots {
+    if shot.done.is_empty() { continue }
+    ranks = done_ranks(results, shot)
+    frames_left[name] =
+      Map.of(shot.versions(), version => (version, not_done(shot, ranks, version).size))
+  }
+
+  Finished { results, frames_left }
+}
+
+// How many frames of this version, which the shot offers, aren't done at its quality or finer.
+pub fn Finished.count_to_render(self, name: Str, version: Version) -> Int {
+  counts = @frames_left.get(name) else return version.frames.count()
+  counts.get(version) else panic("each version that a shot offers is counted")
 }
 
 // Each simulation is looked at after those that it needs, so staleness passes up a whole chain.
@@ -26,10 +43,37 @@ fn fresh_results(night: Night) -> Map<Text, Quality> {
   for name in order {
     simulation = night.simulations[name]
     quality = simulation.done else continue
-    if simulation.needs.all(need => has_result(results, need, quality)) { results[name] = quality }
+    if is_fresh(results, simulation.needs, quality) { results[name] = quality }
   }
 
   results
+}
+
+// For each frame that the shot wants, the rank of the finest quality that it's done at, or else 0.
+// An entry can have a billion frames, so only the wanted ones that it spans are looked at.
+fn done_ranks(results: Map<Text, Quality>, shot: Shot) -> List<Int> {
+  wanted = shot.wants.frames
+  var ranks = List.filled(wanted.count(), 0)
+  for entry in shot.done {
+    if not is_fresh(results, shot.needs, entry.quality) { continue }
+    for at in wanted.count_below(entry.frames.first)..wanted.count_below(entry.frames.last + 1) {
+      if entry.frames.has(wanted.first + at * wanted.step) {
+        ranks[at] = max(ranks[at], entry.quality.rank)
+      }
+    }
+  }
+
+  ranks
+}
+
+fn not_done(shot: Shot, ranks: [Int], version: Version) -> List<Int> {
+  version.frames.list()
+    .filter(frame => ranks[shot.wants.frames.count_below(frame)] < version.quality.rank)
+}
+
+// Whether work that has these needs, and was done at this quality, can still be used.
+fn is_fresh(results: Map<Text, Quality>, needs: [Text], quality: Quality) -> Bool {
+  needs.all(need => has_result(results, need, quality))
 }
 
 pub fn has_result(results: Map<Text, Quality>, name: Str, at_least: Quality) -> Bool {
@@ -40,7 +84,34 @@ pub fn has_result(results: Map<Text, Quality>, name: Str, at_least: Quality) -> 
 // the code above, so that one slip can't change both.
 
 pub spec fn Finished.describes(self, night: Night) -> Bool {
-  every name: Text { @results.get(name) == saved(night, name) }
+  (every name: Text { @results.get(name) == saved(night, name) })
+    and every name, shot in night.shots {
+      if @frames_left.get(name) is some(counts) {
+        every version: Version {
+          if offers(shot, version) { counts.get(version) == left_count(night, shot, version) }
+        }
+      } else {
+        shot.done.is_empty()
+      }
+    }
+}
+
+pub spec fn left_count(night: Night, shot: Shot, version: Version) -> Int {
+  left_to_render(night, shot, version).size
+}
+
+// The version's frames that aren't done at its quality or finer.
+pub spec fn left_to_render(night: Night, shot: Shot, version: Version) -> [Int] {
+  listing(version.frames).filter(frame => not is_done(night, shot, frame, version.quality))
+}
+
+// An entry that isn't stale has the frame, at this quality or a finer one.
+pub spec fn is_done(night: Night, shot: Shot, frame: Int, quality: Quality) -> Bool {
+  any entry in shot.done {
+    is_among(frame, entry.frames)
+      and Int(entry.quality) >= Int(quality)
+      and are_saved(night, shot.needs, entry.quality)
+  }
 }
 
 // The quality of the simulation's result, if it has one that isn't stale.

@@ -27,6 +27,16 @@ pub fn Frames.count(self) -> Count {
   (@last - @first) / @step + 1
 }
 
+// How many of these frames are lower than `number`. For one of them, that's its place in the list.
+pub fn Frames.count_below(self, number: Int) -> Int {
+  claim 0 <= result <= @count()
+  claim every at in 0..@count() { (at < result) == (frame_at(self, at) < number) }
+  claim if is_among(number, self) { result < @count() and frame_at(self, result) == number }
+
+  if number <= @first { return 0 }
+  if number > @last { @count() } else { (number - @first - 1) / @step + 1 }
+}
+
 pub fn Frames.has(self, frame: Frame) -> Bool {
   @first <= frame <= @last and (frame - @first) % @step == 0
 }
@@ -41,7 +51,7 @@ pub fn Frames.has_all(self, other: Frames) -> Bool {
 }
 
 pub fn Frames.list(self) -> List<Int> {
-  // These are just the frames that are charged for.
+  claim result == listing(self)
   claim result.size == @count()
   claim every at, frame in result {
     is_among(frame, self) and (at == 0 or result[at - 1] < frame)
@@ -76,7 +86,13 @@ pub spec fn is_within(part: Frames, whole: Frames) -> Bool {
   }
 }
 
-spec fn is_among(frame: Int, frames: Frames) -> Bool {
+pub spec fn listing(frames: Frames) -> [Int] {
+  range_list(0, frames.count()).map(at => frame_at(frames, at))
+}
+
+pub spec fn frame_at(frames: Frames, at: Int) -> Int { frames.first + at * frames.step }
+
+pub spec fn is_among(frame: Int, frames: Frames) -> Bool {
   frames.first <= frame <= frames.last and (frame - frames.first) % frames.step == 0
 }
 

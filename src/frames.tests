@@ -36,3 +36,10 @@ test "has_all agrees with the lists, for every pair of small sets" {
     }
   }
 }
+
+test "count_below agrees with the list" {
+  frames = parsed(each("3", "3-9", "3-9x2", "0-9x4"))
+  for number in -1..12 {
+    expect frames.count_below(number) == frames.list().count(frame => frame < number)
+  }
+}

@@ -110,7 +110,7 @@ fn shot_row(night: Night, renders: model.Renders, name: Str) -> Text {
   start = "{name} {shot.artist} {shot.due}"
   kind = if shot.is_final { "final, " } else { "" }
   got = renders.get(name) else return "{start} - - 0 {kind}left out"
-  minutes = got.frames.list().size * model.estimate(shot.minutes_per_frame, got.quality)
+  minutes = model.render_minutes(night, name, got)
   outcome = if got == shot.wants { "as wanted" } else { "reduced" }
   "{start} {got.frames} {got.quality.name} {minutes} {kind}{outcome}"
 }

@@ -27,6 +27,22 @@ fn serves(night: Night, name: Str, quality: Quality) -> Bool {
   level(done) >= level(quality) and not is_stale(night, simulation.needs, done)
 }
 
+pub fn to_render(night: Night, name: Str, version: Version) -> List<Int> {
+  shot = night.shots[name]
+  usable = shot.done.filter(entry => {
+    level(entry.quality) >= level(version.quality)
+      and not is_stale(night, shot.needs, entry.quality)
+  })
+
+  done = usable.flat_map(entry => entry.frames.list())
+  version.frames.list().filter(frame => not done.has(frame))
+}
+
+pub fn render_minutes(night: Night, name: Str, version: Version) -> Int {
+  to_render(night, name, version).size
+    * estimate(night.shots[name].minutes_per_frame, version.quality)
+}
+
 // Each simulation runs once, at the finest quality of the shots that depend on it, unless its saved
 // result serves them.
 pub fn runs_for(night: Night, renders: Renders) -> Map<Text, Quality> {
@@ -45,8 +61,7 @@ pub fn bill(night: Night, renders: Renders) -> Map<Limit, Int> {
   var work = List<(Text, Set<Text>, Int)>()
   for name, version in renders {
     shot = night.shots[name]
-    minutes = frame_count(version) * estimate(shot.minutes_per_frame, version.quality)
-    work.push((shot.show, shot.licenses, minutes))
+    work.push((shot.show, shot.licenses, render_minutes(night, name, version)))
   }
 
   for name, quality in runs_for(night, renders) {
@@ -132,7 +147,10 @@ pub fn smallest_versions(night: Night) -> Renders {
 
     next = ready.min_by(name => {
       shot = night.shots[name]
-      is_served = renders.any((other, _) => night.shots[other].artist == shot.artist)
+      is_served = renders.any((other, version) => {
+        night.shots[other].artist == shot.artist and not to_render(night, other, version).is_empty()
+      })
+
       turn = (share(night, renders, shot.show), shot.show[..], size_alone(night, name), name[..])
       (shot.due, not shot.is_final, is_served, turn)
     }) else return renders

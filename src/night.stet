@@ -47,6 +47,7 @@ pub data Shot {
   minutes_per_frame: Estimates,
   licenses: Set<Text> = Set(),
   needs: List<Text> = [],
+  done: List<Version> = [],  // what's already rendered, which may overlap or go beyond `wants`
 }
 
 pub data Version { frames: Frames, quality: Quality }
@@ -90,6 +91,9 @@ pub fn Shot.versions(self) -> List<Version> {
 
   if @is_final { [@wants] } else { @accepts + [@wants] }
 }
+
+// Only a shot that wants 10,000 frames or fewer may say what's done.
+pub fn Shot.may_have_done(self) -> Bool { @wants.frames.count() <= 10_000 }
 
 // Every limit of the night: the machines, then the licenses, and then the shows' budgets.
 pub fn Night.limits(self) -> List<Limit> {

@@ -2,7 +2,7 @@
 // that are claimed here hold whatever order the shots are served in.
 part proofs/plan
 
-import ./finished { Depth, Finished, has_result, is_saved }
+import ./finished { Depth, Finished, has_result, is_saved, left_count }
 import ./frames { part_has_fewer }
 import ./night {
   Limit, Night, Quality, Shot, Simulation, Version, are_distinct, estimate, is_as_good, is_better,
@@ -85,6 +85,11 @@ pub fn Plan.used(self, limit: Limit) -> Int {
   @charged.get(limit) else 0
 }
 
+// Whether the shot is granted a version that isn't all done already.
+internal fn Plan.has_frames_to_render(self, name: Str) -> Bool {
+  @renders.get(name) is some(version) and @finished.count_to_render(name, version) > 0
+}
+
 // Gives the shot this version in place of the one that it has, along with the simulations that it
 // needs. Returns false, and changes nothing, if that's no step up for the shot or doesn't fit.
 pub fn Plan.grant(edit self, name: Str, version: Version) -> Bool {
@@ -148,8 +153,8 @@ internal fn Plan.quote(self, name: Str, version: Version) -> Quote {
 
   shot = shot_named(@night, name)
   var charges = Charges()
-  paid = if @renders.get(name) is some(granted) { render_minutes(shot, granted) } else { 0 }
-  charge(edit charges, shot.show, shot.licenses, render_minutes(shot, version) - paid)
+  paid = if @renders.get(name) is some(granted) { @render_minutes(name, shot, granted) } else { 0 }
+  charge(edit charges, shot.show, shot.licenses, @render_minutes(name, shot, version) - paid)
 
   simulations = @missing_simulations(shot.needs, version.quality)
   for at, needed in simulations {
@@ -321,9 +326,10 @@ fn add(edit charges: Charges, limit: Limit, minutes: Int) {
   charges.get_or_insert(limit, 0) += minutes
 }
 
-pub fn render_minutes(shot: Shot, version: Version) -> Int {
+// Only the frames that aren't done are charged.
+internal fn Plan.render_minutes(self, name: Str, shot: Shot, version: Version) -> Int {
   per_frame = shot.minutes_per_frame.at(version.quality) else panic("a valid shot has an estimate")
-  version.frames.count() * per_frame
+  @finished.count_to_render(name, version) * per_frame
 }
 
 pub fn run_minutes(simulation: Simulation, quality: Quality) -> Int {
@@ -452,7 +458,7 @@ spec fn render_bill(night: Night, name: Str, granted: Version?, limit: Limit) ->
   shot = night.shots.get(name) else return 0
   version = granted else return 0
   if not draws_on(limit, shot.show, shot.licenses) { return 0 }
-  version.frames.count() * (estimate(shot.minutes_per_frame, version.quality) else 0)
+  left_count(night, shot, version) * (estimate(shot.minutes_per_frame, version.quality) else 0)
 }
 
 spec fn run_bill(night: Night, name: Str, granted: Quality?, limit: Limit) -> Int {

@@ -85,6 +85,33 @@ test "a result is stale if what it's built on is missing, rougher or stale, even
   expect plan.runs.has("sea") == (simulations[2].1.done is none)
 }
 
+test "only frames that aren't done at the version's quality or finer are charged" {
+  done = [version("9-1000000000", :full), version("1-4", :preview), version("3-9x3", :full)]
+  var plan = Plan(night_of(500, [("a", Shot { ..shot(), done })]))
+  expect plan.grant("a", rough()) and plan.used(:machine) == 2 * 2   // frames 5 and 7
+  expect plan.grant("a", whole()) and plan.used(:machine) == 6 * 10  // all but 3, 6, 9 and 10
+}
+
+test "frames that are finer than their simulation are stale, even for a rougher version" {
+  sea = Simulation { ..simulation(), done: :preview }
+  request = Shot { ..needing(["sea"]), done: [whole(), version("1", :preview)] }
+  var plan = Plan(night_of(500, [("a", request)], [("sea", sea)]))
+  expect plan.grant("a", rough()) and plan.used(:machine) == 4 * 2
+  expect plan.grant("a", whole()) and plan.used(:machine) == 100 + 50
+}
+
+test "a caller's upgrade to a version that's more nearly done gives minutes back" {
+  request = Shot {
+    ..shot(),
+    accepts: [version("1", :full), version("2-9", :full)],
+    done: [version("2-9", :full)],
+  }
+
+  var plan = Plan(night_of(10, [("a", request)]))
+  expect plan.grant("a", request.accepts[0]) and plan.used(:machine) == 10
+  expect plan.grant("a", request.accepts[1]) and plan.used(:machine) == 0
+}
+
 test "the largest estimate times the most frames doesn't overflow" {
   request = Shot {
     ..shot(),

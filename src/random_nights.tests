@@ -45,7 +45,21 @@ pub fn resumed_night(seed: Int) -> Night {
     if rng.chance(0.75) { simulation.done = one_of(edit rng, Quality.all) }
   }
 
+  for _, edit shot in night.shots {
+    shot.done = List.filled_by(rng.below(4), _ => random_entry(edit rng, shot))
+  }
+
   night
+}
+
+// One of the shot's own versions, or any frames near those that it wants, at any quality.
+fn random_entry(edit rng: Rng, shot: Shot) -> Version {
+  if rng.chance(0.25) { return one_of(edit rng, shot.accepts + [shot.wants]) }
+  first = max(shot.wants.frames.first + rng.below(10) - 3, 0)
+  Version {
+    frames: evenly_spaced(first, 1 + rng.below(9), 1 + rng.below(4)),
+    quality: one_of(edit rng, Quality.all),
+  }
 }
 
 pub fn both_nights(seed: Int) -> List<Night> { [random_night(seed), resumed_night(seed)] }

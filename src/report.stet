@@ -3,10 +3,9 @@ import json { Json }
 import time
 import unicode
 import ./allocator { steps_by_cost }
+import ./finished { left_count }
 import ./night { Limit, Quality, Version, are_distinct, cycle_rules_out_order, estimate, has_limit }
-import ./plan {
-  Plan, Shortage, render_minutes, run_minutes, shot_named, simulation_named, wanted_is_best,
-}
+import ./plan { Plan, Shortage, run_minutes, shot_named, simulation_named, wanted_is_best }
 
 pub data Report {
   shots: List<ShotLine>,              // by deadline, and then by name
@@ -101,7 +100,7 @@ fn shot_line(plan: Plan, name: Str) -> ShotLine {
       :reduced
     },
     granted,
-    minutes: if granted is some(version) { render_minutes(shot, version) } else { 0 },
+    minutes: if granted is some(version) { plan.render_minutes(name, shot, version) } else { 0 },
     next_step: next_step(plan, name),
   }
 }
@@ -240,7 +239,7 @@ spec fn describes_shot(line: ShotLine, plan: Plan) -> Bool {
     and (line.outcome == :as_wanted) == (granted == shot.wants)
     and if granted is some(version) {
       estimate(shot.minutes_per_frame, version.quality) is some(per_frame)
-        and line.minutes == version.frames.count() * per_frame
+        and line.minutes == left_count(plan.night, shot, version) * per_frame
     } else {
       line.minutes == 0
     }

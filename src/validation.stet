@@ -16,6 +16,7 @@ pub type Mistake =
   | rougher_costs_more
   | not_cut_down(Version)
   | needs_itself(through: List<Text>)
+  | too_long_for_done
 
 pub InvalidNight is Shown {
   fn text(self) -> Text { "{@subject}: {@mistake.message()}" }
@@ -30,6 +31,7 @@ fn Mistake.message(self) -> Text {
     :rougher_costs_more => "a rougher quality is estimated to take longer than a finer one"
     :not_cut_down(version) => "it accepts {version.frames} at {version.quality.name} quality, which goes beyond what it wants"
     :needs_itself(through) => "it needs itself: {through.join(" -> ")} -> {through[0]}"
+    :too_long_for_done => "it wants over 10,000 frames, so it can't have any that are done"
   }
 }
 
@@ -70,6 +72,7 @@ fn shot_mistake(night: Night, shot: Shot) -> Mistake? {
     if not is_cut_from(version, shot.wants) { return :not_cut_down(version) }
   }
 
+  if not shot.done.is_empty() and not shot.may_have_done() { return :too_long_for_done }
   unknown_name(night, shot.show, shot.licenses, shot.needs)
     else estimate_mistake(shot.minutes_per_frame, shot.wants.quality)
 }
@@ -93,7 +96,7 @@ fn unknown_name(night: Night, show: Str, licenses: Set<Text>, needs: [Text]) -> 
   none
 }
 
-// The allocator relies on an upgrade never giving minutes back: what doesn't fit now never will.
+// The allocator relies on a finer quality never giving minutes back.
 fn estimate_mistake(estimates: Estimates, finest: Quality) -> Mistake? {
   claim (result is none) == (estimate(estimates, finest) is not none and never_fall(estimates))
 
@@ -120,6 +123,7 @@ pub spec fn is_sound_shot(night: Night, shot: Shot) -> Bool {
   are_known(night, shot.show, shot.licenses, shot.needs)
     and estimate(shot.minutes_per_frame, shot.wants.quality) is not none
     and never_fall(shot.minutes_per_frame)
+    and (shot.done.is_empty() or shot.wants.frames.count() <= 10_000)
     and every version: Version {
       if offers(shot, version) {
         Int(version.quality) <= Int(shot.wants.quality)

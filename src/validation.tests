@@ -48,6 +48,20 @@ test "a cheaper version can't have other frames or finer quality than the reques
   }
 }
 
+test "only a shot that wants 10,000 frames or fewer can have any done" {
+  most = Shot {
+    ..shot(),
+    wants: version("1-20000x2", :full),
+    done: [version("0-1000000000", :full)],
+  }
+
+  expect shot_verdict(most) == "valid"
+  over = Shot { ..most, wants: version("1-20001x2", :full) }
+  expect shot_verdict(over)
+    == "shot a: it wants over 10,000 frames, so it can't have any that are done"
+  expect shot_verdict(Shot { ..over, done: [] }) == "valid"
+}
+
 test "simulations can't need each other" {
   expect simulation_verdict([("sea", needing("sea"))])
     == "simulation sea: it needs itself: sea -> sea"
