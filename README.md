@@ -85,8 +85,7 @@ import studio/render_shares { Night, allocate }
 
 pub fn frames_to_render(source: [u8], shot: Str) -> List<Int> {
   plan = allocate(json.decode_strict<Night>(source))
-  version = plan.renders.get(shot) else return []
-  version.frames.list()
+  plan.to_render(shot).flat_map(piece => piece.list())
 }
 ```
 

@@ -121,7 +121,7 @@ fn grant_smallest_versions(edit plan: Plan, requests: [Request]) {
           }
         }
 
-        if grant_next_step(edit plan, request.name) and plan.has_frames_to_render(request.name) {
+        if grant_next_step(edit plan, request.name) and plan.count_to_render(request.name) > 0 {
           served_artists.add(request.shot.artist)
         }
       }

@@ -1,5 +1,5 @@
 // The work that earlier nights finished, and which of it can still be used.
-import ./frames { frame_at, is_among, is_within, listing }
+import ./frames { Frames, frame_at, is_among, is_within, listing, pieces_of }
 import ./night { Night, Quality, Shot, Version, cycle_rules_out_order, offers }
 import ./validation { is_valid }
 
@@ -29,6 +29,12 @@ pub fn Finished.new(night: Night) -> Finished {
 pub fn Finished.count_to_render(self, name: Str, version: Version) -> Int {
   counts = @frames_left.get(name) else return version.frames.count()
   counts.get(version) else panic("each version that a shot offers is counted")
+}
+
+// Those frames themselves. A shot with nothing done may have a billion, so they aren't listed.
+pub fn Finished.to_render(self, shot: Shot, version: Version) -> List<Frames> {
+  if shot.done.is_empty() { return [version.frames] }
+  pieces_of(not_done(shot, done_ranks(@results, shot), version))
 }
 
 // Each simulation is looked at after those that it needs, so staleness passes up a whole chain.

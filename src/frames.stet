@@ -60,6 +60,39 @@ pub fn Frames.list(self) -> List<Int> {
   List.filled_by(@count(), at => @first + at * @step)
 }
 
+// Cuts a rising list into ranges and single frames. From the lowest that's left, it takes frames
+// for as long as the gap stays the same. Three or more make a range, and otherwise it takes one.
+pub fn pieces_of(frames: [Int]) -> List<Frames> {
+  proved require are_rising_frames(frames)
+  claim result.flat_map(piece => listing(piece)) == frames
+
+  var pieces = List<Frames>(), start = 0
+  while start < frames.size {
+    invariant pieces.flat_map(piece => listing(piece)) == frames[..start]
+
+    piece = first_piece(frames[start..])
+    pieces.push(piece)
+    start += piece.count()
+  }
+
+  pieces
+}
+
+fn first_piece(frames: [Int]) -> Frames {
+  proved require frames.size > 0 and are_rising_frames(frames)
+  claim result.count() <= frames.size and listing(result) == frames[..result.count()]
+
+  first = frames[0]
+  if frames.size < 3 or frames[2] - frames[1] != frames[1] - first {
+    return Frames { first, last: first, step: 1 }
+  }
+
+  step = frames[1] - first
+  var count = 3
+  while count < frames.size and frames[count] - frames[count - 1] == step { count += 1 }
+  Frames { first, last: frames[count - 1], step }
+}
+
 pub Frames is Shown {
   fn text(self) -> Text {
     if @first == @last { return "{@first}" }
@@ -88,6 +121,12 @@ pub spec fn is_within(part: Frames, whole: Frames) -> Bool {
 
 pub spec fn listing(frames: Frames) -> [Int] {
   range_list(0, frames.count()).map(at => frame_at(frames, at))
+}
+
+pub spec fn are_rising_frames(numbers: [Int]) -> Bool {
+  (every number in numbers { 0 <= number <= max_frame }) and every j in 0..numbers.size {
+    every i in 0..j { numbers[i] < numbers[j] }
+  }
 }
 
 pub spec fn frame_at(frames: Frames, at: Int) -> Int { frames.first + at * frames.step }

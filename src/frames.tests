@@ -1,3 +1,5 @@
+import ./model
+
 fn parsed(text: Str) -> Frames { Frames.read(text) else panic("the test's frames are valid") }
 
 test "frames are printed with the last one that's really in the set" {
@@ -41,5 +43,23 @@ test "count_below agrees with the list" {
   frames = parsed(each("3", "3-9", "3-9x2", "0-9x4"))
   for number in -1..12 {
     expect frames.count_below(number) == frames.list().count(frame => frame < number)
+  }
+}
+
+fn written(frames: [Int]) -> Text { pieces_of(frames).map(piece => piece.text()).join(",") }
+
+test "three or more frames with the same gap make a range, starting from the lowest" {
+  expect written([1, 5, 6, 7, 9, 11, 13, 14]) == "1,5-7,9-13x2,14"
+  expect written([1, 3, 4, 5]) == "1,3-5"
+  expect written([2, 3]) == "2,3"
+  expect written([0, 500_000_000, 1_000_000_000]) == "0-1000000000x500000000"
+  expect written([]) == ""
+}
+
+test "every set of the first twelve frames is written as the plain model writes it" {
+  all = parsed("0-11").list()
+  for bits in 0..4096 {
+    frames = all.filter(frame => (bits >> frame) & 1 == 1)
+    expect written(frames) == model.written(frames).join(",")
   }
 }

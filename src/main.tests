@@ -115,6 +115,14 @@ fn shot_row(night: Night, renders: model.Renders, name: Str) -> Text {
   "{start} {got.frames} {got.quality.name} {minutes} {kind}{outcome}"
 }
 
+fn reusing_row(night: Night, renders: model.Renders, name: Str) -> Text? {
+  got = try renders.get(name)
+  left = model.to_render(night, name, got)
+  reused = got.frames.list().size - left.size
+  if reused == 0 { return none }
+  "{name} {reused} {if left.is_empty() { "-" } else { model.written(left).join(",") }}"
+}
+
 fn expect_held_back(row: Str, night: Night, renders: model.Renders, name: Str) {
   step = model.steps_up(night, renders, name)[0]
   shortages = model.bill(night, model.with_render(renders, name, step))
@@ -140,6 +148,8 @@ test "the printed tables say what the plain model does" {
 
     names = night.shots.keys().sorted_by(name => (night.shots[name].due, copy name))
     expect printed_rows(output, "SHOT") == names.map(name => shot_row(night, renders, name))
+    expect printed_rows(output, "REUSING")
+      == names.filter_map(name => reusing_row(night, renders, name))
 
     held_back = names.filter(name => renders.get(name) != night.shots[name].wants)
     rows = printed_rows(output, "HELD BACK")

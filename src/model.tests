@@ -173,3 +173,13 @@ pub fn allocate(night: Night) -> Renders {
     upgrades.increment(next)
   }
 }
+
+// Writes rising frames as the plan does, as in 1, 5-7 and 9-13x2.
+pub fn written(frames: [Int]) -> List<Text> {
+  first = frames.first() else return []
+  gap = (frames.get(1) else first) - first
+  var even = 1
+  while frames.get(even) == first + even * gap { even += 1 }
+  if even < 3 { return ["{first}"] + written(frames[1..]) }
+  ["{first}-{frames[even - 1]}{if gap == 1 { "" } else { "x{gap}" }}"] + written(frames[even..])
+}

@@ -2,8 +2,8 @@
 // that are claimed here hold whatever order the shots are served in.
 part proofs/plan
 
-import ./finished { Depth, Finished, has_result, is_saved, left_count }
-import ./frames { part_has_fewer }
+import ./finished { Depth, Finished, has_result, is_saved, left_count, left_to_render }
+import ./frames { Frames, listing, part_has_fewer }
 import ./night {
   Limit, Night, Quality, Shot, Simulation, Version, are_distinct, estimate, is_as_good, is_better,
   offers,
@@ -85,9 +85,29 @@ pub fn Plan.used(self, limit: Limit) -> Int {
   @charged.get(limit) else 0
 }
 
-// Whether the shot is granted a version that isn't all done already.
-internal fn Plan.has_frames_to_render(self, name: Str) -> Bool {
-  @renders.get(name) is some(version) and @finished.count_to_render(name, version) > 0
+// The frames that the shot has to render tonight, rising. One that's left out has none.
+pub fn Plan.to_render(self, name: Str) -> List<Frames> {
+  // These are the granted frames, less those that are done, not stale and fine enough.
+  claim if @renders.get(name) is some(version) {
+    result.flat_map(piece => listing(piece)) == left_to_render(@night, @night.shots[name], version)
+  } else {
+    result.is_empty()
+  }
+
+  version = @renders.get(name) else return []
+  @finished.to_render(shot_named(@night, name), version)
+}
+
+internal fn Plan.count_to_render(self, name: Str) -> Int {
+  claim result
+    == if @renders.get(name) is some(version) {
+      left_count(@night, @night.shots[name], version)
+    } else {
+      0
+    }
+
+  version = @renders.get(name) else return 0
+  @finished.count_to_render(name, version)
 }
 
 // Gives the shot this version in place of the one that it has, along with the simulations that it

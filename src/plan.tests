@@ -90,6 +90,7 @@ test "only frames that aren't done at the version's quality or finer are charged
   var plan = Plan(night_of(500, [("a", Shot { ..shot(), done })]))
   expect plan.grant("a", rough()) and plan.used(:machine) == 2 * 2   // frames 5 and 7
   expect plan.grant("a", whole()) and plan.used(:machine) == 6 * 10  // all but 3, 6, 9 and 10
+  expect plan.to_render("a").flat_map(piece => piece.list()) == [1, 2, 4, 5, 7, 8]
 }
 
 test "frames that are finer than their simulation are stale, even for a rougher version" {
@@ -121,4 +122,16 @@ test "the largest estimate times the most frames doesn't overflow" {
 
   var plan = Plan(night_of(1_000_000_000, [("a", request)]))
   expect not plan.grant("a", request.wants)
+}
+
+test "a shot has nothing to render until it's granted, and then may have a billion frames" {
+  request = Shot {
+    ..shot(),
+    wants: version("0-1000000000", :full),
+    minutes_per_frame: Estimates { full: 0 },
+  }
+
+  var plan = Plan(night_of(0, [("a", request)]))
+  expect plan.to_render("a").is_empty()
+  expect plan.grant("a", request.wants) and plan.to_render("a") == [request.wants.frames]
 }

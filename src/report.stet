@@ -3,7 +3,8 @@ import json { Json }
 import time
 import unicode
 import ./allocator { steps_by_cost }
-import ./finished { left_count }
+import ./finished { left_count, left_to_render }
+import ./frames { Frames, listing }
 import ./night { Limit, Quality, Version, are_distinct, cycle_rules_out_order, estimate, has_limit }
 import ./plan { Plan, Shortage, run_minutes, shot_named, simulation_named, wanted_is_best }
 
@@ -22,8 +23,9 @@ pub data ShotLine {
   is_final: Bool,
   outcome: Outcome,
   granted: Version?,
-  minutes: Int,          // without its simulations
-  next_step: NextStep?,  // none if the shot has all that it wants
+  minutes: Int,              // without its simulations
+  to_render: List<Frames>?,  // none unless the granted version reuses a frame
+  next_step: NextStep?,      // none if the shot has all that it wants
 }
 
 pub table Outcome | words: Str {
@@ -87,6 +89,7 @@ fn shot_line(plan: Plan, name: Str) -> ShotLine {
 
   shot = shot_named(plan.night, name)
   granted = plan.renders.get(name)
+  reuses = granted is some(version) and plan.count_to_render(name) < version.frames.count()
   ShotLine {
     name,
     artist: shot.artist,
@@ -101,6 +104,7 @@ fn shot_line(plan: Plan, name: Str) -> ShotLine {
     },
     granted,
     minutes: if granted is some(version) { plan.render_minutes(name, shot, version) } else { 0 },
+    to_render: if reuses { plan.to_render(name) } else { none },
     next_step: next_step(plan, name),
   }
 }
@@ -160,6 +164,7 @@ pub fn Report.tables(self) -> Text {
       ["SHOT", "ARTIST", "DUE", "FRAMES", "QUALITY", "MINUTES", "OUTCOME"],
       @shots.map(shot_row),
     ),
+    table_of(["REUSING", "DONE", "TO RENDER"], @shots.filter_map(reusing_row)),
     table_of(["HELD BACK", "NEXT STEP", "MINUTES SHORT"], @shots.filter_map(held_back_row)),
     table_of(["SIMULATION", "QUALITY", "MINUTES", "CHARGED TO"], @simulations.map(line => [
       line.name,
@@ -200,6 +205,16 @@ fn shot_row(line: ShotLine) -> List<Text> {
   ]
 }
 
+fn reusing_row(line: ShotLine) -> List<Text>? {
+  pieces = try line.to_render
+  reused = (try line.granted).frames.count() - pieces.sum(piece => Int(piece.count()))
+  [
+    line.name,
+    "{reused}",
+    if pieces.is_empty() { "-" } else { pieces.map(piece => "{piece}").join(",") },
+  ]
+}
+
 fn held_back_row(line: ShotLine) -> List<Text>? {
   step = try line.next_step
   shortages = step.short_of.map(shortage => "{shortage.limit} {shortage.minutes}")
@@ -210,7 +225,7 @@ fn held_back_row(line: ShotLine) -> List<Text>? {
 fn table_of(headings: List<Text>, rows: List<List<Text>>) -> Text {
   if rows.is_empty() { return "" }
   alignments = headings.map(heading => {
-    if heading is "MINUTES" | "USED" | "AVAILABLE" { unicode.Align.right } else { :left }
+    if heading is "MINUTES" | "DONE" | "USED" | "AVAILABLE" { unicode.Align.right } else { :left }
   })
 
   unicode.format_table([headings] + rows, alignments)
@@ -240,9 +255,16 @@ spec fn describes_shot(line: ShotLine, plan: Plan) -> Bool {
     and if granted is some(version) {
       estimate(shot.minutes_per_frame, version.quality) is some(per_frame)
         and line.minutes == left_count(plan.night, shot, version) * per_frame
+        and lists_frames(line.to_render, left_to_render(plan.night, shot, version), version)
     } else {
-      line.minutes == 0
+      line.minutes == 0 and line.to_render is none
     }
+}
+
+// The frames to render are given just when they're fewer than the version's.
+spec fn lists_frames(to_render: List<Frames>?, left: [Int], version: Version) -> Bool {
+  pieces = to_render else return left.size == version.frames.count()
+  left.size < version.frames.count() and pieces.flat_map(piece => listing(piece)) == left
 }
 
 spec fn explains(next_step: NextStep?, plan: Plan, name: Str) -> Bool {

@@ -1,0 +1,158 @@
+// Whole nights with finished work, from their JSON to the plan that's printed.
+import json
+import ./allocator { allocate }
+import ./report { Report }
+
+fn reported(night: Str) -> Report { Report(allocate(json.decode_strict<Night>(night))) }
+fn tables(night: Str) -> Text { reported(night).tables() }
+
+test "entries may overlap, come in any order, be too rough or go beyond what's wanted" {
+  night = `
+    {"machine_minutes": 100, "show_budget_minutes": {"harbor": 1000},
+     "shots": {
+       "dock": {"show": "harbor", "artist": "Ana", "due": "2027-01-11",
+         "wants": {"frames": "1-14", "quality": "preview"},
+         "minutes_per_frame": {"draft": 1, "preview": 3, "full": 9},
+         "done": [{"frames": "8-12x2", "quality": "preview"}, {"frames": "2-4", "quality": "full"},
+         {"frames": "1-14", "quality": "draft"}, {"frames": "4-12x4", "quality": "preview"},
+         {"frames": "15-30", "quality": "full"}]},
+       "pier": {"show": "harbor", "artist": "Bo", "due": "2027-01-11",
+         "wants": {"frames": "1-5", "quality": "draft"},
+         "minutes_per_frame": {"draft": 2, "full": 9},
+         "done": [{"frames": "1-5", "quality": "draft"}]},
+       "quay": {"show": "harbor", "artist": "Cy", "due": "2027-01-11",
+         "wants": {"frames": "1-5", "quality": "full"}, "minutes_per_frame": {"full": 4},
+         "done": [{"frames": "1-5", "quality": "preview"}]}}}
+    `
+  expect tables(night) == """
+    3 shots: 3 as wanted, 0 reduced, 0 left out.
+
+    SHOT  ARTIST  DUE         FRAMES  QUALITY  MINUTES  OUTCOME
+    dock  Ana     2027-01-11  1-14    preview       24  as wanted
+    pier  Bo      2027-01-11  1-5     draft          0  as wanted
+    quay  Cy      2027-01-11  1-5     full          20  as wanted
+
+    REUSING  DONE  TO RENDER
+    dock        6  1,5-7,9-13x2,14
+    pier        5  -
+
+    LIMIT          USED  AVAILABLE
+    machines         44        100
+    harbor budget    44       1000
+
+    """
+}
+
+test "a final is charged, and is short, by just the frames that it lacks" {
+  night = `
+    {"machine_minutes": 500, "license_hours": {"arnold": 2},
+    "show_budget_minutes": {"harbor": 1000},
+     "shots": {
+       "dock": {"show": "harbor", "artist": "Ana", "due": "2027-01-11",
+         "wants": {"frames": "1-10000", "quality": "full"}, "minutes_per_frame": {"full": 30},
+         "is_final": true, "licenses": ["arnold"], "done": [{"frames": "1-39", "quality": "full"},
+         {"frames": "41-9999", "quality": "full"}]},
+       "pier": {"show": "harbor", "artist": "Bo", "due": "2027-01-11",
+         "wants": {"frames": "1-20", "quality": "full"},
+         "minutes_per_frame": {"draft": 1, "full": 25}, "is_final": true, "licenses": ["arnold"],
+         "done": [{"frames": "1-17", "quality": "full"}, {"frames": "1-20", "quality": "draft"}]}}}
+    `
+  expect tables(night) == """
+    2 shots: 1 as wanted, 0 reduced, 1 left out.
+    Warning: 1 final delivery is left out.
+
+    SHOT  ARTIST  DUE         FRAMES   QUALITY  MINUTES  OUTCOME
+    dock  Ana     2027-01-11  1-10000  full          60  final, as wanted
+    pier  Bo      2027-01-11  -        -              0  final, left out
+
+    REUSING  DONE  TO RENDER
+    dock     9998  40,10000
+
+    HELD BACK  NEXT STEP  MINUTES SHORT
+    pier       1-20 full  arnold license 15
+
+    LIMIT           USED  AVAILABLE
+    machines          60        500
+    arnold license    60        120
+    harbor budget     60       1000
+
+    """
+}
+
+test "a saved simulation isn't listed, and one that's needed finer runs in full" {
+  night = `
+    {"machine_minutes": 230, "show_budget_minutes": {"harbor": 1000},
+     "simulations": {
+       "ocean": {"show": "harbor", "minutes": {"draft": 60, "full": 300}, "done": "full"},
+       "foam": {"show": "harbor", "minutes": {"draft": 30, "full": 180}, "needs": ["ocean"],
+         "done": "draft"},
+       "spray": {"show": "harbor", "minutes": {"draft": 20, "full": 90}, "needs": ["foam"],
+         "done": "draft"}},
+     "shots": {
+       "dock": {"show": "harbor", "artist": "Ana", "due": "2027-01-11",
+         "wants": {"frames": "1-10", "quality": "full"},
+         "minutes_per_frame": {"draft": 1, "full": 4},
+         "accepts": [{"frames": "1-10", "quality": "draft"}], "needs": ["foam"],
+         "done": [{"frames": "1-10x3", "quality": "draft"}]},
+       "pier": {"show": "harbor", "artist": "Bo", "due": "2027-01-11",
+         "wants": {"frames": "1-10", "quality": "draft"},
+         "minutes_per_frame": {"draft": 1, "full": 4}, "needs": ["spray"],
+         "done": [{"frames": "1-5", "quality": "draft"}]}}}
+    `
+  expect tables(night) == """
+    2 shots: 2 as wanted, 0 reduced, 0 left out.
+
+    SHOT  ARTIST  DUE         FRAMES  QUALITY  MINUTES  OUTCOME
+    dock  Ana     2027-01-11  1-10    full          40  as wanted
+    pier  Bo      2027-01-11  1-10    draft          5  as wanted
+
+    REUSING  DONE  TO RENDER
+    pier        5  6-10
+
+    SIMULATION  QUALITY  MINUTES  CHARGED TO
+    foam        full         180  harbor
+
+    LIMIT          USED  AVAILABLE
+    machines        225        230
+    harbor budget   225       1000
+
+    """
+}
+
+test "an artist whose shot is all done still has nothing" {
+  night = `
+    {"machine_minutes": 25, "show_budget_minutes": {"harbor": 1000},
+     "shots": {
+       "dock": {"show": "harbor", "artist": "Ana", "due": "2027-01-10",
+         "wants": {"frames": "1-10", "quality": "full"}, "minutes_per_frame": {"full": 2},
+         "done": [{"frames": "1-10", "quality": "full"}]},
+       "mast": {"show": "harbor", "artist": "Bo", "due": "2027-01-10",
+         "wants": {"frames": "1-3", "quality": "full"}, "minutes_per_frame": {"full": 2},
+         "done": [{"frames": "1", "quality": "full"}]},
+       "pier": {"show": "harbor", "artist": "Ana", "due": "2027-01-11",
+         "wants": {"frames": "1-10", "quality": "full"}, "minutes_per_frame": {"full": 2}},
+       "quay": {"show": "harbor", "artist": "Bo", "due": "2027-01-11",
+         "wants": {"frames": "1-5", "quality": "full"}, "minutes_per_frame": {"full": 2}}}}
+    `
+  expect tables(night) == """
+    4 shots: 3 as wanted, 0 reduced, 1 left out.
+
+    SHOT  ARTIST  DUE         FRAMES  QUALITY  MINUTES  OUTCOME
+    dock  Ana     2027-01-10  1-10    full           0  as wanted
+    mast  Bo      2027-01-10  1-3     full           4  as wanted
+    pier  Ana     2027-01-11  1-10    full          20  as wanted
+    quay  Bo      2027-01-11  -       -              0  left out
+
+    REUSING  DONE  TO RENDER
+    dock       10  -
+    mast        1  2,3
+
+    HELD BACK  NEXT STEP  MINUTES SHORT
+    quay       1-5 full   machines 9
+
+    LIMIT          USED  AVAILABLE
+    machines         24         25
+    harbor budget    24       1000
+
+    """
+}
