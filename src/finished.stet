@@ -37,6 +37,11 @@ pub fn Finished.to_render(self, shot: Shot, version: Version) -> List<Frames> {
   pieces_of(not_done(shot, done_ranks(@results, shot), version))
 }
 
+// The shot's entries that aren't stale, in their order.
+pub fn Finished.fresh_entries(self, shot: Shot) -> List<Version> {
+  shot.done.filter(entry => is_fresh(@results, shot.needs, entry.quality))
+}
+
 // Each simulation is looked at after those that it needs, so staleness passes up a whole chain.
 fn fresh_results(night: Night) -> Map<Text, Quality> {
   proved require is_valid(night)
@@ -133,6 +138,17 @@ pub spec fn is_saved(night: Night, name: Str, needed: Quality) -> Bool {
 
 pub spec fn are_saved(night: Night, needs: [Text], quality: Quality) -> Bool {
   every need in needs { is_saved(night, need, quality) }
+}
+
+pub spec fn has_stale_result(night: Night, name: Str) -> Bool {
+  night.simulations.get(name) is some(simulation)
+    and simulation.done is some(quality)
+    and not are_saved(night, simulation.needs, quality)
+}
+
+pub spec fn has_stale_entry(night: Night, name: Str) -> Bool {
+  night.shots.get(name) is some(shot)
+    and any entry in shot.done { not are_saved(night, shot.needs, entry.quality) }
 }
 
 // A count with no limit, since `any levels: Int` would stop at 64 bits.

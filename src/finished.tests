@@ -156,3 +156,93 @@ test "an artist whose shot is all done still has nothing" {
 
     """
 }
+
+test "stale work is warned of and done again, even if its simulations run tonight" {
+  night = `
+    {"machine_minutes": 200, "show_budget_minutes": {"harbor": 1000},
+     "simulations": {
+       "ocean": {"show": "harbor", "minutes": {"draft": 60, "full": 300}},
+       "foam": {"show": "harbor", "minutes": {"draft": 30, "full": 180}, "needs": ["ocean"],
+         "done": "full"},
+       "spray": {"show": "harbor", "minutes": {"draft": 20, "full": 90}, "needs": ["foam"],
+         "done": "draft"},
+       "wind": {"show": "harbor", "minutes": {"draft": 5, "full": 50}, "done": "draft"}},
+     "shots": {
+       "pier": {"show": "harbor", "artist": "Bo", "due": "2027-01-11",
+         "wants": {"frames": "1-10", "quality": "draft"},
+         "minutes_per_frame": {"draft": 1, "full": 4}, "needs": ["wind"],
+         "done": [{"frames": "1-4", "quality": "full"}, {"frames": "8-10", "quality": "draft"}]},
+       "dock": {"show": "harbor", "artist": "Ana", "due": "2027-01-11",
+         "wants": {"frames": "1-10", "quality": "draft"},
+         "minutes_per_frame": {"draft": 1, "full": 4}, "needs": ["spray"],
+         "done": [{"frames": "1-10", "quality": "draft"}]},
+       "quay": {"show": "harbor", "artist": "Cy", "due": "2027-01-11",
+         "wants": {"frames": "1-100", "quality": "full"}, "minutes_per_frame": {"full": 4},
+         "is_final": true}}}
+    `
+  expect tables(night) == """
+    3 shots: 2 as wanted, 0 reduced, 1 left out.
+    Warning: 1 final delivery is left out.
+    Warning: simulation foam has stale work.
+    Warning: simulation spray has stale work.
+    Warning: shot dock has stale work.
+    Warning: shot pier has stale work.
+
+    SHOT  ARTIST  DUE         FRAMES  QUALITY  MINUTES  OUTCOME
+    dock  Ana     2027-01-11  1-10    draft         10  as wanted
+    pier  Bo      2027-01-11  1-10    draft          7  as wanted
+    quay  Cy      2027-01-11  -       -              0  final, left out
+
+    REUSING  DONE  TO RENDER
+    pier        3  1-7
+
+    HELD BACK  NEXT STEP   MINUTES SHORT
+    quay       1-100 full  machines 327
+
+    SIMULATION  QUALITY  MINUTES  CHARGED TO
+    ocean       draft         60  harbor
+    foam        draft         30  harbor
+    spray       draft         20  harbor
+
+    LIMIT          USED  AVAILABLE
+    machines        127        200
+    harbor budget   127       1000
+
+    """
+}
+
+test "the JSON gives the frames to render, and ends with the stale work" {
+  night = `
+    {"machine_minutes": 20, "show_budget_minutes": {"harbor": 1000},
+     "simulations": {
+       "ocean": {"show": "harbor", "minutes": {"draft": 6, "full": 30}, "done": "draft"},
+       "foam": {"show": "harbor", "minutes": {"draft": 3, "full": 18}, "needs": ["ocean"],
+         "done": "full"}},
+     "shots": {
+       "dock": {"show": "harbor", "artist": "Ana", "due": "2027-01-11",
+         "wants": {"frames": "1-12", "quality": "full"},
+         "minutes_per_frame": {"draft": 3, "preview": 4, "full": 10},
+         "accepts": [{"frames": "1-12x3", "quality": "draft"},
+         {"frames": "1-12x2", "quality": "preview"}],
+         "done": [{"frames": "1-9x2", "quality": "preview"}]},
+       "pier": {"show": "harbor", "artist": "Bo", "due": "2027-01-11",
+         "wants": {"frames": "1-2", "quality": "draft"}, "minutes_per_frame": {"full": 5},
+         "done": [{"frames": "1-2", "quality": "full"}]},
+       "quay": {"show": "harbor", "artist": "Cy", "due": "2027-01-11",
+         "wants": {"frames": "1-2", "quality": "draft"},
+         "minutes_per_frame": {"draft": 1, "full": 5}, "needs": ["foam"],
+         "done": [{"frames": "1-2", "quality": "draft"}]}}}
+    `
+  expect json.encode(reported(night))
+    == `{"shots":[{"name":"dock","artist":"Ana","due":"2027-01-11","is_final":false,`
+      + `"outcome":"reduced","granted":{"frames":"1-11x2","quality":"preview"},"minutes":4,`
+      + `"to_render":["11"],"next_step":{"version":{"frames":"1-12","quality":"full"},`
+      + `"short_of":[{"limit":"machine","minutes":105}]}},{"name":"pier","artist":"Bo",`
+      + `"due":"2027-01-11","is_final":false,"outcome":"as_wanted","granted":{"frames":"1-2",`
+      + `"quality":"draft"},"minutes":0,"to_render":[]},{"name":"quay","artist":"Cy",`
+      + `"due":"2027-01-11","is_final":false,"outcome":"as_wanted","granted":{"frames":"1-2",`
+      + `"quality":"draft"},"minutes":2}],"simulations":[{"name":"foam","quality":"draft",`
+      + `"minutes":3,"show":"harbor"}],"limits":[{"limit":"machine","used":9,"available":20},`
+      + `{"limit":{"budget":"harbor"},"used":9,"available":1000}],"stale_simulations":["foam"],`
+      + `"stale_shots":["quay"]}`
+}

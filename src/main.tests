@@ -102,7 +102,18 @@ fn summary(night: Night, renders: model.Renders) -> Text {
     missed => "\nWarning: {missed} final deliveries are left out."
   }
 
-  "{total} {if total == 1 { "shot" } else { "shots" }}: {counts}.{warning}"
+  simulations = night.simulations.filter((_, work) => {
+    work.done is some(quality) and model.is_stale(night, work.needs, quality)
+  })
+
+  shots = night.shots.filter((_, shot) => {
+    shot.done.any(entry => model.is_stale(night, shot.needs, entry.quality))
+  })
+
+  subjects = simulations.keys().sorted().map(name => "simulation {name}")
+    + shots.keys().sorted().map(name => "shot {name}")
+  stale = subjects.map(subject => "\nWarning: {subject} has stale work.").join("")
+  "{total} {if total == 1 { "shot" } else { "shots" }}: {counts}.{warning}{stale}"
 }
 
 fn shot_row(night: Night, renders: model.Renders, name: Str) -> Text {

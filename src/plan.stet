@@ -14,7 +14,7 @@ pub type Plan {
   pub readonly night: Night,
   pub readonly renders: Map<Text, Version>,  // by the shot's name
   pub readonly runs: Map<Text, Quality>,     // by the simulation's name
-  finished: Finished,
+  internal readonly finished: Finished,
   charged: Charges,
 }
   claim is_valid(@night)

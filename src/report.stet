@@ -3,7 +3,7 @@ import json { Json }
 import time
 import unicode
 import ./allocator { steps_by_cost }
-import ./finished { left_count, left_to_render }
+import ./finished { has_stale_entry, has_stale_result, left_count, left_to_render }
 import ./frames { Frames, listing }
 import ./night { Limit, Quality, Version, are_distinct, cycle_rules_out_order, estimate, has_limit }
 import ./plan { Plan, Shortage, run_minutes, shot_named, simulation_named, wanted_is_best }
@@ -12,9 +12,11 @@ pub data Report {
   shots: List<ShotLine>,              // by deadline, and then by name
   simulations: List<SimulationLine>,  // in an order that they can run in
   limits: List<LimitLine>,
+  stale_simulations: List<Text> = [],  // by name
+  stale_shots: List<Text> = [],
 }
 
-pub Report is Json
+pub Report is Json { omits_defaults = true }
 
 pub data ShotLine {
   name: Text,
@@ -58,7 +60,22 @@ pub fn Report.new(plan: Plan) -> Report {
   // Each of the night's limits is listed once, with the minutes that are used and available.
   claim lists_limits(result.limits, plan)
 
-  Report { shots: shot_lines(plan), simulations: simulation_lines(plan), limits: limit_lines(plan) }
+  // Just those that have stale work are named.
+  claim every name: Text {
+    result.stale_simulations.has(name) == has_stale_result(plan.night, name)
+  }
+
+  claim every name: Text {
+    result.stale_shots.has(name) == has_stale_entry(plan.night, name)
+  }
+
+  Report {
+    shots: shot_lines(plan),
+    simulations: simulation_lines(plan),
+    limits: limit_lines(plan),
+    stale_simulations: stale_simulations(plan),
+    stale_shots: stale_shots(plan),
+  }
 }
 
 fn shot_lines(plan: Plan) -> List<ShotLine> {
@@ -156,6 +173,25 @@ fn limit_lines(plan: Plan) -> List<LimitLine> {
   })
 }
 
+fn stale_simulations(plan: Plan) -> List<Text> {
+  claim every name: Text { result.has(name) == has_stale_result(plan.night, name) }
+
+  plan.night.simulations.keys()
+    .filter(name => simulation_named(plan.night, name).done != plan.finished.results.get(name))
+    .sorted()
+}
+
+fn stale_shots(plan: Plan) -> List<Text> {
+  claim every name: Text { result.has(name) == has_stale_entry(plan.night, name) }
+
+  var names = List<Text>()
+  for name, shot in plan.night.shots {
+    if plan.finished.fresh_entries(shot).size < shot.done.size { names.push(name) }
+  }
+
+  names.sorted()
+}
+
 // Returns a summary and then aligned tables, with a blank line between them.
 pub fn Report.tables(self) -> Text {
   sections = [
@@ -190,7 +226,14 @@ fn Report.summary(self) -> Text {
     summary += "Warning: {missed.with_noun("final delivery is", "final deliveries are")} left out.\n"
   }
 
+  for name in @stale_simulations { summary += stale_warning("simulation {name}") }
+  for name in @stale_shots { summary += stale_warning("shot {name}") }
   summary
+}
+
+// It's formatted as a table of one cell, so that a name's control characters are replaced.
+fn stale_warning(subject: Str) -> Text {
+  unicode.format_table([["Warning: {subject} has stale work."]], [])
 }
 
 fn shot_row(line: ShotLine) -> List<Text> {

@@ -1,7 +1,7 @@
 import json
 import ./allocator { allocate }
-import ./night { Shot, Simulation }
-import ./samples { january, night_of, shot, simulation }
+import ./night { Night, Shot, Simulation }
+import ./samples { january, night_of, shot, simulation, version }
 
 fn tight_night() -> Report {
   shots: List<(Text, Shot)> = [
@@ -58,4 +58,20 @@ test "the JSON has the same facts" {
 test "a name can't send control characters to the terminal" {
   report = Report(allocate(night_of(10, [("a\u{1b}[2J\n", shot())])))
   expect not report.tables().contains("\u{1b}")
+}
+
+test "nor can a name in a warning about stale work" {
+  stale = Shot { ..shot(), needs: ["sea"], done: [version("1", :draft)] }
+  foam = Simulation { ..simulation(), needs: ["sea"], done: :draft }
+  night = night_of(0, [("a\u{1b}\n", stale)], [("sea", simulation()), ("b\u{1b}", foam)])
+  expect Report(allocate(night)).tables().lines()[1..3] == [
+    "Warning: simulation b\u{fffd} has stale work.",
+    "Warning: shot a\u{fffd}\u{fffd} has stale work.",
+  ]
+}
+
+test "the JSON leaves out empty lists of stale work, but no other list" {
+  night = Night { machine_minutes: 0, show_budget_minutes: Map(), shots: Map() }
+  expect json.encode(Report(allocate(night)))
+    == `{"shots":[],"simulations":[],"limits":[{"limit":"machine","used":0,"available":0}]}`
 }
