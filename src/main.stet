@@ -1,6 +1,7 @@
-// render-shares [--json] [FILE]
+// render-shares [--json | --next] [FILE]
 //
-// Reads a night as JSON, from the file or from standard input, and prints its plan.
+// Reads a night as JSON, from the file or from standard input, and prints its plan, or the night
+// that it leaves for tomorrow.
 import cli
 import io
 import json
@@ -11,13 +12,18 @@ import system
 data Options {
   file: cli.File?,
   as_json: Bool,  // print the plan as JSON
-}
+  next: Bool,     // print the night as it will stand once the plan has run
+} where not (as_json and next), "--next can't be used with --json"
 
 Options is cli.Cli { file as "FILE", as_json as "--json" }
 
 fn planned(input: [u8], as_json: Bool) -> Text {
   report = Report(allocate(json.decode_strict<Night>(input)))
   if as_json { json.pretty(json.encode(report)) + "\n" } else { report.tables() }
+}
+
+fn next_night(input: [u8]) -> Text {
+  json.pretty(json.encode(allocate(json.decode_strict<Night>(input)).next_night())) + "\n"
 }
 
 // Prints the message on standard error, with any control characters escaped, and returns the code.
@@ -44,7 +50,11 @@ fn main() -> u8 {
     return report_error(2, "{e}")
   }
 
-  output = planned(input, options.as_json) catch e {
+  output = (if options.next {
+    next_night(input)
+  } else {
+    planned(input, options.as_json)
+  }) catch e {
     return match e {
       json.Error(error) => report_error(1, error.public_message())
       InvalidNight(invalid) => report_error(1, "{invalid}")

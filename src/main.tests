@@ -29,6 +29,39 @@ test "--json prints the plan as JSON" with scenarios {
   })
 }
 
+test "--next prints a night that doesn't buy the demo's work again" with scenarios {
+  with_tool(() => {
+    next = run_command("--next night.json")
+    expect next.exit_code == 0 and next.stderr == ""
+    tomorrow = run_command("", input: next.stdout).stdout
+    expect printed_rows(tomorrow, "REUSING")
+      == ["harbor_010 72 -", "meadow_110 120 -", "meadow_120 100 -"]
+    expect printed_rows(tomorrow, "SIMULATION") == ["foam full 180 harbor"]
+  })
+}
+
+test "--next with --json is a wrong option" with scenarios {
+  with_tool(() => {
+    result = run_command(each("--next --json", "--json --next"), input: demo)
+    expect result.exit_code == 2 and result.stdout == ""
+    expect result.stderr.contains("--next can't be used with --json")
+  })
+}
+
+test "a shot of over 10,000 frames that has any done is refused by name" with scenarios {
+  night = `
+    {"machine_minutes": 100, "show_budget_minutes": {"harbor": 1000},
+     "shots": {
+       "long_take": {"show": "harbor", "artist": "Ana", "due": "2027-01-11",
+         "wants": {"frames": "1-10001", "quality": "full"}, "minutes_per_frame": {"full": 1},
+         "done": [{"frames": "1", "quality": "full"}]}}}
+    `
+  with_tool(() => {
+    expect run_command(each("", "--next"), input: night)
+      == refusal("shot long_take: it wants over 10,000 frames, so it can't have any that are done")
+  })
+}
+
 test "a mistake in the night is named, and nothing is planned" with scenarios {
   with_tool(() => {
     expect run_command("", input: demo.replace(`"draft": 3,`, `"draft": -3,`))
@@ -188,4 +221,13 @@ test "the printed tables say what the plain model does" {
 test "the printed JSON reads back as the report" (seed: Int) {
   night = each(random_night(seed), resumed_night(seed))
   expect json.decode_strict<Report>(planned(json.encode(night), true)) == Report(allocate(night))
+}
+
+test "what --next prints reads back as the next night, in the same order" (seed: Int) {
+  night = resumed_night(seed)
+  printed = json.decode_strict<Night>(next_night(json.encode(night)))
+  expect printed == model.next_night(night, model.allocate(night))
+  expect printed.shots.keys() == night.shots.keys()
+  expect printed.simulations.keys() == night.simulations.keys()
+  expect printed.limits() == night.limits()
 }

@@ -174,6 +174,27 @@ pub fn allocate(night: Night) -> Renders {
   }
 }
 
+pub fn next_night(night: Night, renders: Renders) -> Night {
+  var next = copy night
+  for name, simulation in night.simulations {
+    if simulation.done is some(quality) and is_stale(night, simulation.needs, quality) {
+      next.simulations[name].done = none
+    }
+  }
+
+  for name, shot in night.shots {
+    next.shots[name].done.retain(entry => not is_stale(night, shot.needs, entry.quality))
+  }
+
+  for name, quality in runs_for(night, renders) { next.simulations[name].done = quality }
+  for name, version in renders {
+    if to_render(night, name, version).is_empty() { continue }
+    if frame_count(night.shots[name].wants) <= 10_000 { next.shots[name].done.push(version) }
+  }
+
+  next
+}
+
 // Writes rising frames as the plan does, as in 1, 5-7 and 9-13x2.
 pub fn written(frames: [Int]) -> List<Text> {
   first = frames.first() else return []

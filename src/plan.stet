@@ -1,6 +1,6 @@
 // The work that has been granted for a night. `grant` is the only way to add to it, so the rules
 // that are claimed here hold whatever order the shots are served in.
-part proofs/plan
+part next_night, proofs/plan
 
 import ./finished { Depth, Finished, has_result, is_saved, left_count, left_to_render }
 import ./frames { Frames, listing, part_has_fewer }

@@ -37,7 +37,7 @@ if [ -c /dev/full ]; then
   expect_exit 3 sh -c '"$PROGRAM" "$1" > /dev/full' sh "$demo/night.json"
   expect_text err 'the output is incomplete'
 
-  for option in --json --help -h; do
+  for option in --json --next --help -h; do
     expect_exit 3 sh -c '"$PROGRAM" "$1" < "$2" > /dev/full' sh "$option" "$demo/night.json"
     expect_text err 'the output is incomplete'
   done
