@@ -56,13 +56,17 @@ def frames_of(version):
 
 
 def audit(night, plan):
-    """Works the bill out again from the printed plan, and checks the plan against the night."""
+    """Works the bill out again from the printed plan, and checks the plan against the night.
+
+    None of these nights has stale work, so all that's done counts.
+    """
+    assert "stale_simulations" not in plan and "stale_shots" not in plan
     bill = Counter()
     ran = {}
 
     def account_for(job, quality, minutes):
         for need in job["needs"]:
-            assert QUALITIES.index(ran[need]) >= QUALITIES.index(quality)
+            assert QUALITIES.index(ran.get(need) or night["simulations"][need]["done"]) >= QUALITIES.index(quality)
         for limit in ["machine", job["show"], *job["licenses"]]:
             bill[limit] += minutes
 
@@ -80,7 +84,13 @@ def audit(night, plan):
             frames, quality = frames_of(granted), granted["quality"]
             offers = [shot["wants"]] + ([] if shot["is_final"] else shot["accepts"])
             assert (frames, quality) in [(frames_of(offer), offer["quality"]) for offer in offers]
-            account_for(shot, quality, len(frames) * shot["minutes_per_frame"][quality])
+            left = set(frames)
+            for entry in shot.get("done", []):
+                if QUALITIES.index(entry["quality"]) >= QUALITIES.index(quality):
+                    left.difference_update(frames_of(entry))
+            pieces = line.get("to_render", [granted["frames"]])
+            assert [frame for piece in pieces for frame in frames_of({"frames": piece})] == sorted(left)
+            account_for(shot, quality, len(left) * shot["minutes_per_frame"][quality])
 
     assert 0 < bill["machine"] == plan["limits"][0]["used"] <= night["machine_minutes"]
     assert all(bill[name] <= hours * 60 for name, hours in night["license_hours"].items())
@@ -96,6 +106,23 @@ def night_of_many_versions(count):
     night["machine_minutes"] = night["show_budget_minutes"]["show0"] = count
     night["license_hours"]["houdini"] = 10
     return night
+
+
+def night_of_long_shots(shot_count, done):
+    """Has shots of 10,000 frames, which is the most that can have any done."""
+    night = make_night(shot_count, 20, 1, 1)
+    for shot in night["shots"].values():
+        for version in [shot["wants"], *shot["accepts"]]:
+            version["frames"] = "1-10000x8" if "x" in version["frames"] else "1-10000"
+        shot.update(needs=[], licenses=[], done=[{"frames": frames, "quality": "full"} for frames in done])
+    night["machine_minutes"] = shot_count * 50_000
+    night["show_budget_minutes"] = dict.fromkeys(night["show_budget_minutes"], shot_count * 50_000)
+    return night
+
+
+def next_night(night):
+    source = json.dumps(night).encode()
+    return json.loads(subprocess.check_output([os.environ["PROGRAM"], "--next"], input=source))
 
 
 def plan_and_audit(title, night, most_seconds=None):
@@ -114,3 +141,14 @@ for size in [(100_000, 20, 20_000, 4), (10_000, 1000, 2000, 4), (2000, 20, 1000,
 
 # This should take about a second. The limit leaves room for a slow or busy machine.
 plan_and_audit("5,000 versions", night_of_many_versions(5000), most_seconds=20)
+
+plan_and_audit("a second night", next_night(make_night(20_000, 20, 4000, 4)))
+plan_and_audit("1,000 long shots", night_of_long_shots(1000, ["1-3000", "1-20000x3", "5000-9000x2"]))
+
+# A farm may write an entry for each frame. These too should take about a second each.
+one_by_one = [str(frame) for frame in range(1, 10_001) if frame % 7]
+plan_and_audit("an entry for each frame", night_of_long_shots(50, one_by_one), most_seconds=20)
+
+versions = night_of_many_versions(5000)
+versions["shots"]["long"].update(needs=[], done=[{"frames": frame, "quality": "full"} for frame in one_by_one])
+plan_and_audit("5,000 versions, partly done", versions, most_seconds=20)
