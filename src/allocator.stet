@@ -2,7 +2,7 @@
 part proofs/allocator
 
 import ./night { Minutes, Night, Shot, Version }
-import ./plan { Plan, had_room, shot_named, stays_at_best }
+import ./plan { Plan, cheapest_leaves_no_refund, had_room, shot_named, stays_at_best }
 import ./validation { is_valid }
 
 data Request { name: Str, shot: read Shot, smallest_minutes: Int }
@@ -75,7 +75,8 @@ fn requests_by_urgency(night: Night, empty: Plan) -> List<Request> {
 fn grant_smallest_versions(edit plan: Plan, requests: [Request]) {
   proved require are_shots(plan.night, requests), are_by_urgency(requests)
   proved require every name, _ in plan.night.shots { lists(requests, name) }
-  claim identical(plan.night, old plan.night)
+  proved require plan.has_no_refund()
+  claim identical(plan.night, old plan.night) and plan.has_no_refund()
   claim every request in requests { has_had_its_turn(plan, request.name) }
 
   var served_artists = Set<Text>()
@@ -87,11 +88,13 @@ fn grant_smallest_versions(edit plan: Plan, requests: [Request]) {
   )
 
   for done, equally_urgent in groups {
+    invariant plan.has_no_refund()
     invariant every group in groups[..done] {
       every request in group { has_had_its_turn(plan, request.name) }
     }
 
     for round, is_first_round in [true, false] {
+      invariant plan.has_no_refund()
       invariant every group in groups[..done] {
         every request in group { has_had_its_turn(plan, request.name) }
       }
@@ -102,6 +105,7 @@ fn grant_smallest_versions(edit plan: Plan, requests: [Request]) {
       var queues = queues_by_show(equally_urgent)
       while next_turn(plan, queues) is some(at) {
         decreases waiting_count(queues)
+        invariant plan.has_no_refund()
         invariant are_from(queues, equally_urgent)
         invariant every group in groups[..done] {
           every request in group { has_had_its_turn(plan, request.name) }
@@ -134,7 +138,7 @@ fn grant_smallest_versions(edit plan: Plan, requests: [Request]) {
 fn grant_upgrades(edit plan: Plan, requests: [Request]) {
   proved require are_shots(plan.night, requests), are_by_urgency(requests)
   proved require every name, _ in plan.night.shots { lists(requests, name) }
-  proved require none_can_be_added(plan)
+  proved require none_can_be_added(plan), plan.has_no_refund()
   claim identical(plan.night, old plan.night)
   claim every request in requests { plan.is_at_best(request.name) }
 
@@ -148,7 +152,7 @@ fn grant_upgrades(edit plan: Plan, requests: [Request]) {
   proof day_is_in_one_group(requests)
 
   for done, same_day in days {
-    invariant none_can_be_added(plan)
+    invariant none_can_be_added(plan) and plan.has_no_refund()
     invariant every day in days[..done] {
       every request in day { plan.is_at_best(request.name) }
     }
@@ -158,7 +162,7 @@ fn grant_upgrades(edit plan: Plan, requests: [Request]) {
       decreases (room_to_improve(plan), waiting_count(queues))
       invariant are_from(queues, same_day) and are_by_show(queues)
       invariant every queue in queues { are_shots(plan.night, queue.requests.items()) }
-      invariant none_can_be_added(plan)
+      invariant none_can_be_added(plan) and plan.has_no_refund()
       invariant every day in days[..done] {
         every request in day { plan.is_at_best(request.name) }
       }
@@ -191,11 +195,11 @@ fn grant_upgrades(edit plan: Plan, requests: [Request]) {
 
 // Grants the cheapest step up that fits. Returns false if none does.
 fn grant_next_step(edit plan: Plan, name: Str) -> Bool {
-  proved require plan.night.shots.has(name)
+  proved require plan.night.shots.has(name), plan.has_no_refund()
   proved require not plan.renders.has(name) or none_can_be_added(plan)
   proved require overtakes_nobody(plan, name)
   proved require not plan.renders.has(name) or has_least_share(plan, name)
-  claim identical(plan.night, old plan.night)
+  claim identical(plan.night, old plan.night) and plan.has_no_refund()
   claim if result {
     plan.gives_more(name, old plan)
   } else {
@@ -222,6 +226,7 @@ fn grant_next_step(edit plan: Plan, name: Str) -> Bool {
     }
 
     if plan.grant(name, version) {
+      proof cheapest_leaves_no_refund(before, plan, name, version)
       proof stays_at_best(before, plan)
       proof leaves_less_room(before, plan, name)
       return true

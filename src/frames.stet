@@ -27,6 +27,14 @@ pub fn Frames.count(self) -> Count {
   (@last - @first) / @step + 1
 }
 
+// The frame at this place in the list, counting from 0.
+pub fn Frames.at(self, place: Int) -> Frame {
+  require 0 <= place < @count()
+  claim result == frame_at(self, place)
+
+  @first + place * @step
+}
+
 // How many of these frames are lower than `number`. For one of them, that's its place in the list.
 pub fn Frames.count_below(self, number: Int) -> Int {
   claim 0 <= result <= @count()
@@ -89,8 +97,17 @@ fn first_piece(frames: [Int]) -> Frames {
 
   step = frames[1] - first
   var count = 3
-  while count < frames.size and frames[count] - frames[count - 1] == step { count += 1 }
-  Frames { first, last: frames[count - 1], step }
+  while count < frames.size and frames[count] - frames[count - 1] == step {
+    invariant 3 <= count <= frames.size
+    invariant every at in 0..count { frames[at] == first + at * step }
+
+    count += 1
+  }
+
+  prove frames[count - 1] - first == (count - 1) * step
+  piece = Frames { first, last: frames[count - 1], step }
+  prove piece.count() == count
+  piece
 }
 
 pub Frames is Shown {

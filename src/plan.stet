@@ -1,14 +1,18 @@
 // The work that has been granted for a night. `grant` is the only way to add to it, so the rules
 // that are claimed here hold whatever order the shots are served in.
-part next_night, proofs/plan
+part next_night, proofs/next_night, proofs/plan
 
-import ./finished { Depth, Finished, has_result, is_saved, left_count, left_to_render }
+import ./finished {
+  Depth, Finished, is_said_done, said_done, none_is_stale, none_left, are_results, are_saved,
+  has_stale_entry, has_stale_result, not_stale, reuse_has_its_needs, saved, saved_unless_stale,
+  has_result, is_saved, left_count, left_to_render,
+}
 import ./frames { Frames, listing, part_has_fewer }
 import ./night {
   Limit, Night, Quality, Shot, Simulation, Version, are_distinct, estimate, is_as_good, is_better,
-  offers,
+  is_run_order, offers,
 }
-import ./validation { InvalidNight, is_valid, validate }
+import ./validation { InvalidNight, is_sound_shot, is_sound_simulation, is_valid, validate }
 
 pub type Plan {
   pub readonly night: Night,
@@ -95,7 +99,7 @@ pub fn Plan.to_render(self, name: Str) -> List<Frames> {
   }
 
   version = @renders.get(name) else return []
-  @finished.to_render(shot_named(@night, name), version)
+  @finished.to_render(@night, name, version)
 }
 
 internal fn Plan.count_to_render(self, name: Str) -> Int {
@@ -348,6 +352,12 @@ fn add(edit charges: Charges, limit: Limit, minutes: Int) {
 
 // Only the frames that aren't done are charged.
 internal fn Plan.render_minutes(self, name: Str, shot: Shot, version: Version) -> Int {
+  proved require @night.shots.get(name) is some(named)
+    and identical(named, shot)
+    and offers(shot, version)
+  claim result == render_bill(@night, name, version, :machine)
+  claim 0 <= result <= 1_000_000_001_000_000_000
+
   per_frame = shot.minutes_per_frame.at(version.quality) else panic("a valid shot has an estimate")
   @finished.count_to_render(name, version) * per_frame
 }
@@ -405,6 +415,20 @@ pub spec fn Plan.gives_more(self, name: Str, other: Plan) -> Bool {
 pub spec fn Plan.is_at_best(self, name: Str) -> Bool {
   opaque
   every other: Plan { not other.gives_more(name, self) }
+}
+
+// No shot has a version that's dearer than one as good, so no upgrade would give minutes back.
+pub spec fn Plan.has_no_refund(self) -> Bool {
+  opaque
+  every name, had in @renders { is_no_dearer(@night, name, had) }
+}
+
+spec fn is_no_dearer(night: Night, name: Str, had: Version) -> Bool {
+  every version: Version {
+    if night.shots.get(name) is some(shot) and offers(shot, version) and is_as_good(version, had) {
+      render_bill(night, name, had, :machine) <= render_bill(night, name, version, :machine)
+    }
+  }
 }
 
 // What it would add to the bill to give the shot this version in place of the one that it has.

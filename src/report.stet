@@ -3,7 +3,9 @@ import json { Json }
 import time
 import unicode
 import ./allocator { steps_by_cost }
-import ./finished { has_stale_entry, has_stale_result, left_count, left_to_render }
+import ./finished {
+  has_stale_entry, has_stale_result, left_count, left_to_render, saved_unless_stale,
+}
 import ./frames { Frames, listing }
 import ./night { Limit, Quality, Version, are_distinct, cycle_rules_out_order, estimate, has_limit }
 import ./plan { Plan, Shortage, run_minutes, shot_named, simulation_named, wanted_is_best }
@@ -176,9 +178,17 @@ fn limit_lines(plan: Plan) -> List<LimitLine> {
 fn stale_simulations(plan: Plan) -> List<Text> {
   claim every name: Text { result.has(name) == has_stale_result(plan.night, name) }
 
-  plan.night.simulations.keys()
-    .filter(name => simulation_named(plan.night, name).done != plan.finished.results.get(name))
-    .sorted()
+  var names = List<Text>()
+  for name, simulation in plan.night.simulations {
+    invariant every other: Text {
+      names.has(other) == (not _rest.has(other) and has_stale_result(plan.night, other))
+    }
+
+    proof saved_unless_stale(plan.night, name)
+    if simulation.done is not none and not plan.finished.results.has(name) { names.push(name) }
+  }
+
+  names.sorted()
 }
 
 fn stale_shots(plan: Plan) -> List<Text> {

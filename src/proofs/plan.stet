@@ -52,6 +52,11 @@ proof fn reaches_level(plan: Plan, missing: [Text], needs: [Text], quality: Qual
   }
 
   if levels > 0 { reaches_level(plan, missing, needs, quality, levels - 1) }
+  prove every name, simulation in plan.night.simulations {
+    if is_saved(plan.night, name, quality) { are_saved(plan.night, simulation.needs, quality) }
+  } by {
+    saved_unless_stale(plan.night, name)
+  }
 }
 
 proof fn missing_are_billed(
@@ -74,10 +79,10 @@ proof fn missing_are_billed(
   )
 }
 
-// No plan can give a shot a step up for less than it would add to the bill now. So one that doesn't
-// fit now never will.
+// If no upgrade would give minutes back, no plan can give a shot a step up for less than it would
+// add to the bill now. So one that doesn't fit now never will.
 pub proof fn had_room(plan: Plan, other: Plan, name: Str) {
-  require other.gives_more(name, plan)
+  require other.gives_more(name, plan), plan.has_no_refund()
   claim plan.has_room(name, other.renders[name])
   claim plan.bill(:machine) + plan.added_bill(name, other.renders[name], :machine)
     <= other.bill(:machine)
@@ -90,7 +95,7 @@ pub proof fn had_room(plan: Plan, other: Plan, name: Str) {
 }
 
 proof fn costs_at_least(plan: Plan, other: Plan, name: Str, limit: Limit) {
-  require other.gives_more(name, plan)
+  require other.gives_more(name, plan), plan.has_no_refund()
   claim plan.bill(limit) + plan.added_bill(name, other.renders[name], limit) <= other.bill(limit)
 
   renders_cost_at_least(plan, other, name, limit)
@@ -98,7 +103,7 @@ proof fn costs_at_least(plan: Plan, other: Plan, name: Str, limit: Limit) {
 }
 
 proof fn renders_cost_at_least(plan: Plan, other: Plan, name: Str, limit: Limit) {
-  require other.gives_more(name, plan)
+  require other.gives_more(name, plan), plan.has_no_refund()
   claim renders_bill(plan.night, plan.renders, limit)
       + render_bill(plan.night, name, other.renders[name], limit)
       - render_bill(plan.night, name, plan.renders.get(name), limit)
@@ -128,7 +133,7 @@ proof fn renders_cost_at_least(plan: Plan, other: Plan, name: Str, limit: Limit)
 }
 
 proof fn render_costs_at_least(plan: Plan, other: Plan, name: Str, limit: Limit) {
-  require other.includes(plan)
+  require other.includes(plan), plan.has_no_refund()
   claim render_bill(plan.night, name, plan.renders.get(name), limit)
     <= render_bill(plan.night, name, other.renders.get(name), limit)
 }
@@ -194,6 +199,65 @@ proof fn runs_bill_by_simulation(plan: Plan, limit: Limit) {
     plan.night.simulations.keys(),
     name => run_bill(plan.night, name, plan.runs.get(name), limit),
   )
+}
+
+// A better version can have fewer frames left to render. But then it reuses some, so its
+// simulations are saved, and it's cheaper on every limit. Taking the cheapest step that fits never
+// passes it by.
+pub proof fn cheapest_leaves_no_refund(plan: Plan, later: Plan, name: Str, version: Version) {
+  require plan.has_no_refund(), plan.is_step_up(name, version), plan.has_room(name, version)
+  require every other: Version {
+    if plan.is_step_up(name, other) and plan.has_room(name, other) {
+      plan.added_bill(name, version, :machine) <= plan.added_bill(name, other, :machine)
+    }
+  }
+
+  require identical(later.night, plan.night), later.renders.get(name) == version
+  require every other: Text {
+    other == name or later.renders.get(other) == plan.renders.get(other)
+  }
+
+  claim later.has_no_refund()
+
+  prove every other: Version {
+    if offers(plan.night.shots[name], other) and is_as_good(other, version) {
+      render_bill(plan.night, name, version, :machine)
+        <= render_bill(plan.night, name, other, :machine)
+    }
+  } by {
+    if render_bill(plan.night, name, other, :machine)
+        < render_bill(plan.night, name, version, :machine) {
+      cheaper_fits_too(plan, name, version, other)
+    }
+  }
+
+  prove is_no_dearer(plan.night, name, version)
+}
+
+proof fn cheaper_fits_too(plan: Plan, name: Str, version: Version, other: Version) {
+  require plan.is_step_up(name, version), plan.has_room(name, version)
+  require offers(plan.night.shots[name], other), is_as_good(other, version)
+  require render_bill(plan.night, name, other, :machine)
+    < render_bill(plan.night, name, version, :machine)
+  claim plan.is_step_up(name, other) and plan.has_room(name, other)
+  claim plan.added_bill(name, other, :machine) < plan.added_bill(name, version, :machine)
+
+  shot = plan.night.shots[name]
+  prove (estimate(shot.minutes_per_frame, version.quality) else 0)
+    <= (estimate(shot.minutes_per_frame, other.quality) else 0)
+  prove left_count(plan.night, shot, other) < left_count(plan.night, shot, version)
+  reuse_has_its_needs(plan.night, shot, other)
+  prove every limit: Limit {
+    needs_bill(plan.night, plan.runs, shot.needs, version.quality, limit) == 0
+      and needs_bill(plan.night, plan.runs, shot.needs, other.quality, limit) == 0
+  } by {
+    missing_are_billed(plan, [], shot.needs, version.quality, limit)
+    missing_are_billed(plan, [], shot.needs, other.quality, limit)
+  }
+
+  prove every limit: Limit {
+    plan.added_bill(name, other, limit) <= plan.added_bill(name, version, limit)
+  }
 }
 
 // A shot that's at its best stays so, whatever else is granted.
