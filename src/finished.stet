@@ -133,16 +133,6 @@ fn mark_done(edit ranks: List<Int>, wanted: Frames, entry: Version) {
 
   start = wanted.count_below(entry.frames.first)
   for at in start..wanted.count_below(entry.frames.last + 1) {
-    invariant ranks.size == old ranks.size
-    invariant every other, rank in old ranks {
-      ranks[other]
-        == if other < at and is_among(frame_at(wanted, other), entry.frames) {
-          max(rank, entry.quality.rank)
-        } else {
-          rank
-        }
-    }
-
     if entry.frames.has(wanted.at(at)) { ranks[at] = max(ranks[at], entry.quality.rank) }
   }
 }

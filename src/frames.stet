@@ -76,8 +76,6 @@ pub fn pieces_of(frames: [Int]) -> List<Frames> {
 
   var pieces = List<Frames>(), start = 0
   while start < frames.size {
-    invariant pieces.flat_map(piece => listing(piece)) == frames[..start]
-
     piece = first_piece(frames[start..])
     pieces.push(piece)
     start += piece.count()
@@ -98,13 +96,11 @@ fn first_piece(frames: [Int]) -> Frames {
   step = frames[1] - first
   var count = 3
   while count < frames.size and frames[count] - frames[count - 1] == step {
-    invariant 3 <= count <= frames.size
     invariant every at in 0..count { frames[at] == first + at * step }
 
     count += 1
   }
 
-  prove frames[count - 1] - first == (count - 1) * step
   piece = Frames { first, last: frames[count - 1], step }
   prove piece.count() == count
   piece

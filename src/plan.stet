@@ -3,9 +3,9 @@
 part next_night, proofs/next_night, proofs/plan
 
 import ./finished {
-  Depth, Finished, is_said_done, said_done, none_is_stale, none_left, are_results, are_saved,
-  has_stale_entry, has_stale_result, not_stale, reuse_has_its_needs, saved, saved_unless_stale,
-  has_result, is_saved, left_count, left_to_render,
+  Depth, Finished, said_done, none_is_stale, none_left, are_results, are_saved, has_stale_entry,
+  has_stale_result, not_stale, reuse_has_its_needs, saved, saved_unless_stale, has_result, is_saved,
+  left_count, left_to_render,
 }
 import ./frames { Frames, listing, part_has_fewer }
 import ./night {

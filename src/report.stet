@@ -154,7 +154,6 @@ fn simulation_lines(plan: Plan) -> List<SimulationLine> {
 
     quality = plan.runs.get(name) else continue
     simulation = simulation_named(plan.night, name)
-    prove every need in simulation.needs { order[..at].has(need) }
     proof may_run_next(plan, names_of(lines), name)
     lines.push(SimulationLine {
       name,

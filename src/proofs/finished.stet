@@ -46,13 +46,6 @@ proof fn stale_within_is_stale(night: Night, name: Str, depth: Depth) {
 pub proof fn reuse_has_its_needs(night: Night, shot: Shot, version: Version) {
   claim left_count(night, shot, version) == version.frames.count()
     or are_saved(night, shot.needs, version.quality)
-
-  if not are_saved(night, shot.needs, version.quality) {
-    filter_all(
-      listing(version.frames),
-      frame => not is_done_in(night, shot.needs, shot.done, frame, version.quality),
-    )
-  }
 }
 
 // If every result has all that it needs, as fine as itself, then none is stale.

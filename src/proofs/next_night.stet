@@ -30,10 +30,6 @@ proof fn next_saves_all(plan: Plan, next: Night) {
     saved_unless_stale(plan.night, name)
   }
 
-  prove every name: Text, quality: Quality {
-    if covers(plan.night, plan.runs, name, quality) { is_said_done(next, name, quality) }
-  }
-
   prove every name, simulation in next.simulations {
     if simulation.done is some(quality) {
       are_covered(plan.night, plan.runs, simulation.needs, quality)
@@ -43,7 +39,6 @@ proof fn next_saves_all(plan: Plan, next: Night) {
   }
 
   none_is_stale(next)
-  prove every name: Text { not has_stale_result(next, name) } by { saved_unless_stale(next, name) }
 }
 
 proof fn next_is_fresh(plan: Plan, next: Night) {
@@ -83,13 +78,14 @@ proof fn shot_is_paid_for(plan: Plan, next: Night, name: Str, version: Version) 
   prove are_saved(next, tomorrow.needs, version.quality)
   none_left(plan.night, tonight, version)
   none_left(next, tomorrow, version)
+
+  // A version with frames to render is added whole. For one with none, the entries that it used
+  // stay.
   if left_count(plan.night, tonight, version) == 0 {
     prove every entry in tonight.done {
       if are_saved(plan.night, tonight.needs, entry.quality) {
         tomorrow.done.has(entry) and are_saved(next, tomorrow.needs, entry.quality)
       }
     }
-  } else if tonight.wants.frames.count() <= 10_000 {
-    prove tomorrow.done.has(version)
   }
 }

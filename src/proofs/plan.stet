@@ -254,10 +254,6 @@ proof fn cheaper_fits_too(plan: Plan, name: Str, version: Version, other: Versio
     missing_are_billed(plan, [], shot.needs, version.quality, limit)
     missing_are_billed(plan, [], shot.needs, other.quality, limit)
   }
-
-  prove every limit: Limit {
-    plan.added_bill(name, other, limit) <= plan.added_bill(name, version, limit)
-  }
 }
 
 // A shot that's at its best stays so, whatever else is granted.
