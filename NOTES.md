@@ -26,9 +26,9 @@ None.
     from shots over 10,000 frames.
 
 ## Other rules
-- Minutes are whole numbers, and neither they nor frame numbers can be negative or over a billion. So
-  an estimate of 0.5 minutes a frame is refused. A license can have up to ten million hours, which
-  are rounded down to whole minutes.
+- Minutes are whole numbers, and neither they nor frame numbers can be negative or over a billion.
+  So an estimate of 0.5 minutes a frame is refused. A license can have up to ten million hours,
+  which are rounded down to whole minutes.
 - One mistake refuses the whole night. That's an unknown or repeated name, a missing estimate, a
   rougher quality that's estimated to take longer than a finer one, an accepted version that goes
   beyond what the shot wants, simulations that need each other, or any `done` entry, even a stale
@@ -47,8 +47,8 @@ None.
   taken, and then the one with more frames.
 - A shot's first version is the one that takes the fewest machine minutes at its turn, even if
   another would have spared a license or a budget for someone else. Rule 6 is only about upgrades.
-- A shot's place in its show's queue is fixed by its size before anything is granted. It doesn't move
-  up once another shot has paid for its simulations tonight.
+- A shot's place in its show's queue is fixed by its size before anything is granted. It doesn't
+  move up once another shot has paid for its simulations tonight.
 - Artists with nothing go first only among shots that are due on the same day. Ana's three shots for
   today all go before Bo's only shot for tomorrow.
 - An artist has something once a granted version has a frame to render, even at an estimate of 0.

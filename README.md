@@ -7,6 +7,7 @@ It's a Stet library, with a small command that drives it.
     stet build
     tmp/main demo/night.json           # or give it the night on standard input
     tmp/main --json demo/night.json    # the same plan, for a farm's scripts
+    tmp/main --next demo/night.json    # tomorrow's night, with tonight's work done
 
 ```text
 4 shots: 2 as wanted, 2 reduced, 0 left out.
@@ -38,8 +39,8 @@ even one that leaves shots out, with 1 for a mistake in the night, with 2 for a 
 file that it can't read, with 3 if output was lost, and with 141 if its reader went away.
 
 ## Describing a night
-[demo/night.json](demo/night.json) uses every field. Those marked ? may be left out, and an unknown
-one is refused.
+[demo/night.json](demo/night.json) uses every field but `done`. Those marked ? may be left out, and
+an unknown one is refused.
 
 | Field | Meaning |
 |-|-|
@@ -54,26 +55,55 @@ one is refused.
 | `needs`? | The simulations that have to run first, at the same quality or a finer one |
 | **In a simulation** | |
 | `minutes` | The estimate for a whole run at `draft`?, `preview`? and `full` quality |
+| `done`? | The quality of its saved result |
 | **In a shot** | |
 | `artist`, `due` | Who asked, and the date that it's due |
 | `wants` | The `frames` and `quality` asked for |
 | `accepts`? | Cheaper versions, in any order: some or all of those frames, at that quality or a rougher one |
 | `is_final`? | If true, it's a final delivery, and `accepts` is ignored |
 | `minutes_per_frame` | The estimate for one frame at `draft`?, `preview`? and `full`? quality |
+| `done`? | The `frames` and `quality` already rendered. Entries may overlap, come in any order, or go beyond what's wanted. A shot that wants over 10,000 frames can't have any |
 
 A quality with no estimate takes that of the next finer one.
 
 ## How the night is shared
 1. **Something for everyone.** Each shot gets the smallest version that fits, counting the
    simulations that it adds. Earlier deadlines go first. On one day, final deliveries go before
-   reviews, and then artists who have nothing yet go before those who have something.
+   reviews, and then artists who have nothing yet go before those who have something. A
+   version with nothing to render doesn't count as something.
 2. **Upgrades.** What's left goes to the earliest deadline first. A turn moves one shot to its
    cheapest better version that fits, and raises its simulations to that quality. Only the
    difference is charged. An upgrade never has fewer frames or a rougher quality.
 
 Among shots that are otherwise equal, the turn goes to the show that has used the smallest share of
-its budget. A show's own shots take turns, starting with the one that would be smallest on an empty
-night, where it would need all of its simulations run.
+its budget. A show's own shots take turns, starting with the one that would be smallest if it were
+alone, and needed all of its unfinished work run.
+
+## Finished work
+A version is only charged for the frames that aren't done at its quality or finer. A done simulation
+serves work at its quality or rougher, and isn't run for it. If it's needed finer, it runs at the
+whole finer estimate.
+
+Work is *stale* unless every simulation that it needs is done, isn't stale, and is at that quality
+or finer. Stale work is ignored, even if those simulations run tonight, and the plan warns of it. So
+if a simulation has changed, delete its `done`, and everything built on it is done again.
+
+FRAMES still shows the whole version. A shot that reuses frames is also listed with how many, and
+with those that are left:
+
+```text
+REUSING  DONE  TO RENDER
+dock        6  1,5-7,9-13x2,14
+pier        5  -
+```
+
+In JSON, just those shots have `to_render`, a list of the same pieces. Any other shot renders all
+that it's granted. The warnings are in `stale_simulations` and `stale_shots`, if there are any.
+
+`--next` prints the night as it will stand once the plan has run, as JSON that the command reads
+back. Stale work is dropped, and each simulation that ran is done at that quality. Each shot that
+had frames to render gains its version at the end of `done`, unless it wants over 10,000 frames. It
+can't be used with `--json`.
 
 ## As a library
 In your own Stet project, run `stet add DIR studio/render_shares`, where DIR is this folder. You can
@@ -89,28 +119,34 @@ pub fn frames_to_render(source: [u8], shot: Str) -> List<Int> {
 }
 ```
 
-A `Night` can also be built in code. `allocate` fails with `InvalidNight`, or returns a `Plan`, which
-has `renders`, `runs` and `used(limit)`. `Report(plan)` is what the command prints. To serve shots
-in an order of your own, start from `Plan(night)` and call `grant`, which keeps the rules that
-are proved of every `Plan`.
+A `Night` can also be built in code. `allocate` fails with `InvalidNight`, or returns a `Plan`,
+which has `renders`, `runs`, `used(limit)`, `to_render(shot)` and `next_night()`. `Report(plan)` is
+what the command prints, and names the stale work. To serve shots in an order of your own, start
+from `Plan(night)` and call `grant`, which keeps the rules that are proved of every `Plan`.
 
 ## What's proved, and what's tested
 Here a *better* version has more frames or a finer quality, and gives up neither for the other.
 
 Proved, of every `Plan`:
 - The granted work never takes more than the machine minutes, a license's hours or a show's budget.
-- The minutes used are exactly those of each granted shot and each granted simulation, counted once.
-  Each is priced by its own quality's estimate, or else by that of the next finer one that has one.
+- The minutes used are exactly those of each frame to render and each simulation that runs, counted
+  once. Each is priced by its own quality's estimate, or else by that of the next finer one that has
+  one.
+- The frames to render are exactly those of the granted version that no entry has at its quality or
+  finer, leaving stale entries aside.
 - A final delivery gets exactly what it wants, or nothing. Any other shot only gets a version that
   it wants or accepts.
 - Every granted shot or simulation has all the simulations that it needs, at its quality or finer.
-- A simulation is only run if a granted shot depends on it, and no finer than such a shot is.
+  Each is either run tonight, or done and not stale.
+- A simulation is only run if a granted shot depends on it, and no finer than such a shot is. It
+  isn't run if it's done, not stale and fine enough.
 - `grant` succeeds just when the version is offered, is better than any that the shot has, and fits.
   It never changes another shot's version.
 
 Proved, of `allocate`:
 - It refuses a night just when a name is unknown, an estimate is missing or falls as the quality
-  rises, a review accepts something beyond what it wants, or simulations need each other.
+  rises, a review accepts something beyond what it wants, simulations need each other, or a shot
+  that wants over 10,000 frames has any done.
 - No shot is upgraded while there's any way to add a shot that has nothing. Each grant, including a
   shot's first, is the step that adds the fewest machine minutes, of those that fit.
 - No shot gets its first version while there's any way to add one that's due sooner. Nor does a
@@ -123,26 +159,38 @@ Proved, of `allocate`:
 
 Proved, of `Report(plan)`, which also ends and never panics:
 - Each shot is listed once, by deadline and then by name, with its artist, the version that was
-  granted, its minutes and its outcome.
+  granted, its minutes and its outcome. Its frames to render are given just when it reuses any.
 - Each shot that lacks what it wants is given its cheapest next step. Every limit which that step
   would go over is listed once, with the exact minutes short.
-- Each granted simulation is listed once, after those that it needs, with its quality, its minutes
-  and its show. No other is listed.
+- Each simulation that runs is listed once, after those that it needs and that run too, with its
+  quality, its minutes and its show. No other is listed.
 - Each limit is listed once, with the minutes that are used and available.
+- Just the simulations and shots that have stale work are named as having it.
 
-The proofs start at a `Night` and stop at a `Report`. They don't show how long a call takes, or that
-it has enough memory. Nor do they say that a plan has the most shots possible, which it may not.
+Proved, of `next_night()`, which never panics:
+- Stale work is dropped, tonight's is added as described above, and nothing else changes.
+- The night that it returns is valid, and nothing in it is stale.
+- In that night, tonight's versions need no simulation run. Nor do they have a frame to render,
+  unless the shot wants over 10,000.
+
+The proofs start at a `Night` and stop at a `Report` or the next `Night`. They don't show how long a
+call takes, or that it has enough memory. Nor do they say that a plan has the most shots possible,
+which it may not.
 
 Only tested:
-- **The rest of whose turn it is:** the order of first versions by artist and show share, the order
-  of a show's own shots, and the choice between versions that cost the same. This is compared with a
-  plain model on random nights.
-- **Reading and printing:** the JSON, the notation for frames, and the tables. On random nights, the
-  printed tables are compared with the model's figures, and the JSON with the report.
+- **The rest of whose turn it is:** the order of first versions by artist and show share, whether
+  an artist has something, the order of a show's own shots, and the choice between versions that
+  cost the same. This is compared with a plain model on random nights, with and without finished
+  work.
+- **Reading and printing:** the JSON, the notation for frames and how they're cut into ranges, the
+  order of the warnings, and the tables. On random nights, the printed tables and what `--next`
+  prints are compared with the model's figures, and the JSON with the report.
 - **Refusals and exit codes:** which mistake a refusal names, and the refusal of a repeated name, an
   unknown field or a number that's out of range.
 - **Size:** a script audits the built program's plan for 100,000 shots, which it makes in under 4
   seconds. Time also grows with the shots times the shows, with the shots times the simulations that
   each depends on, and with the square of one shot's versions. The script tries a thousand shows, a
-  chain of a thousand simulations and 5,000 versions, which take about a second each.
+  chain of a thousand simulations and 5,000 versions, which take about a second each. A shot that
+  has `done` adds its frames times its versions, and the wanted frames that each entry spans. A
+  thousand shots of 10,000 frames, with three entries each, take under a second.
 - **Use as a library:** a script adds it to a new project, and runs the example above.
