@@ -13,9 +13,13 @@ data Options {
   file: cli.File?,
   as_json: Bool,  // print the plan as JSON
   next: Bool,     // print the night as it will stand once the plan has run
-} where not (as_json and next), "--next can't be used with --json"
+}
 
 Options is cli.Cli { file as "FILE", as_json as "--json" }
+
+fn answer(input: [u8], options: Options) -> Text {
+  if options.next { next_night(input) } else { planned(input, options.as_json) }
+}
 
 fn planned(input: [u8], as_json: Bool) -> Text {
   report = Report(allocate(json.decode_strict<Night>(input)))
@@ -46,15 +50,15 @@ fn main() -> u8 {
     return cli.report(e)
   }
 
+  if options.next and options.as_json {
+    return cli.report(cli.invalid("render-shares", "--next can't be used with --json"))
+  }
+
   input = io.reader_or_stdin(options.file?.path()).read_all() catch e {
     return report_error(2, "{e}")
   }
 
-  output = (if options.next {
-    next_night(input)
-  } else {
-    planned(input, options.as_json)
-  }) catch e {
+  output = answer(input, options) catch e {
     return match e {
       json.Error(error) => report_error(1, error.public_message())
       InvalidNight(invalid) => report_error(1, "{invalid}")
