@@ -1,16 +1,20 @@
 # Notes
 
 ## Open questions about the spec
-None.
+- Should a head start be able to run a simulation? The ticket gives it the frames that "can be
+  rendered tonight", and keeps every other line of the plan, so today it can't. A shot gets none
+  unless its simulations are already saved or run at its wanted quality. So one that can only afford
+  a finer simulation apart from its frames may still stay reduced for good.
 
 ## Rules that must always hold
 1. The night's work never takes more machine minutes or license minutes than there are, and no show
-   is charged more than its budget.
-2. A final delivery gets all of its frames at the quality asked for, or nothing.
+   is charged more than its budget. That counts head starts.
+2. A final delivery is granted all of its frames at the quality asked for, or nothing. A head start
+   isn't a version or a delivery.
 3. I only get a version of my shot that I asked for, or said that I'd accept.
 4. A simulation is charged once, however many shots need it.
-5. My shot is never granted without every simulation that it needs, at a quality that's good enough.
-   Each is either run tonight, or done and not stale.
+5. My shot is never granted, or given a head start, without every simulation that it needs, at a
+   quality that's good enough. Each is either run tonight, or done and not stale.
 6. Nobody gets an upgrade with minutes that would have given my shot something to review.
 7. Minutes aren't left unused if they could have given me a better version.
 8. No simulation is run unless a granted shot needs it, or finer than such a shot needs. Nor is one
@@ -23,7 +27,10 @@ None.
     rendered and charged. None is both.
 12. Nothing stale is ever reused, for a frame or for a prerequisite.
 13. In the night that `--next` prints, nothing is stale, and tonight's versions cost nothing, apart
-    from shots over 10,000 frames.
+    from shots over 10,000 frames. Every frame of a head start is done.
+14. Every shot is granted the same version tonight, with head starts or without.
+15. A head start only has frames that I want, and none that's already done or being rendered at that
+    quality.
 
 ## Other rules
 - Minutes are whole numbers, and neither they nor frame numbers can be negative or over a billion.
@@ -58,3 +65,7 @@ None.
 - Shots are served one at a time and nothing is taken back, so the plan may not be the one with the
   most shots in it.
 - Stale work is warned of even if no granted version would have used it.
+- A frame that's rendered roughly for tonight's version can be in the head start too. Both are
+  charged.
+- Head starts ignore show shares and artists, and an earlier turn may take all the idle minutes.
+- `"head_starts": null` is refused.
