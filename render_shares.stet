@@ -37,6 +37,7 @@ pub type Mistake = validation.Mistake
 
 // What's granted.
 pub type Plan = plan.Plan
+pub type HeadStart = plan.HeadStart
 pub type Limit = night.Limit
 pub type Shortage = plan.Shortage
 pub type Report = report.Report

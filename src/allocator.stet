@@ -333,7 +333,10 @@ data Share { used: Minutes, budget: Minutes }
 
 // A show with no budget can't have used any, so its share is 0 of 1.
 fn share_of(plan: Plan, show: Str) -> Share {
-  Share { used: plan.used(:budget(show)), budget: max(plan.night.available(:budget(show)), 1) }
+  Share {
+    used: plan.used_by_grants(:budget(show)),
+    budget: max(plan.night.available(:budget(show)), 1),
+  }
 }
 
 fn Share.is_below(self, other: Share) -> Bool { @used * other.budget < other.used * @budget }

@@ -47,7 +47,17 @@ pub fn Finished.to_render(self, night: Night, name: Str, version: Version) -> Li
     == left_to_render(night, night.shots[name], version)
 
   if night.shots[name].done.is_empty() { return [version.frames] }
-  pieces_of(not_done(night, name, done_ranks(night, @results, name), version))
+  pieces_of(@list_to_render(night, name, version))
+}
+
+// The same frames one by one, for a shot that's short enough to have any done.
+pub fn Finished.list_to_render(self, night: Night, name: Str, version: Version) -> List<Int> {
+  proved require are_results(@results, night) and night.shots.has(name)
+  proved require is_within(version.frames, night.shots[name].wants.frames)
+  claim result == left_to_render(night, night.shots[name], version)
+  claim are_rising_frames(result)
+
+  not_done(night, name, done_ranks(night, @results, name), version)
 }
 
 // The shot's entries that aren't stale, in their order.

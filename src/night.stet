@@ -24,9 +24,10 @@ pub data Night {
   show_budget_minutes: Map<Text, Minutes>,
   simulations: Map<Text, Simulation> = Map(),
   shots: Map<Text, Shot>,
+  head_starts: Bool? = none,  // optional, so that a night which leaves it out is written without it
 }
 
-pub Night is Json
+pub Night is Json { null_is_none = false }
 
 // Work that shots depend on, and may share. One run serves every shot of its quality or rougher.
 pub data Simulation {

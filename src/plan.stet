@@ -1,25 +1,27 @@
-// The work that has been granted for a night. `grant` is the only way to add to it, so the rules
-// that are claimed here hold whatever order the shots are served in.
-part next_night, proofs/next_night, proofs/plan
+// A night's work. `grant` and `give_head_start` are the only ways to add to it, so the rules that
+// are claimed here hold whatever order the shots are served in.
+part head_start, next_night, proofs/next_night, proofs/plan
 
 import ./finished {
   Depth, Finished, said_done, none_is_stale, none_left, are_results, are_saved, has_stale_entry,
   has_stale_result, not_stale, reuse_has_its_needs, saved, saved_unless_stale, has_result, is_saved,
   left_count, left_to_render,
 }
-import ./frames { Frames, listing, part_has_fewer }
+import ./frames { Frames, listing, part_has_fewer, pieces_of }
 import ./night {
-  Limit, Night, Quality, Shot, Simulation, Version, are_distinct, estimate, is_as_good, is_better,
-  is_run_order, offers,
+  Limit, Minutes, Night, Quality, Shot, Simulation, Version, are_distinct, estimate, is_as_good,
+  is_better, is_run_order, offers,
 }
 import ./validation { InvalidNight, is_sound_shot, is_sound_simulation, is_valid, validate }
 
 pub type Plan {
   pub readonly night: Night,
-  pub readonly renders: Map<Text, Version>,  // by the shot's name
-  pub readonly runs: Map<Text, Quality>,     // by the simulation's name
+  pub readonly renders: Map<Text, Version>,                // by the shot's name
+  pub readonly runs: Map<Text, Quality>,                   // by the simulation's name
+  pub readonly head_starts: Map<Text, HeadStart> = Map(),  // by the shot's name
   internal readonly finished: Finished,
-  charged: Charges,
+  charged: Charges,  // for what's granted
+  head_start_charges: Charges = Map(),
 }
   claim is_valid(@night)
   claim @finished.describes(@night)
@@ -82,14 +84,21 @@ pub fn Plan.new(take night: Night) -> Plan fails InvalidNight {
   Plan { night, renders: Map(), runs: Map(), finished, charged: Map() }
 }
 
+// The minutes of all the night's work, including head starts.
 pub fn Plan.used(self, limit: Limit) -> Int {
+  claim 0 <= result <= @night.available(limit)
+
+  @used_by_grants(limit) + (@head_start_charges.get(limit) else 0)
+}
+
+internal fn Plan.used_by_grants(self, limit: Limit) -> Int {
   claim result == @bill(limit)
   claim 0 <= result <= @night.available(limit)
 
   @charged.get(limit) else 0
 }
 
-// The frames that the shot has to render tonight, rising. One that's left out has none.
+// The frames that the shot's version has to render tonight, rising. One that's left out has none.
 pub fn Plan.to_render(self, name: Str) -> List<Frames> {
   // These are the granted frames, less those that are done, not stale and fine enough.
   claim if @renders.get(name) is some(version) {
@@ -116,6 +125,7 @@ internal fn Plan.count_to_render(self, name: Str) -> Int {
 
 // Gives the shot this version in place of the one that it has, along with the simulations that it
 // needs. Returns false, and changes nothing, if that's no step up for the shot or doesn't fit.
+// Head starts never stand in the way of a grant, which withdraws them all.
 pub fn Plan.grant(edit self, name: Str, version: Version) -> Bool {
   require @night.shots.has(name)
   claim identical(@night, old @night)
@@ -143,6 +153,8 @@ pub fn Plan.grant(edit self, name: Str, version: Version) -> Bool {
   @renders[name] = version
   run_all(edit @runs, quote.simulations, version.quality)
   add_all(edit @charged, quote.charges)
+  @head_starts.clear()
+  @head_start_charges.clear()
   true
 }
 
@@ -237,7 +249,7 @@ internal fn Plan.shortages(self, quote: Quote) -> List<Shortage> {
         == if not _rest.has(done) and @overrun(quote, done) > 0 { 1 } else { 0 }
     }
 
-    over = @used(limit) + minutes - @night.available(limit)
+    over = @used_by_grants(limit) + minutes - @night.available(limit)
     if over > 0 { shortages.push(Shortage { limit, minutes: over }) }
   }
 
@@ -272,14 +284,18 @@ fn Plan.missing_simulations(self, needs: [Text], quality: Quality) -> List<Text>
         }
     }
 
-    if has_result(@runs, name, quality) or missing.has(name) { continue }
-    if has_result(@finished.results, name, quality) { continue }
+    if missing.has(name) or @has_simulation(name, quality) { continue }
     pending.extend(simulation_named(@night, name).needs)
     missing.add(name)
     proof depends_on_their_needs(@night, needs, name)
   }
 
   missing.into_list()
+}
+
+// Whether the simulation is run tonight or saved, at this quality or a finer one.
+fn Plan.has_simulation(self, name: Str, quality: Quality) -> Bool {
+  has_result(@runs, name, quality) or has_result(@finished.results, name, quality)
 }
 
 fn run_all(edit runs: Map<Text, Quality>, names: [Text], quality: Quality) {
