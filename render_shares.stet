@@ -9,7 +9,7 @@ import ./src/plan
 import ./src/report
 import ./src/validation
 
-// Gives the shots their smallest versions, and then spends what's left on upgrades.
+// Gives the shots their smallest versions, and spends what's left on upgrades and any head starts.
 pub fn allocate(night: Night) -> Plan fails InvalidNight {
   claim same as allocator.allocate
 

@@ -10,8 +10,8 @@ data Request { name: Str, shot: read Shot, smallest_minutes: Int }
 // The requests of one show that are waiting for a turn.
 data ShowQueue { show: Str, requests: Deque<Request> }
 
-// Gives the shots their smallest versions, and then spends what's left on upgrades. Fails if the
-// night isn't valid.
+// Gives the shots their smallest versions, and spends what's left on upgrades, and then on head
+// starts if the night asks for them. Fails if the night isn't valid.
 pub fn allocate(night: Night) -> Plan {
   claim succeeds == is_valid(night)
   claim never panics
@@ -43,6 +43,7 @@ pub fn allocate(night: Night) -> Plan {
   requests = requests_by_urgency(night, plan)
   grant_smallest_versions(edit plan, requests)
   grant_upgrades(edit plan, requests)
+  if night.head_starts == true { give_head_starts(edit plan, requests) }
   plan
 }
 
@@ -191,6 +192,14 @@ fn grant_upgrades(edit plan: Plan, requests: [Request]) {
       if grant_next_step(edit plan, request.name) { queues[at].requests.push_back(request) }
     }
   }
+}
+
+// Each shot has one turn. Unlike for a version, its size, its artist and its show play no part.
+fn give_head_starts(edit plan: Plan, requests: [Request]) {
+  proved require are_shots(plan.night, requests)
+
+  turns = requests.sorted_by(request => (request.shot.due, not request.shot.is_final, request.name))
+  for request in turns { plan.give_head_start(request.name) }
 }
 
 // Grants the cheapest step up that fits. Returns false if none does.

@@ -1,7 +1,7 @@
 import random
 import time
 import ./model
-import ./random_nights { both_nights, random_night, resumed_night }
+import ./random_nights { both_nights, head_start_night, random_night, resumed_night }
 import ./night { Estimates, Hours, Simulation }
 import ./samples { january, night_of, shot, simulation, version }
 
@@ -228,4 +228,57 @@ test "the order of the input doesn't matter" (seed: Int) {
   }
 
   expect allocate(shuffled).renders == allocate(night).renders
+}
+
+fn started_frames(plan: Plan) -> model.HeadStarts {
+  Map.of_pairs(plan.head_starts.map((name, start) => {
+    (copy name, start.frames.flat_map(piece => piece.list()))
+  }))
+}
+
+// The shot that gets the night's one idle frame.
+fn first_to_start(shots: [(Text, Shot)]) -> Text {
+  allocate(Night { ..night_of(10, shots), head_starts: true }).head_starts.keys().join(", ")
+}
+
+test "head starts go by deadline, then to finals, and then by name, whatever their size" {
+  review = Shot { ..shot(), accepts: [] }
+  expect first_to_start([("a", Shot { ..final(), due: january(10) }), ("b", review)]) == "b"
+  expect first_to_start([("a", review), ("b", final())]) == "b"
+  expect first_to_start([("b", review), ("a", Shot { ..review, wants: version("1-99", :full) })])
+    == "a"
+}
+
+test "head starts match the plain model, and change no version or simulation" {
+  for seed in 0..1000 {
+    for night in [head_start_night(seed), Night { ..random_night(seed), head_starts: true }] {
+      plan = allocate(night)
+      without = allocate(Night { ..night, head_starts: false })
+      expect plan.renders == without.renders and plan.runs == without.runs
+      expect without.head_starts.is_empty()
+
+      starts = model.head_starts(night, plan.renders)
+      expect (seed, started_frames(plan)) == (seed, starts)
+      expect model.bill(night, plan.renders, starts).all((limit, used) => plan.used(limit) == used)
+    }
+  }
+}
+
+test "the nights with head starts often have them beside a version, done frames or a simulation" {
+  var left_out = 0, reduced = 0, resumed = 0, simulated = 0, shared = 0
+  for seed in 0..1000 {
+    night = head_start_night(seed)
+    plan = allocate(night)
+    if plan.head_starts.size > 1 { shared += 1 }
+    for name, _ in plan.head_starts {
+      request = night.shots[name]
+      if plan.renders.has(name) { reduced += 1 } else { left_out += 1 }
+      if not request.needs.is_empty() { simulated += 1 }
+      if model.to_render(night, name, request.wants).size < request.wants.frames.count() {
+        resumed += 1
+      }
+    }
+  }
+
+  expect [left_out, reduced, resumed, simulated, shared].all(count => count >= 50)
 }

@@ -3,6 +3,7 @@
 import ./night { Estimates, Limit, Night, Quality, Shot, Version }
 
 pub type Renders = Map<Text, Version>
+pub type HeadStarts = Map<Text, List<Int>>  // the frames that each shot starts
 
 fn level(quality: Quality) -> Int { Int(quality) }
 fn frame_count(version: Version) -> Int { version.frames.list().size }
@@ -57,7 +58,11 @@ pub fn runs_for(night: Night, renders: Renders) -> Map<Text, Quality> {
   runs
 }
 
-pub fn bill(night: Night, renders: Renders) -> Map<Limit, Int> {
+pub fn head_start_minutes(shot: Shot, frames: [Int]) -> Int {
+  frames.size * estimate(shot.minutes_per_frame, shot.wants.quality)
+}
+
+pub fn bill(night: Night, renders: Renders, starts: HeadStarts = Map()) -> Map<Limit, Int> {
   var work = List<(Text, Set<Text>, Int)>()
   for name, version in renders {
     shot = night.shots[name]
@@ -67,6 +72,11 @@ pub fn bill(night: Night, renders: Renders) -> Map<Limit, Int> {
   for name, quality in runs_for(night, renders) {
     simulation = night.simulations[name]
     work.push((simulation.show, simulation.licenses, estimate(simulation.minutes, quality)))
+  }
+
+  for name, frames in starts {
+    shot = night.shots[name]
+    work.push((shot.show, shot.licenses, head_start_minutes(shot, frames)))
   }
 
   var totals = Map<Limit, Int>()
@@ -90,8 +100,8 @@ pub fn available(night: Night, limit: Limit) -> Int {
   }
 }
 
-pub fn fits(night: Night, renders: Renders) -> Bool {
-  bill(night, renders).all((limit, minutes) => minutes <= available(night, limit))
+pub fn fits(night: Night, renders: Renders, starts: HeadStarts = Map()) -> Bool {
+  bill(night, renders, starts).all((limit, minutes) => minutes <= available(night, limit))
 }
 
 pub fn with_render(renders: Renders, name: Str, version: Version) -> Renders {
@@ -172,6 +182,32 @@ pub fn allocate(night: Night) -> Renders {
     renders[next] = affordable_step(night, renders, next) else panic("it's ready")
     upgrades.increment(next)
   }
+}
+
+// Tries one frame at a time. A shot has its simulations if granting what it wants would add none.
+pub fn head_starts(night: Night, renders: Renders) -> HeadStarts {
+  var starts = HeadStarts()
+  if night.head_starts != true { return starts }
+  turns = night.shots.keys().sorted_by(name => {
+    (night.shots[name].due, if night.shots[name].is_final { 1 } else { 2 }, copy name)
+  })
+
+  for name in turns {
+    wants = night.shots[name].wants
+    if frame_count(wants) > 10_000 { continue }
+    if runs_for(night, with_render(renders, name, wants)) != runs_for(night, renders) { continue }
+    for frame in to_render(night, name, wants) {
+      if renders.get(name) is some(got) and got.quality == wants.quality {
+        if to_render(night, name, got).has(frame) { continue }
+      }
+
+      var more = starts
+      more.get_or_insert(name, []).push(frame)
+      if fits(night, renders, more) { starts = more }
+    }
+  }
+
+  starts
 }
 
 pub fn next_night(night: Night, renders: Renders) -> Night {

@@ -52,6 +52,18 @@ pub fn resumed_night(seed: Int) -> Night {
   night
 }
 
+// A night with finished work that asks for head starts. Its shots want more frames, so several of
+// them often compete for the idle minutes.
+pub fn head_start_night(seed: Int) -> Night {
+  var night = Night { ..resumed_night(seed), head_starts: true }
+  for _, edit shot in night.shots {
+    frames = shot.wants.frames
+    shot.wants.frames = evenly_spaced(frames.first, frames.count() * 5, frames.step)
+  }
+
+  night
+}
+
 // One of the shot's own versions, or any frames near those that it wants, at any quality.
 fn random_entry(edit rng: Rng, shot: Shot) -> Version {
   if rng.chance(0.25) { return one_of(edit rng, shot.accepts + [shot.wants]) }
