@@ -2,7 +2,7 @@
 import server/scenarios { CommandResult, run_command, start_command }
 import ./model
 import ./night { Limit }
-import ./random_nights { random_night, resumed_night }
+import ./random_nights { head_start_night, random_night, resumed_night }
 
 const demo: Str = embed "../demo/night.json"
 const demo_plan: Str = embed "../demo/plan.txt"
@@ -96,6 +96,20 @@ test "a misspelled is_final is refused" with scenarios {
   })
 }
 
+test "head_starts has to be true or false" with scenarios {
+  night = `
+    {"machine_minutes": 60, "show_budget_minutes": {"harbor": 1000}, "head_starts": "yes",
+     "shots": {
+       "dock": {"show": "harbor", "artist": "Ana", "due": "2027-01-11",
+         "wants": {"frames": "1-12", "quality": "full"}, "minutes_per_frame": {"full": 10}}}}
+    `
+  with_tool(() => {
+    result = run_command("", input: night.replace(`"yes"`, each(`"yes"`, "null", "1")))
+    expect result.exit_code == 1 and result.stdout == ""
+    expect result.stderr.contains("head_starts")
+  })
+}
+
 test "a missing file exits with 2" with scenarios {
   with_tool(() => {
     expect run_command("x")
@@ -167,6 +181,13 @@ fn reusing_row(night: Night, renders: model.Renders, name: Str) -> Text? {
   "{name} {reused} {if left.is_empty() { "-" } else { model.written(left).join(",") }}"
 }
 
+fn head_start_row(night: Night, starts: model.HeadStarts, name: Str) -> Text? {
+  frames = try starts.get(name)
+  shot = night.shots[name]
+  minutes = model.head_start_minutes(shot, frames)
+  "{name} {shot.wants.quality.name} {minutes} {model.written(frames).join(",")}"
+}
+
 fn expect_held_back(row: Str, night: Night, renders: model.Renders, name: Str) {
   step = model.steps_up(night, renders, name)[0]
   shortages = model.bill(night, model.with_render(renders, name, step))
@@ -183,9 +204,9 @@ fn expect_held_back(row: Str, night: Night, renders: model.Renders, name: Str) {
 
 // The proofs stop at a Night and a Report. This goes from the text that's read to what's printed.
 test "the printed tables say what the plain model does" {
-  is_resumed = each(false, true)
+  kind = each(0..3)
   for seed in 0..300 {
-    night = if is_resumed { resumed_night(seed) } else { random_night(seed) }
+    night = [random_night(seed), resumed_night(seed), head_start_night(seed)][kind]
     output = planned(json.encode(night), false)
     renders = model.allocate(night)
     expect output.cut_text("\n\n").0 == summary(night, renders)
@@ -194,6 +215,10 @@ test "the printed tables say what the plain model does" {
     expect printed_rows(output, "SHOT") == names.map(name => shot_row(night, renders, name))
     expect printed_rows(output, "REUSING")
       == names.filter_map(name => reusing_row(night, renders, name))
+
+    starts = model.head_starts(night, renders)
+    expect printed_rows(output, "HEAD START")
+      == names.filter_map(name => head_start_row(night, starts, name))
 
     held_back = names.filter(name => renders.get(name) != night.shots[name].wants)
     rows = printed_rows(output, "HELD BACK")
@@ -212,14 +237,15 @@ test "the printed tables say what the plain model does" {
       expect night.simulations[name].needs.all(need => order[..at].has(need) or not order.has(need))
     }
 
-    expect printed_rows(output, "LIMIT") == model.bill(night, renders).map((limit, minutes) => {
-      "{limit_name(limit)} {minutes} {model.available(night, limit)}"
-    })
+    expect printed_rows(output, "LIMIT")
+      == model.bill(night, renders, starts).map((limit, minutes) => {
+        "{limit_name(limit)} {minutes} {model.available(night, limit)}"
+      })
   }
 }
 
 test "the printed JSON reads back as the report" (seed: Int) {
-  night = each(random_night(seed), resumed_night(seed))
+  night = each(random_night(seed), resumed_night(seed), head_start_night(seed))
   expect json.decode_strict<Report>(planned(json.encode(night), true)) == Report(allocate(night))
 }
 

@@ -8,7 +8,9 @@ import ./finished {
 }
 import ./frames { Frames, listing }
 import ./night { Limit, Quality, Version, are_distinct, cycle_rules_out_order, estimate, has_limit }
-import ./plan { Plan, Shortage, run_minutes, shot_named, simulation_named, wanted_is_best }
+import ./plan {
+  HeadStart, Plan, Shortage, run_minutes, shot_named, simulation_named, wanted_is_best,
+}
 
 pub data Report {
   shots: List<ShotLine>,              // by deadline, and then by name
@@ -30,6 +32,7 @@ pub data ShotLine {
   minutes: Int,              // without its simulations
   to_render: List<Frames>?,  // none unless the granted version reuses a frame
   next_step: NextStep?,      // none if the shot has all that it wants
+  head_start: HeadStart?,
 }
 
 pub table Outcome | words: Str {
@@ -125,6 +128,7 @@ fn shot_line(plan: Plan, name: Str) -> ShotLine {
     minutes: if granted is some(version) { plan.render_minutes(name, shot, version) } else { 0 },
     to_render: if reuses { plan.to_render(name) } else { none },
     next_step: next_step(plan, name),
+    head_start: plan.head_starts.get(name),
   }
 }
 
@@ -210,6 +214,7 @@ pub fn Report.tables(self) -> Text {
       @shots.map(shot_row),
     ),
     table_of(["REUSING", "DONE", "TO RENDER"], @shots.filter_map(reusing_row)),
+    table_of(["HEAD START", "QUALITY", "MINUTES", "FRAMES"], @shots.filter_map(head_start_row)),
     table_of(["HELD BACK", "NEXT STEP", "MINUTES SHORT"], @shots.filter_map(held_back_row)),
     table_of(["SIMULATION", "QUALITY", "MINUTES", "CHARGED TO"], @simulations.map(line => [
       line.name,
@@ -260,11 +265,16 @@ fn shot_row(line: ShotLine) -> List<Text> {
 fn reusing_row(line: ShotLine) -> List<Text>? {
   pieces = try line.to_render
   reused = (try line.granted).frames.count() - pieces.sum(piece => Int(piece.count()))
-  [
-    line.name,
-    "{reused}",
-    if pieces.is_empty() { "-" } else { pieces.map(piece => "{piece}").join(",") },
-  ]
+  [line.name, "{reused}", frames_cell(pieces)]
+}
+
+fn head_start_row(line: ShotLine) -> List<Text>? {
+  start = try line.head_start
+  [line.name, start.quality.name, "{start.minutes}", frames_cell(start.frames)]
+}
+
+fn frames_cell(pieces: [Frames]) -> Text {
+  if pieces.is_empty() { "-" } else { pieces.map(piece => "{piece}").join(",") }
 }
 
 fn held_back_row(line: ShotLine) -> List<Text>? {
