@@ -40,6 +40,25 @@ test "--next prints a night that doesn't buy the demo's work again" with scenari
   })
 }
 
+test "with head starts, the whole demo is as wanted on the third night" with scenarios {
+  with_tool(() => {
+    first = demo.replace(`"shots"`, `"head_starts": true, "shots"`)
+    second = run_command("--next", input: first).stdout
+    third = run_command("--next", input: second).stdout
+    expect printed_rows(run_command("", input: first).stdout, "HEAD START")
+      == ["meadow_120 full 440 1001-1022"]
+    expect printed_rows(run_command("", input: second).stdout, "HEAD START")
+      == ["meadow_120 full 2000 1023-1122"]
+    expect run_command("", input: third).stdout.starts_with("4 shots: 4 as wanted")
+  })
+}
+
+test "--next keeps head_starts as it's given, and doesn't add it" {
+  expect not next_night(demo).contains("head_starts")
+  setting = `"head_starts": ` + each("true", "false")
+  expect next_night(demo.replace(`"shots"`, setting + `, "shots"`)).contains(setting)
+}
+
 test "--next with --json is a wrong option" with scenarios {
   with_tool(() => {
     result = run_command(each("--next --json", "--json --next"), input: demo)
@@ -250,7 +269,7 @@ test "the printed JSON reads back as the report" (seed: Int) {
 }
 
 test "what --next prints reads back as the next night, in the same order" (seed: Int) {
-  night = resumed_night(seed)
+  night = each(resumed_night(seed), head_start_night(seed))
   printed = json.decode_strict<Night>(next_night(json.encode(night)))
   expect printed == model.next_night(night, model.allocate(night))
   expect printed.shots.keys() == night.shots.keys()

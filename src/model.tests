@@ -1,6 +1,7 @@
 // A slow, plain allocator, written from the rules in README.md. It keeps no running totals or
 // queues, and works everything out again at each step. It calls none of the real one's rules.
 import ./night { Estimates, Limit, Night, Quality, Shot, Version }
+import ./samples
 
 pub type Renders = Map<Text, Version>
 pub type HeadStarts = Map<Text, List<Int>>  // the frames that each shot starts
@@ -226,6 +227,11 @@ pub fn next_night(night: Night, renders: Renders) -> Night {
   for name, version in renders {
     if to_render(night, name, version).is_empty() { continue }
     if frame_count(night.shots[name].wants) <= 10_000 { next.shots[name].done.push(version) }
+  }
+
+  for name, frames in head_starts(night, renders) {
+    quality = night.shots[name].wants.quality
+    for piece in written(frames) { next.shots[name].done.push(samples.version(piece, quality)) }
   }
 
   next

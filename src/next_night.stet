@@ -57,7 +57,7 @@ fn Plan.next_shots(self) -> Map<Text, Shot> {
         and (_rest.has(other) or shots[other].done == @entries_after(other, tonight))
     }
 
-    shot.done = @next_entries(name)
+    shot.done = @next_entries(name) + @head_start_entries(name)
   }
 
   shots
@@ -71,6 +71,11 @@ fn Plan.next_entries(self, name: Str) -> List<Version> {
   kept = @finished.fresh_entries(shot)
   version = @renders.get(name) else return kept
   if @count_to_render(name) > 0 and shot.may_have_done() { kept + [version] } else { kept }
+}
+
+fn Plan.head_start_entries(self, name: Str) -> List<Version> {
+  start = @head_starts.get(name) else return []
+  start.frames.map(frames => Version { frames, quality: start.quality })
 }
 
 // The rest defines the terms that the claims use.

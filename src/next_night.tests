@@ -2,7 +2,7 @@ import json
 import ./allocator { allocate }
 import ./model
 import ./night { Estimates }
-import ./random_nights { random_night, resumed_night }
+import ./random_nights { head_start_night, random_night, resumed_night }
 import ./report { Report }
 import ./samples { night_of, shot, simulation, version }
 
@@ -48,10 +48,18 @@ test "a shot of just 10,000 frames gains its version, even at an estimate of 0" 
   expect allocate(night_of(0, [("a", request)])).next_night().shots["a"].done == [request.wants]
 }
 
+test "each piece of a head start is added at the wanted quality, after tonight's version" {
+  request = Shot { ..shot(), done: [version("2", :full)] }
+  next = allocate(Night { ..night_of(50, [("a", request)]), head_starts: true }).next_night()
+  expect next.head_starts == true
+  expect next.shots["a"].done
+    == [version("2", :full), version("1-9x2", :draft), version("1", :full), version("3-5", :full)]
+}
+
 test "night after night, nothing is stale and nothing is paid for twice" {
-  is_resumed = each(false, true)
+  kind = each(0..3)
   for seed in 0..300 {
-    var night = if is_resumed { resumed_night(seed) } else { random_night(seed) }
+    var night = [random_night(seed), resumed_night(seed), head_start_night(seed)][kind]
     for _ in 0..3 {
       plan = allocate(night)
       expect plan.renders == model.allocate(night)
