@@ -55,6 +55,18 @@ def frames_of(version):
     return range(int(first), int(last or first) + 1, int(step or 1))
 
 
+def not_done(shot, version):
+    left = set(frames_of(version))
+    for entry in shot.get("done", []):
+        if QUALITIES.index(entry["quality"]) >= QUALITIES.index(version["quality"]):
+            left.difference_update(frames_of(entry))
+    return sorted(left)
+
+
+def frames_in(pieces):
+    return [frame for piece in pieces for frame in frames_of({"frames": piece})]
+
+
 def audit(night, plan):
     """Works the bill out again from the printed plan, and checks the plan against the night.
 
@@ -84,13 +96,18 @@ def audit(night, plan):
             frames, quality = frames_of(granted), granted["quality"]
             offers = [shot["wants"]] + ([] if shot["is_final"] else shot["accepts"])
             assert (frames, quality) in [(frames_of(offer), offer["quality"]) for offer in offers]
-            left = set(frames)
-            for entry in shot.get("done", []):
-                if QUALITIES.index(entry["quality"]) >= QUALITIES.index(quality):
-                    left.difference_update(frames_of(entry))
-            pieces = line.get("to_render", [granted["frames"]])
-            assert [frame for piece in pieces for frame in frames_of({"frames": piece})] == sorted(left)
+            left = not_done(shot, granted)
+            assert frames_in(line.get("to_render", [granted["frames"]])) == left
             account_for(shot, quality, len(left) * shot["minutes_per_frame"][quality])
+        if start := line.get("head_start"):
+            started, quality = frames_in(start["frames"]), shot["wants"]["quality"]
+            taken = frames_of(granted) if granted and granted["quality"] == quality else []
+            lacking = [frame for frame in not_done(shot, shot["wants"]) if frame not in taken]
+            assert start["quality"] == quality and started == lacking[: len(started)]
+            assert 0 < start["minutes"] == len(started) * shot["minutes_per_frame"][quality]
+            account_for(shot, quality, start["minutes"])
+
+    assert any("head_start" in line for line in plan["shots"]) == night.get("head_starts", False)
 
     assert 0 < bill["machine"] == plan["limits"][0]["used"] <= night["machine_minutes"]
     assert all(bill[name] <= hours * 60 for name, hours in night["license_hours"].items())
@@ -118,6 +135,15 @@ def night_of_long_shots(shot_count, done):
     night["machine_minutes"] = shot_count * 50_000
     night["show_budget_minutes"] = dict.fromkeys(night["show_budget_minutes"], shot_count * 50_000)
     return night
+
+
+def night_of_head_starts(shot_count):
+    """Has shots of 10,000 frames, each in its own show, whose budget covers about a third of them."""
+    night = night_of_long_shots(shot_count, ["1-20000x7"])
+    for name, shot in night["shots"].items():
+        shot.update(show=name, accepts=[], minutes_per_frame={"full": 1})
+    night["show_budget_minutes"] |= dict.fromkeys(night["shots"], 3000)
+    return night | {"head_starts": True}
 
 
 def next_night(night):
@@ -152,3 +178,9 @@ plan_and_audit("an entry for each frame", night_of_long_shots(50, one_by_one), m
 versions = night_of_many_versions(5000)
 versions["shots"]["long"].update(needs=[], done=[{"frames": frame, "quality": "full"} for frame in one_by_one])
 plan_and_audit("5,000 versions, partly done", versions, most_seconds=20)
+
+# With machines to spare, it's budgets and licenses that hold shots back.
+idle = make_night(100_000, 20, 20_000, 4) | {"head_starts": True, "machine_minutes": 1_000_000_000}
+plan_and_audit("100,000 turns at a head start", idle)
+plan_and_audit("1,000 long head starts", night_of_head_starts(1000), most_seconds=20)
+plan_and_audit("the night after head starts", next_night(night_of_head_starts(200)), most_seconds=20)
