@@ -39,6 +39,17 @@ pub fn allocate(night: Night) -> Plan {
     every name, _ in night.shots { result.is_at_best(name) }
   }
 
+  // Head starts come last, so no version is chosen while one has minutes.
+  claim before Plan.grant(_, _, _) { Plan.give_head_start never called }
+
+  // No shot takes its turn at a head start while one that's ahead of it could start another frame.
+  claim before Plan.give_head_start(plan, name) { starts_ahead_of_nobody(plan, name) }
+
+  // Minutes aren't left idle if they could have started another frame.
+  claim if succeeds {
+    every name, _ in night.shots { result.has_started_all_it_can(name) }
+  }
+
   var plan = Plan(night)
   requests = requests_by_urgency(night, plan)
   grant_smallest_versions(edit plan, requests)
@@ -78,6 +89,7 @@ fn grant_smallest_versions(edit plan: Plan, requests: [Request]) {
   proved require every name, _ in plan.night.shots { lists(requests, name) }
   proved require plan.has_no_refund()
   claim identical(plan.night, old plan.night) and plan.has_no_refund()
+  claim if (old plan).head_starts.is_empty() { plan.head_starts.is_empty() }
   claim every request in requests { has_had_its_turn(plan, request.name) }
 
   var served_artists = Set<Text>()
@@ -141,6 +153,7 @@ fn grant_upgrades(edit plan: Plan, requests: [Request]) {
   proved require every name, _ in plan.night.shots { lists(requests, name) }
   proved require none_can_be_added(plan), plan.has_no_refund()
   claim identical(plan.night, old plan.night)
+  claim if (old plan).head_starts.is_empty() { plan.head_starts.is_empty() }
   claim every request in requests { plan.is_at_best(request.name) }
 
   days = requests.chunks_by(request => request.shot.due)
@@ -196,10 +209,29 @@ fn grant_upgrades(edit plan: Plan, requests: [Request]) {
 
 // Each shot has one turn. Unlike for a version, its size, its artist and its show play no part.
 fn give_head_starts(edit plan: Plan, requests: [Request]) {
-  proved require are_shots(plan.night, requests)
+  proved require are_shots(plan.night, requests), plan.head_starts.is_empty()
+  proved require every name, _ in plan.night.shots { lists(requests, name) }
+  claim identical(plan.night, old plan.night) and identical(plan.renders, old plan.renders)
+  claim every name, _ in plan.night.shots { plan.has_started_all_it_can(name) }
+  claim every name: Text {
+    if (old plan).is_at_best(name) { plan.is_at_best(name) }
+  }
 
+  spec before = plan
   turns = requests.sorted_by(request => (request.shot.due, not request.shot.is_final, request.name))
-  for request in turns { plan.give_head_start(request.name) }
+  prove are_shots(plan.night, turns)
+  prove every name, _ in plan.night.shots { lists(turns, name) }
+  prove are_in_starting_order(turns)
+  for at, request in turns {
+    invariant identical(plan.night, old plan.night) and identical(plan.renders, old plan.renders)
+    invariant every done in turns[..at] { plan.has_started_all_it_can(done.name) }
+    invariant every name, _ in plan.head_starts { plan.has_started_all_it_can(name) }
+
+    proof those_ahead_have_started(plan, turns, at)
+    plan.give_head_start(request.name)
+  }
+
+  proof stays_at_best(before, plan)
 }
 
 // Grants the cheapest step up that fits. Returns false if none does.
@@ -210,7 +242,7 @@ fn grant_next_step(edit plan: Plan, name: Str) -> Bool {
   proved require not plan.renders.has(name) or has_least_share(plan, name)
   claim identical(plan.night, old plan.night) and plan.has_no_refund()
   claim if result {
-    plan.gives_more(name, old plan)
+    plan.gives_more(name, old plan) and plan.head_starts.is_empty()
   } else {
     identical(plan, old plan) and plan.is_at_best(name)
   }
@@ -391,6 +423,26 @@ spec fn has_had_less(plan: Plan, show: Str, other: Str) -> Bool {
 
 spec fn is_more_urgent(shot: Shot, other: Shot) -> Bool {
   shot.due < other.due or (shot.due == other.due and shot.is_final and not other.is_final)
+}
+
+spec fn starts_ahead_of_nobody(plan: Plan, name: Str) -> Bool {
+  shot = plan.night.shots.get(name) else return false
+  every other, rival in plan.night.shots {
+    if starts_first(other, rival, name, shot) { plan.has_started_all_it_can(other) }
+  }
+}
+
+// Earlier deadlines start first, then finals before reviews, and then it goes by name.
+spec fn starts_first(name: Str, shot: Shot, other: Str, rival: Shot) -> Bool {
+  is_more_urgent(shot, rival) or (not is_more_urgent(rival, shot) and name < other)
+}
+
+spec fn are_in_starting_order(turns: [Request]) -> Bool {
+  every j in 0..turns.size {
+    every i in 0..j {
+      not starts_first(turns[j].name, turns[j].shot, turns[i].name, turns[i].shot)
+    }
+  }
 }
 
 // No plan could give the shot more than it has in fewer machine minutes than this version would.

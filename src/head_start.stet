@@ -8,6 +8,22 @@ pub data HeadStart { frames: List<Frames>, quality: Quality, minutes: Int }
 // nothing unless the night asks for head starts, or if the shot has one already.
 pub fn Plan.give_head_start(edit self, name: Str) {
   require @night.shots.has(name)
+  claim never panics
+
+  // No version or simulation changes, and nor does another shot's head start.
+  claim identical(@night, old @night)
+  claim identical(@renders, old @renders) and identical(@runs, old @runs)
+  claim every other: Text {
+    if other != name or (old @head_starts).has(name) {
+      @head_starts.get(other) == (old @head_starts).get(other)
+    }
+  }
+
+  // It stops only at a frame that doesn't fit.
+  claim (old @head_starts).has(name) or @has_started_all_it_can(name)
+  claim every other: Text {
+    if (old self).has_started_all_it_can(other) { @has_started_all_it_can(other) }
+  }
 
   if @head_starts.has(name) { return }
   start = @longest_head_start(name) else return
@@ -18,7 +34,17 @@ pub fn Plan.give_head_start(edit self, name: Str) {
 
 // Returns none if the shot can't start a frame.
 fn Plan.longest_head_start(self, name: Str) -> HeadStart? {
+  proved require @night.shots.has(name)
+  claim if result is some(start) {
+    is_head_start(@night, @renders, @runs, name, start)
+      and start.minutes >= 0
+      and @has_idle(@night.shots[name], start.minutes)
+  }
+
+  claim @cannot_go_past(name, result, result?.minutes else 0)
+
   shot = shot_named(@night, name)
+  proof lacks_only_wanted_frames(@night, shot, @renders.get(name))
   if not @may_start(name, shot) { return none }
   quality = shot.wants.quality
   per_frame = shot.minutes_per_frame.at(quality) else panic("a valid shot has an estimate")
@@ -33,6 +59,8 @@ fn Plan.longest_head_start(self, name: Str) -> HeadStart? {
 
 // No simulation is run for a head start, so those that the shot needs have to be there already.
 fn Plan.may_start(self, name: Str, shot: Shot) -> Bool {
+  claim result == (@renders.get(name) != shot.wants and allows_head_start(@night, @runs, shot))
+
   @night.head_starts == true
     and @renders.get(name) != shot.wants
     and shot.may_have_done()
@@ -41,17 +69,129 @@ fn Plan.may_start(self, name: Str, shot: Shot) -> Bool {
 
 // The least that's left of any limit that the shot's frames are charged to.
 fn Plan.idle_minutes(self, shot: Shot) -> Minutes {
+  claim @has_idle(shot, result) and not @has_idle(shot, result + 1)
+
   var least = min(@unused(:machine), @unused(:budget(shot.show)))
-  for license in shot.licenses { least = min(least, @unused(:license(license))) }
+  for license in shot.licenses {
+    invariant least <= @spare(:machine) and least <= @spare(:budget(shot.show))
+    invariant every seen in shot.licenses { _rest.has(seen) or least <= @spare(:license(seen)) }
+    invariant any limit: Limit {
+      draws_on(limit, shot.show, shot.licenses) and least == @spare(limit)
+    }
+
+    least = min(least, @unused(:license(license)))
+  }
+
   least
 }
 
-fn Plan.unused(self, limit: Limit) -> Minutes { @night.available(limit) - @used(limit) }
+fn Plan.unused(self, limit: Limit) -> Minutes {
+  claim result == @spare(limit)
+
+  @night.available(limit) - @used(limit)
+}
 
 // The wanted frames that aren't done at the wanted quality, and that tonight's version leaves so.
 fn Plan.lacking_frames(self, name: Str, shot: Shot) -> List<Int> {
+  proved require @night.shots.get(name) is some(named) and identical(named, shot)
+  claim result == lacking(@night, shot, @renders.get(name))
+  claim are_rising_frames(result)
+
   left = @finished.list_to_render(@night, name, shot.wants)
   granted = @renders.get(name) else return left
   if granted.quality != shot.wants.quality { return left }
   left.filter(frame => not granted.frames.has(frame))
+}
+
+// Whatever the plan, a head start only has frames that the shot wants, and none that's done or
+// being rendered at that quality.
+pub proof fn head_start_wastes_no_frame(plan: Plan, name: Text, frame: Int) {
+  require plan.head_starts.has(name) and started_frames(plan.head_starts[name]).has(frame)
+
+  spec shot = plan.night.shots[name]
+  spec quality = plan.head_starts[name].quality
+  claim is_among(frame, shot.wants.frames) and quality == shot.wants.quality
+  claim not is_done_in(plan.night, shot.needs, shot.done, frame, quality)
+  claim if plan.renders.get(name) is some(version) and Int(version.quality) >= Int(quality) {
+    not is_among(frame, version.frames)
+  }
+
+  prove is_head_start(plan.night, plan.renders, plan.runs, name, plan.head_starts[name])
+  prove lacking(plan.night, shot, plan.renders.get(name)).has(frame)
+  lacks_only_wanted_frames(plan.night, shot, plan.renders.get(name))
+}
+
+// The rest defines the terms that the claims use.
+
+spec fn is_head_start(
+  night: Night,
+  renders: Map<Text, Version>,
+  runs: Map<Text, Quality>,
+  name: Str,
+  start: HeadStart,
+) -> Bool {
+  opaque
+  shot = night.shots.get(name) else return false
+  allows_head_start(night, runs, shot)
+    and start.quality == shot.wants.quality
+    and started_frames(start).size > 0
+    and started_frames(start).is_prefix_of(lacking(night, shot, renders.get(name)))
+    and start.minutes == started_frames(start).size * wanted_estimate(shot)
+}
+
+spec fn allows_head_start(night: Night, runs: Map<Text, Quality>, shot: Shot) -> Bool {
+  night.head_starts == true
+    and shot.wants.frames.count() <= 10_000
+    and are_covered(night, runs, shot.needs, shot.wants.quality)
+}
+
+spec fn started_frames(start: HeadStart) -> [Int] { start.frames.flat_map(piece => listing(piece)) }
+
+// The wanted frames that are neither done nor granted at the wanted quality, rising.
+spec fn lacking(night: Night, shot: Shot, granted: Version?) -> [Int] {
+  left_to_render(night, shot, shot.wants).filter(frame => {
+    not (granted is some(version)
+      and version.quality == shot.wants.quality
+      and is_among(frame, version.frames))
+  })
+}
+
+spec fn wanted_estimate(shot: Shot) -> Int {
+  estimate(shot.minutes_per_frame, shot.wants.quality) else 0
+}
+
+// This many more minutes would fit each limit that the shot draws on.
+spec fn Plan.has_idle(self, shot: Shot, minutes: Int) -> Bool {
+  every limit: Limit {
+    if draws_on(limit, shot.show, shot.licenses) { minutes <= @spare(limit) }
+  }
+}
+
+spec fn Plan.spare(self, limit: Limit) -> Int {
+  @night.available(limit) - @bill(limit) - head_starts_bill(@night, @head_starts, limit)
+}
+
+// The shot can't have a head start, or has started every frame that it lacks, or one more wouldn't
+// fit.
+pub spec fn Plan.has_started_all_it_can(self, name: Str) -> Bool {
+  opaque
+  @cannot_go_past(name, @head_starts.get(name), 0)
+}
+
+// The same, of a head start whose `unpaid` minutes aren't yet in the plan.
+spec fn Plan.cannot_go_past(self, name: Str, start: HeadStart?, unpaid: Int) -> Bool {
+  shot = @night.shots.get(name) else return false
+  count = if start is some(given) { started_frames(given).size } else { 0 }
+  not allows_head_start(@night, @runs, shot)
+    or count == lacking(@night, shot, @renders.get(name)).size
+    or not @has_idle(shot, unpaid + wanted_estimate(shot))
+}
+
+pub spec fn head_starts_bill(night: Night, starts: Map<Text, HeadStart>, limit: Limit) -> Int {
+  starts.entry_list().sum(start => head_start_bill(night, start.key, start.value, limit))
+}
+
+spec fn head_start_bill(night: Night, name: Str, start: HeadStart, limit: Limit) -> Int {
+  shot = night.shots.get(name) else return 0
+  if draws_on(limit, shot.show, shot.licenses) { start.minutes } else { 0 }
 }

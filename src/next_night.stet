@@ -21,10 +21,18 @@ pub fn Plan.next_night(self) -> Night {
       and (left_count(result, shot, version) == 0 or shot.wants.frames.count() > 10_000)
   }
 
+  // Every frame of a head start is done.
+  claim every name, start in @head_starts {
+    result.shots.get(name) is some(shot) and every frame in started_frames(start) {
+      is_done_in(result, shot.needs, shot.done, frame, start.quality)
+    }
+  }
+
   next = Night { ..@night, simulations: @next_simulations(), shots: @next_shots() }
   proof next_is_valid(self, next)
   proof next_is_fresh(self, next)
   proof next_is_paid_for(self, next)
+  proof next_has_head_starts(self, next)
   next
 }
 
@@ -65,7 +73,7 @@ fn Plan.next_shots(self) -> Map<Text, Shot> {
 
 fn Plan.next_entries(self, name: Str) -> List<Version> {
   require @night.shots.has(name)
-  claim result == @entries_after(name, @night.shots[name])
+  claim result == @entries_with_version(name, @night.shots[name])
 
   shot = shot_named(@night, name)
   kept = @finished.fresh_entries(shot)
@@ -74,6 +82,8 @@ fn Plan.next_entries(self, name: Str) -> List<Version> {
 }
 
 fn Plan.head_start_entries(self, name: Str) -> List<Version> {
+  claim result == @started_entries(name)
+
   start = @head_starts.get(name) else return []
   start.frames.map(frames => Version { frames, quality: start.quality })
 }
@@ -103,6 +113,15 @@ spec fn Plan.are_next_shots(self, next: Map<Text, Shot>) -> Bool {
 spec fn Plan.result_after(self, name: Str) -> Quality? { @runs.get(name) else saved(@night, name) }
 
 spec fn Plan.entries_after(self, name: Str, shot: Shot) -> [Version] {
+  @entries_with_version(name, shot) + @started_entries(name)
+}
+
+spec fn Plan.started_entries(self, name: Str) -> [Version] {
+  start = @head_starts.get(name) else return []
+  start.frames.map(piece => Version { frames: piece, quality: start.quality })
+}
+
+spec fn Plan.entries_with_version(self, name: Str, shot: Shot) -> [Version] {
   if @renders.get(name) is some(version)
       and left_count(@night, shot, version) > 0
       and shot.wants.frames.count() <= 10_000 {

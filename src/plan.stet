@@ -1,13 +1,13 @@
 // A night's work. `grant` and `give_head_start` are the only ways to add to it, so the rules that
 // are claimed here hold whatever order the shots are served in.
-part head_start, next_night, proofs/next_night, proofs/plan
+part head_start, next_night, proofs/head_start, proofs/next_night, proofs/plan
 
 import ./finished {
   Depth, Finished, said_done, none_is_stale, none_left, are_results, are_saved, has_stale_entry,
   has_stale_result, not_stale, reuse_has_its_needs, saved, saved_unless_stale, has_result, is_saved,
-  left_count, left_to_render,
+  is_done_in, left_count, left_to_render,
 }
-import ./frames { Frames, listing, part_has_fewer, pieces_of }
+import ./frames { Frames, are_rising_frames, is_among, listing, part_has_fewer, pieces_of }
 import ./night {
   Limit, Minutes, Night, Quality, Shot, Simulation, Version, are_distinct, estimate, is_as_good,
   is_better, is_run_order, offers,
@@ -32,8 +32,15 @@ pub type Plan {
       == renders_bill(@night, @renders, limit) + runs_bill(@night, @runs, limit)
   }
 
-  // No limit is exceeded.
+  claim every limit: Limit {
+    amount(@head_start_charges, limit) == head_starts_bill(@night, @head_starts, limit)
+  }
+
+  // No limit is exceeded, with head starts or without.
   claim every limit: Limit { amount(@charged, limit) <= @night.available(limit) }
+  claim every limit: Limit {
+    0 <= amount(@head_start_charges, limit) <= @night.available(limit) - amount(@charged, limit)
+  }
 
   // A shot gets what it wants, or else it isn't a final delivery and gets something it accepts.
   claim every name, version in @renders {
@@ -57,6 +64,10 @@ pub type Plan {
   // Nor is it run if its saved result would do.
   claim every name, quality in @runs { not is_saved(@night, name, quality) }
 
+  // A head start is the lowest frames that its shot lacks, at their usual price, and has all the
+  // simulations that it needs.
+  claim every name, start in @head_starts { is_head_start(@night, @renders, @runs, name, start) }
+
 // Minutes for each limit. One that isn't listed has 0.
 type Charges = Map<Limit, Int>
 
@@ -76,7 +87,9 @@ pub data Shortage { limit: Limit, minutes: Int }
 pub fn Plan.new(take night: Night) -> Plan fails InvalidNight {
   claim succeeds == is_valid(old night)
   claim if succeeds {
-    identical(result.night, old night) and result.renders.is_empty()
+    identical(result.night, old night)
+      and result.renders.is_empty()
+      and result.head_starts.is_empty()
   }
 
   validate(night)
@@ -86,6 +99,7 @@ pub fn Plan.new(take night: Night) -> Plan fails InvalidNight {
 
 // The minutes of all the night's work, including head starts.
 pub fn Plan.used(self, limit: Limit) -> Int {
+  claim result == @bill(limit) + head_starts_bill(@night, @head_starts, limit)
   claim 0 <= result <= @night.available(limit)
 
   @used_by_grants(limit) + (@head_start_charges.get(limit) else 0)
@@ -137,7 +151,7 @@ pub fn Plan.grant(edit self, name: Str, version: Version) -> Bool {
     }
   }
 
-  claim if result { @renders.get(name) == version }
+  claim if result { @renders.get(name) == version and @head_starts.is_empty() }
   claim if result and (old @renders).get(name) is some(had) {
     version.frames.count() >= had.frames.count() and Int(version.quality) >= Int(had.quality)
   }
@@ -393,6 +407,7 @@ pub fn simulation_named(night: Night, name: Str) -> read Simulation {
 // The rest defines the terms that the claims use. The bills are worked out from the night itself,
 // apart from the code above, so that one slip can't change both.
 
+// The minutes of what's granted, which leaves out head starts.
 pub spec fn Plan.bill(self, limit: Limit) -> Int {
   renders_bill(@night, @renders, limit) + runs_bill(@night, @runs, limit)
 }

@@ -9,7 +9,8 @@ import ./finished {
 import ./frames { Frames, listing }
 import ./night { Limit, Quality, Version, are_distinct, cycle_rules_out_order, estimate, has_limit }
 import ./plan {
-  HeadStart, Plan, Shortage, run_minutes, shot_named, simulation_named, wanted_is_best,
+  HeadStart, Plan, Shortage, head_starts_bill, run_minutes, shot_named, simulation_named,
+  wanted_is_best,
 }
 
 pub data Report {
@@ -312,6 +313,7 @@ spec fn describes_shot(line: ShotLine, plan: Plan) -> Bool {
     and line.due == shot.due
     and line.is_final == shot.is_final
     and line.granted == granted
+    and line.head_start == plan.head_starts.get(line.name)
     and (line.outcome == :left_out) == (granted is none)
     and (line.outcome == :as_wanted) == (granted == shot.wants)
     and if granted is some(version) {
@@ -398,6 +400,8 @@ spec fn lists_limits(lines: [LimitLine], plan: Plan) -> Bool {
     lines.count(line => line.limit == limit) == if has_limit(plan.night, limit) { 1 } else { 0 }
   })
     and every line in lines {
-      line.used == plan.bill(line.limit) and line.available == plan.night.available(line.limit)
+      line.used
+          == plan.bill(line.limit) + head_starts_bill(plan.night, plan.head_starts, line.limit)
+        and line.available == plan.night.available(line.limit)
     }
 }

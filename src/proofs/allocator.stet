@@ -90,3 +90,10 @@ proof fn leaves_less_room(plan: Plan, later: Plan, name: Str) {
     shot => room_above(plan.renders.get(shot)),
   )
 }
+
+proof fn those_ahead_have_started(plan: Plan, turns: [Request], at: Int) {
+  require 0 <= at < turns.size, are_shots(plan.night, turns), are_in_starting_order(turns)
+  require every name, _ in plan.night.shots { lists(turns, name) }
+  require every done in turns[..at] { plan.has_started_all_it_can(done.name) }
+  claim starts_ahead_of_nobody(plan, turns[at].name)
+}

@@ -89,3 +89,36 @@ proof fn shot_is_paid_for(plan: Plan, next: Night, name: Str, version: Version) 
     }
   }
 }
+
+proof fn next_has_head_starts(plan: Plan, next: Night) {
+  require plan.leads_to(next)
+  claim every name, start in plan.head_starts {
+    next.shots.get(name) is some(shot) and every frame in started_frames(start) {
+      is_done_in(next, shot.needs, shot.done, frame, start.quality)
+    }
+  } by {
+    head_start_is_done(plan, next, name, start)
+  }
+}
+
+proof fn head_start_is_done(plan: Plan, next: Night, name: Str, start: HeadStart) {
+  require plan.leads_to(next), plan.head_starts.get(name) == start
+  claim next.shots.get(name) is some(shot) and every frame in started_frames(start) {
+    is_done_in(next, shot.needs, shot.done, frame, start.quality)
+  }
+
+  next_saves_all(plan, next)
+  prove is_head_start(plan.night, plan.renders, plan.runs, name, start)
+  prove plan.night.shots.has(name) and next.shots.has(name)
+  tomorrow = next.shots[name]
+  prove are_saved(next, tomorrow.needs, start.quality)
+  prove every piece in start.frames {
+    tomorrow.done.has(Version { frames: piece, quality: start.quality })
+  }
+
+  prove every frame in started_frames(start) {
+    any piece in start.frames { is_among(frame, piece) }
+  } by {
+    is_in_a_piece(start.frames, frame)
+  }
+}
