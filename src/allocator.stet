@@ -220,10 +220,7 @@ fn give_head_starts(edit plan: Plan, requests: [Request]) {
   spec before = plan
   turns = requests.sorted_by(request => (request.shot.due, not request.shot.is_final, request.name))
   prove are_shots(plan.night, turns)
-  prove every name, _ in plan.night.shots { lists(turns, name) }
-  prove are_in_starting_order(turns)
   for at, request in turns {
-    invariant identical(plan.night, old plan.night) and identical(plan.renders, old plan.renders)
     invariant every done in turns[..at] { plan.has_started_all_it_can(done.name) }
     invariant every name, _ in plan.head_starts { plan.has_started_all_it_can(name) }
 

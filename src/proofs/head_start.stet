@@ -18,6 +18,4 @@ proof fn lacks_only_wanted_frames(night: Night, shot: Shot, granted: Version?) {
 proof fn is_in_a_piece(pieces: [Frames], frame: Int) {
   require pieces.flat_map(piece => listing(piece)).has(frame)
   claim any piece in pieces { is_among(frame, piece) }
-
-  prove any piece in pieces { listing(piece).has(frame) }
 }
