@@ -39,8 +39,8 @@ even one that leaves shots out, with 1 for a mistake in the night, with 2 for a 
 file that it can't read, with 3 if output was lost, and with 141 if its reader went away.
 
 ## Describing a night
-[demo/night.json](demo/night.json) uses every field but `done`. Those marked ? may be left out, and
-an unknown one is refused.
+[demo/night.json](demo/night.json) uses every field but `done` and `head_starts`. Those marked ? may
+be left out, and an unknown one is refused.
 
 | Field | Meaning |
 |-|-|
@@ -49,6 +49,7 @@ an unknown one is refused.
 | `show_budget_minutes` | The most machine minutes that each show may use |
 | `simulations`? | By name: work that shots depend on, and may share |
 | `shots` | By name: the requests |
+| `head_starts`? | If true, idle minutes are spent on head starts |
 | **In a shot or a simulation** | |
 | `show` | The show that pays for it |
 | `licenses`? | The licenses that it holds. Each is charged as many minutes as the machines are |
@@ -105,43 +106,79 @@ back. Stale work is dropped, and each simulation that ran is done at that qualit
 had frames to render gains its version at the end of `done`, unless it wants over 10,000 frames. It
 can't be used with `--json`.
 
+## Head starts
+A shot may need more minutes than one night can give it. With `"head_starts": true`, the night is
+shared as usual, and then each shot that lacks what it wants has one turn at the idle minutes.
+Earlier deadlines go first, then finals before reviews, and then it goes by name.
+
+The shot starts on as many of its wanted frames as fit the limits, lowest first, at its wanted
+quality. It skips those that are done at that quality or finer, or that its version renders at that
+quality. It gets none if it wants over 10,000 frames, or unless each simulation that it needs is
+already saved or run tonight at that quality or finer.
+
+```text
+HEAD START  QUALITY  MINUTES  FRAMES
+dock        full          60  2,5-8,10
+```
+
+A head start isn't a version or a delivery, so a final that has one is still left out. USED counts
+head starts, and every other line, even minutes short, is as it would be without them. In JSON, just
+these shots end with `head_start`, which has `frames`, `quality` and `minutes`. `--next` keeps the
+setting, and adds each piece to the end of the shot's `done`, after tonight's version.
+
 ## As a library
 In your own Stet project, run `stet add DIR studio/render_shares`, where DIR is this folder. You can
 then use the names in [render_shares.stet](render_shares.stet):
 
 ```stet
 import json
-import studio/render_shares { Night, allocate }
+import studio/render_shares { Night, Version, allocate }
 
-pub fn frames_to_render(source: [u8], shot: Str) -> List<Int> {
+// What the farm has to render for the shot: the rest of its version, and then any head start.
+pub fn jobs(source: [u8], shot: Str) -> List<Version> {
   plan = allocate(json.decode_strict<Night>(source))
-  plan.to_render(shot).flat_map(piece => piece.list())
+  var pieces = List<Version>()
+  if plan.renders.get(shot) is some(granted) {
+    for frames in plan.to_render(shot) { pieces.push(Version { frames, quality: granted.quality }) }
+  }
+
+  if plan.head_starts.get(shot) is some(start) {
+    for frames in start.frames { pieces.push(Version { frames, quality: start.quality }) }
+  }
+
+  pieces
 }
 ```
 
 A `Night` can also be built in code. `allocate` fails with `InvalidNight`, or returns a `Plan`,
-which has `renders`, `runs`, `used(limit)`, `to_render(shot)` and `next_night()`. `Report(plan)` is
-what the command prints, and names the stale work. To serve shots in an order of your own, start
-from `Plan(night)` and call `grant`, which keeps the rules that are proved of every `Plan`.
+which has `renders`, `runs`, `head_starts`, `used(limit)`, `to_render(shot)` and `next_night()`.
+`Report(plan)` is what the command prints, and names the stale work. To serve shots in an order of
+your own, start from `Plan(night)` and call `grant` and `give_head_start`, which keep the rules that
+are proved of every `Plan`. Give head starts last, since a grant withdraws them all.
 
 ## What's proved, and what's tested
 Here a *better* version has more frames or a finer quality, and gives up neither for the other.
 
 Proved, of every `Plan`:
-- The granted work never takes more than the machine minutes, a license's hours or a show's budget.
-- The minutes used are exactly those of each frame to render and each simulation that runs, counted
-  once. Each is priced by its own quality's estimate, or else by that of the next finer one that has
-  one.
+- The granted work and the head starts together never take more than the machine minutes, a
+  license's hours or a show's budget.
+- The minutes used are exactly those of each frame to render, each frame of a head start and each
+  simulation that runs, counted once. Each is priced by its own quality's estimate, or else by that
+  of the next finer one that has one.
 - The frames to render are exactly those of the granted version that no entry has at its quality or
   finer, leaving stale entries aside.
-- A final delivery gets exactly what it wants, or nothing. Any other shot only gets a version that
-  it wants or accepts.
+- A final delivery is granted exactly what it wants, or nothing. Any other shot only gets a version
+  that it wants or accepts.
 - Every granted shot or simulation has all the simulations that it needs, at its quality or finer.
   Each is either run tonight, or done and not stale.
 - A simulation is only run if a granted shot depends on it, and no finer than such a shot is. It
   isn't run if it's done, not stale and fine enough.
-- `grant` succeeds just when the version is offered, is better than any that the shot has, and fits.
-  It never changes another shot's version.
+- `grant` succeeds just when the version is offered, is better than any that the shot has, and fits,
+  leaving head starts aside. It never changes another shot's version.
+- A head start is the lowest of the shot's wanted frames that aren't done or granted at its wanted
+  quality or finer, and is at that quality. It has the simulations that it needs. There's none
+  unless the night asks for them, or for a shot that wants over 10,000 frames.
+- `give_head_start` changes no version, no simulation and no other shot's head start.
 
 Proved, of `allocate`:
 - It refuses a night just when a name is unknown, an estimate is missing or falls as the quality
@@ -155,13 +192,16 @@ Proved, of `allocate`:
   same day in a show that has used a smaller share of its budget.
 - At the end, no plan that keeps the rules above could give a shot something, or something better,
   unless it took frames or quality from another shot.
+- Head starts come after the last grant. No shot has its turn while one that's ahead of it could
+  start another frame, and at the end, no shot could.
 - It always ends, and never panics, so no sum of minutes overflows.
 
 Proved, of `Report(plan)`, which also ends and never panics:
 - Each shot is listed once, by deadline and then by name, with its artist, the version that was
-  granted, its minutes and its outcome. Its frames to render are given just when it reuses any.
+  granted, its minutes, its outcome and its head start. Its frames to render are given just when it
+  reuses any.
 - Each shot that lacks what it wants is given its cheapest next step. Every limit which that step
-  would go over is listed once, with the exact minutes short.
+  would go over is listed once, with the exact minutes short, leaving head starts aside.
 - Each simulation that runs is listed once, after those that it needs and that run too, with its
   quality, its minutes and its show. No other is listed.
 - Each limit is listed once, with the minutes that are used and available.
@@ -171,7 +211,7 @@ Proved, of `next_night()`, which never panics:
 - Stale work is dropped, tonight's is added as described above, and nothing else changes.
 - The night that it returns is valid, and nothing in it is stale.
 - In that night, tonight's versions need no simulation run. Nor do they have a frame to render,
-  unless the shot wants over 10,000.
+  unless the shot wants over 10,000. Every frame of a head start is done.
 
 The proofs start at a `Night` and stop at a `Report` or the next `Night`. They don't show how long a
 call takes, or that it has enough memory. Nor do they say that a plan has the most shots possible,
@@ -182,6 +222,8 @@ Only tested:
   an artist has something, the order of a show's own shots, and the choice between versions that
   cost the same. This is compared with a plain model on random nights, with and without finished
   work.
+- **The same versions, with head starts or without:** a head start is proved to change no version,
+  but that the sharing before it ignores the setting is tested, by planning random nights both ways.
 - **Reading and printing:** the JSON, the notation for frames and how they're cut into ranges, the
   order of the warnings, and the tables. On random nights, the printed tables and what `--next`
   prints are compared with the model's figures, and the JSON with the report.
@@ -192,5 +234,6 @@ Only tested:
   each depends on, and with the square of one shot's versions. The script tries a thousand shows, a
   chain of a thousand simulations and 5,000 versions, which take about a second each. A shot that
   has `done` adds its frames times its versions, and the wanted frames that each entry spans. A
-  thousand shots of 10,000 frames, with three entries each, take under a second.
+  thousand shots of 10,000 frames, with three entries each, take under a second. So do a thousand
+  such shots that each get a head start, which adds its shot's wanted frames.
 - **Use as a library:** a script adds it to a new project, and runs the example above.

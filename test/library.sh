@@ -15,10 +15,13 @@ cat >> src/main.stet <<'END'
 const demo: [u8] = embed "night.json"
 
 fn main() {
-  frames = frames_to_render(demo, "meadow_120")
-  Console.print("{frames.size} frames, starting {frames.first_items(3)}")
+  for night in [copy demo, demo.replace(`"shots"`, `"head_starts": true, "shots"`)] {
+    Console.print(jobs(night, "meadow_120").map(job => "{job.frames} {job.quality.name}").join(", "))
+  }
 }
 END
 
 printed=$(stet run src/main.stet)
-[ "$printed" = "100 frames, starting [1001, 1003, 1005]" ] || { echo "got: $printed"; exit 1; }
+expected="1001-1199x2 preview
+1001-1199x2 preview, 1001-1022 full"
+[ "$printed" = "$expected" ] || { echo "got: $printed"; exit 1; }
