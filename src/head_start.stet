@@ -5,7 +5,7 @@ part of plan
 pub data HeadStart { frames: List<Frames>, quality: Quality, minutes: Int }
 
 // Starts on as many of the shot's wanted frames as the idle minutes allow, lowest first. Does
-// nothing unless the night asks for head starts, or if the shot has one already.
+// nothing if the night doesn't ask for head starts, or if the shot has one already.
 pub fn Plan.give_head_start(edit self, name: Str) {
   require @night.shots.has(name)
   claim never panics
@@ -49,12 +49,12 @@ fn Plan.longest_head_start(self, name: Str) -> HeadStart? {
   quality = shot.wants.quality
   per_frame = shot.minutes_per_frame.at(quality) else panic("a valid shot has an estimate")
   idle = @idle_minutes(shot)
-  if idle < per_frame { return none }
+  if idle < per_frame { return none }  // Most turns end here, before any frame is listed.
 
-  lacking = @lacking_frames(name, shot)
-  count = if lacking.size * per_frame <= idle { lacking.size } else { idle / per_frame }
+  frames = @lacking_frames(name, shot)
+  count = if frames.size * per_frame <= idle { frames.size } else { idle / per_frame }
   if count == 0 { return none }
-  HeadStart { frames: pieces_of(lacking[..count]), quality, minutes: count * per_frame }
+  HeadStart { frames: pieces_of(frames[..count]), quality, minutes: count * per_frame }
 }
 
 // No simulation is run for a head start, so those that the shot needs have to be there already.
@@ -91,7 +91,7 @@ fn Plan.unused(self, limit: Limit) -> Minutes {
   @night.available(limit) - @used(limit)
 }
 
-// The wanted frames that aren't done at the wanted quality, and that tonight's version leaves so.
+// The wanted frames that aren't done at the wanted quality or finer, nor granted at that quality.
 fn Plan.lacking_frames(self, name: Str, shot: Shot) -> List<Int> {
   proved require @night.shots.get(name) is some(named) and identical(named, shot)
   claim result == lacking(@night, shot, @renders.get(name))
