@@ -154,10 +154,13 @@ A `Night` can also be built in code. `allocate` fails with `InvalidNight`, or re
 which has `renders`, `runs`, `head_starts`, `used(limit)`, `to_render(shot)` and `next_night()`.
 `Report(plan)` is what the command prints, and names the stale work. To serve shots in an order of
 your own, start from `Plan(night)` and call `grant` and `give_head_start`, which keep the rules that
-are proved of every `Plan`. Give head starts last, since a grant withdraws them all.
+are proved of every `Plan`. Give head starts last, since a grant withdraws them all. Both calls
+panic on a name that isn't one of the night's shots.
 
 ## What's proved, and what's tested
-Here a *better* version has more frames or a finer quality, and gives up neither for the other.
+Here a *better* version has more frames or a finer quality, and gives up neither for the other. A
+shot *could* be given a version if that fits the limits, and takes no frames or quality from another
+shot.
 
 Proved, of every `Plan`:
 - The granted work and the head starts together never take more than the machine minutes, a
@@ -173,8 +176,8 @@ Proved, of every `Plan`:
   Each is either run tonight, or done and not stale.
 - A simulation is only run if a granted shot depends on it, and no finer than such a shot is. It
   isn't run if it's done, not stale and fine enough.
-- `grant` succeeds just when the version is offered, is better than any that the shot has, and fits,
-  leaving head starts aside. It never changes another shot's version.
+- `grant` succeeds just when the shot may have that version, it's better than any that the shot has,
+  and it fits, leaving head starts aside. It never changes another shot's version.
 - A head start is the lowest of the shot's wanted frames that aren't done or granted at its wanted
   quality or finer, and is at that quality. It has the simulations that it needs. There's none
   unless the night asks for them, or for a shot that wants over 10,000 frames.
@@ -184,24 +187,26 @@ Proved, of `allocate`:
 - It refuses a night just when a name is unknown, an estimate is missing or falls as the quality
   rises, a review accepts something beyond what it wants, simulations need each other, or a shot
   that wants over 10,000 frames has any done.
-- No shot is upgraded while there's any way to add a shot that has nothing. Each grant, including a
-  shot's first, is the step that adds the fewest machine minutes, of those that fit.
-- No shot gets its first version while there's any way to add one that's due sooner. Nor does a
-  review while there's any way to add a final delivery that's due the same day.
-- No shot is upgraded while there's any way to upgrade one that's due sooner, or one that's due the
-  same day in a show that has used a smaller share of its budget.
-- At the end, no plan that keeps the rules above could give a shot something, or something better,
-  unless it took frames or quality from another shot.
-- Head starts come after the last grant. No shot has its turn while one that's ahead of it could
-  start another frame, and at the end, no shot could.
+- No shot is upgraded while one that has nothing could be given a version.
+- At its turn, a shot gets whichever of its next steps fits and adds the fewest machine minutes.
+  That goes for its first version too.
+- No shot gets its first version while one that's due sooner could get its first. Nor does a review
+  while a final delivery that's due the same day could.
+- No shot is upgraded while another could be that's due sooner, or that's due the same day in a show
+  that has used a smaller share of its budget.
+- At the end, no shot could be given a first version or a better one.
+- Head starts come after the last grant. No shot has its turn while one that's ahead of it has room
+  to start another frame, and at the end, none has. That only covers shots that may have a head
+  start, so minutes can still stand idle while a shot lacks a simulation, however small.
 - It always ends, and never panics, so no sum of minutes overflows.
 
 Proved, of `Report(plan)`, which also ends and never panics:
 - Each shot is listed once, by deadline and then by name, with its artist, the version that was
   granted, its minutes, its outcome and its head start. Its frames to render are given just when it
   reuses any.
-- Each shot that lacks what it wants is given its cheapest next step. Every limit which that step
-  would go over is listed once, with the exact minutes short, leaving head starts aside.
+- Each shot that lacks what it wants is listed with its next step, the one that would add the fewest
+  machine minutes. Every limit which that step would go over is listed once, with the exact minutes
+  short, leaving head starts aside.
 - Each simulation that runs is listed once, after those that it needs and that run too, with its
   quality, its minutes and its show. No other is listed.
 - Each limit is listed once, with the minutes that are used and available.
