@@ -37,3 +37,43 @@ Each of these keeps to the rules as they're written, but could hurt a user.
 4. **A shot that wants over 10,000 frames is charged for the same work every night,** however small
    its version. One that wants `1-10001` and is granted `1-50` renders those 50 again after each
    `--next`, with no warning. Should the plan warn that its work won't be carried over?
+
+## 2027-01-09, at 381c273: no bug found
+
+This review looked where the one above didn't. Tried, on the built program:
+- 4,000 random nights, each followed by `--next` until the farm was idle, or for 40 nights, with
+  simulations changed along the way. A mock farm remembered what each frame was really built on. No
+  stale work was reused, nothing still good was made twice, no granted frame was missing, and every
+  bill added up. For the first three nights, shuffling every list and name changed nobody's grant.
+- Other spellings: hours with exponents, quotes, long zeros or overflow, a name repeated through an
+  escape, a byte-order mark, UTF-16, and a million nested brackets. Names with wide letters, line
+  breaks or JSON's punctuation came back from `--json` and `--next` unchanged. Also a file through
+  a link, a closed input, and odd options.
+- The library from another project, with a night built in code, grants in an order of its own, a
+  copied plan, and `next_night()` written out and read back.
+- Other large shapes: a shot that needs 100,000 simulations, a cycle of as many, 100,000 deadlines,
+  5,000 shows, 600 versions a shot, and 138 MB from `--next` read back in. The slowest, at 9 seconds,
+  had 1,000 shots on 300 simulations that each need all those before them.
+
+### For the owner to decide
+These too keep to the tickets, but could hurt a user. Questions 1 to 4 above are still open.
+
+5. **A final can miss its deadline while reviews that are due weeks later are upgraded.** With 1,000
+   minutes a night and head starts on, a final due 2027-01-11 wants `1-150` at 10 minutes a frame.
+   Alone, it's delivered on the second night. Add two reviews due 2027-03-01 that want `1-99` full at
+   10 minutes, and accept `1-10` draft at 1. Their upgrades take the first two nights, in which the
+   final starts one frame, and it's delivered on the fourth. The ticket asks for that, since head
+   starts change no version. But rule 10 in NOTES.md says that my shot never loses minutes to a later
+   one's upgrade, and makes no exception for head starts. Should a final's head start go before
+   later upgrades, or should rule 10 say that it doesn't?
+6. **Saying what's done can get an artist nothing new, with the farm idle.** With 300 minutes a night
+   and no head starts, a shot wants `1-100` full at 20 minutes a frame, and accepts `1-100` preview at
+   2, or `1-100x4` full. It's granted the 100 previews. Now say that `1-100x4` is done at full. Every
+   night it's granted just those 25 old frames, with 0 minutes used, though the previews would take
+   150. The settled rule that an upgrade never gives up quality does this, but it was settled for
+   nights without `done`. Should a version with nothing to render hold a shot to its quality?
+7. **`--next` drops the record of finished frames without a word.** A final wants `1-100` full, has
+   `1-98` done, and needs a simulation whose `done` was left out by mistake. The plan warns of stale
+   work, but `--next` prints `"done": []`, nothing on standard error, and exits with 0. A script that
+   replaces its night with that output loses the record, so putting the simulation's `done` back no
+   longer helps. Should `--next` give the plan's warnings on standard error?
