@@ -224,3 +224,120 @@ test "in JSON, a shot ends with its head start" {
       + `"quality":"full","minutes":40}}],"simulations":[],"limits":[{"limit":"machine",`
       + `"used":51,"available":60},{"limit":{"budget":"harbor"},"used":51,"available":1000}]}`
 }
+
+test "a final that's too large for one night runs its simulation and starts" {
+  night = `
+    {"machine_minutes": 1000, "show_budget_minutes": {"harbor": 5000}, "head_starts": true,
+     "simulations": {
+       "ocean": {"show": "harbor", "minutes": {"full": 10}}},
+     "shots": {
+       "dock": {"show": "harbor", "artist": "Ana", "due": "2027-01-11",
+         "wants": {"frames": "1-150", "quality": "full"}, "minutes_per_frame": {"full": 10},
+         "is_final": true, "needs": ["ocean"]}}}
+    `
+  expect reported(night).tables() == """
+    1 shot: 0 as wanted, 0 reduced, 1 left out.
+    Warning: 1 final delivery is left out.
+
+    SHOT  ARTIST  DUE         FRAMES  QUALITY  MINUTES  OUTCOME
+    dock  Ana     2027-01-11  -       -              0  final, left out
+
+    HEAD START  QUALITY  MINUTES  FRAMES
+    dock        full         990  1-99
+
+    HELD BACK  NEXT STEP   MINUTES SHORT
+    dock       1-150 full  machines 510
+
+    SIMULATION  QUALITY  MINUTES  CHARGED TO
+    ocean       full          10  harbor
+
+    LIMIT          USED  AVAILABLE
+    machines       1000       1000
+    harbor budget  1000       5000
+
+    """
+
+  second = Report(allocate(allocate(json.decode_strict<Night>(night)).next_night()))
+  expect second.shots[0].outcome == :as_wanted and second.simulations.is_empty()
+}
+
+test "a head start pays the difference for a finer simulation, and the next one shares it" {
+  night = `
+    {"machine_minutes": 200, "show_budget_minutes": {"harbor": 5000}, "head_starts": true,
+     "simulations": {
+       "ocean": {"show": "harbor", "minutes": {"draft": 20, "full": 103}}},
+     "shots": {
+       "dock": {"show": "harbor", "artist": "Ana", "due": "2027-01-11",
+         "wants": {"frames": "1-50", "quality": "full"},
+         "minutes_per_frame": {"draft": 1, "full": 10},
+         "accepts": [{"frames": "1-50x5", "quality": "draft"}], "needs": ["ocean"]},
+       "pier": {"show": "harbor", "artist": "Bo", "due": "2027-01-12",
+         "wants": {"frames": "1-100", "quality": "full"}, "minutes_per_frame": {"full": 3},
+         "needs": ["ocean"]}}}
+    `
+  expect reported(night).tables() == """
+    2 shots: 0 as wanted, 1 reduced, 1 left out.
+
+    SHOT  ARTIST  DUE         FRAMES  QUALITY  MINUTES  OUTCOME
+    dock  Ana     2027-01-11  1-46x5  draft         10  reduced
+    pier  Bo      2027-01-12  -       -              0  left out
+
+    HEAD START  QUALITY  MINUTES  FRAMES
+    dock        full          80  1-8
+    pier        full           6  1,2
+
+    HELD BACK  NEXT STEP   MINUTES SHORT
+    dock       1-50 full   machines 403
+    pier       1-100 full  machines 213
+
+    SIMULATION  QUALITY  MINUTES  CHARGED TO
+    ocean       full         103  harbor
+
+    LIMIT          USED  AVAILABLE
+    machines        199        200
+    harbor budget   199       5000
+
+    """
+}
+
+test "a simulation is run only if a frame fits too, and is charged to its own show" {
+  night = `
+    {"machine_minutes": 300, "show_budget_minutes": {"harbor": 5000, "meadow": 40},
+     "head_starts": true, "license_hours": {"houdini": 1},
+     "simulations": {
+       "ocean": {"show": "harbor", "minutes": {"full": 291}},
+       "wind": {"show": "meadow", "minutes": {"full": 40}, "licenses": ["houdini"]}},
+     "shots": {
+       "dock": {"show": "harbor", "artist": "Ana", "due": "2027-01-11",
+         "wants": {"frames": "1-100", "quality": "full"}, "minutes_per_frame": {"full": 10},
+         "is_final": true, "needs": ["ocean"]},
+       "pier": {"show": "harbor", "artist": "Bo", "due": "2027-01-12",
+         "wants": {"frames": "1-100", "quality": "full"}, "minutes_per_frame": {"full": 7},
+         "needs": ["wind"]}}}
+    `
+  expect reported(night).tables() == """
+    2 shots: 0 as wanted, 0 reduced, 2 left out.
+    Warning: 1 final delivery is left out.
+
+    SHOT  ARTIST  DUE         FRAMES  QUALITY  MINUTES  OUTCOME
+    dock  Ana     2027-01-11  -       -              0  final, left out
+    pier  Bo      2027-01-12  -       -              0  left out
+
+    HEAD START  QUALITY  MINUTES  FRAMES
+    pier        full         259  1-37
+
+    HELD BACK  NEXT STEP   MINUTES SHORT
+    dock       1-100 full  machines 991
+    pier       1-100 full  machines 440
+
+    SIMULATION  QUALITY  MINUTES  CHARGED TO
+    wind        full          40  meadow
+
+    LIMIT            USED  AVAILABLE
+    machines          299        300
+    houdini license    40         60
+    harbor budget     259       5000
+    meadow budget      40         40
+
+    """
+}
