@@ -59,7 +59,10 @@ fn Plan.longest_head_start(self, name: Str) -> HeadStart? {
 
 // No simulation is run for a head start, so those that the shot needs have to be there already.
 fn Plan.may_start(self, name: Str, shot: Shot) -> Bool {
-  claim result == (@renders.get(name) != shot.wants and allows_head_start(@night, @runs, shot))
+  claim result
+    == (@renders.get(name) != shot.wants
+      and allows_head_start(@night, shot)
+      and are_covered(@night, @runs, shot.needs, shot.wants.quality))
 
   @night.head_starts == true
     and @renders.get(name) != shot.wants
@@ -132,17 +135,16 @@ spec fn is_head_start(
 ) -> Bool {
   opaque
   shot = night.shots.get(name) else return false
-  allows_head_start(night, runs, shot)
+  allows_head_start(night, shot)
+    and are_covered(night, runs, shot.needs, shot.wants.quality)
     and start.quality == shot.wants.quality
     and started_frames(start).size > 0
     and started_frames(start).is_prefix_of(lacking(night, shot, renders.get(name)))
     and start.minutes == started_frames(start).size * wanted_estimate(shot)
 }
 
-spec fn allows_head_start(night: Night, runs: Map<Text, Quality>, shot: Shot) -> Bool {
-  night.head_starts == true
-    and shot.wants.frames.count() <= 10_000
-    and are_covered(night, runs, shot.needs, shot.wants.quality)
+spec fn allows_head_start(night: Night, shot: Shot) -> Bool {
+  night.head_starts == true and shot.wants.frames.count() <= 10_000
 }
 
 spec fn started_frames(start: HeadStart) -> [Int] { start.frames.flat_map(piece => listing(piece)) }
@@ -172,7 +174,7 @@ spec fn Plan.spare(self, limit: Limit) -> Int {
 }
 
 // The shot can't have a head start, or has started every frame that it lacks, or one more wouldn't
-// fit.
+// fit along with the simulations that it lacks.
 pub spec fn Plan.has_started_all_it_can(self, name: Str) -> Bool {
   opaque
   @cannot_go_past(name, @head_starts.get(name), 0)
@@ -182,9 +184,18 @@ pub spec fn Plan.has_started_all_it_can(self, name: Str) -> Bool {
 spec fn Plan.cannot_go_past(self, name: Str, start: HeadStart?, unpaid: Int) -> Bool {
   shot = @night.shots.get(name) else return false
   count = if start is some(given) { started_frames(given).size } else { 0 }
-  not allows_head_start(@night, @runs, shot)
+  not allows_head_start(@night, shot)
     or count == lacking(@night, shot, @renders.get(name)).size
-    or not @has_idle(shot, unpaid + wanted_estimate(shot))
+    or not @has_room_to_start(shot, unpaid + wanted_estimate(shot))
+}
+
+// This many minutes of the shot's frames would fit, along with the simulations that it lacks.
+spec fn Plan.has_room_to_start(self, shot: Shot, minutes: Int) -> Bool {
+  every limit: Limit {
+    (if draws_on(limit, shot.show, shot.licenses) { minutes } else { 0 })
+        + needs_bill(@night, @runs, shot.needs, shot.wants.quality, limit)
+      <= @spare(limit)
+  }
 }
 
 pub spec fn head_starts_bill(night: Night, starts: Map<Text, HeadStart>, limit: Limit) -> Int {
