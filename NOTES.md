@@ -1,14 +1,14 @@
 # Notes
 
 ## Open questions about the spec
-- Should a head start be able to run a simulation? The ticket gives it the frames that "can be
-  rendered tonight", and keeps every other line of the plan, so today it can't. A shot gets none
-  unless its simulations are already saved or run at its wanted quality. So one that can only afford
-  a finer simulation apart from its frames may still stay reduced for good.
+- Should the plan warn a shot that wants over 10,000 frames that its work won't be carried over?
+  Today it's charged for the same frames every night, with no warning. See question 4 in REVIEWS.md.
+- Should a version with nothing to render hold a shot to its quality? Today it does, so a few frames
+  that are done at full can keep a shot from a whole preview. See question 6 in REVIEWS.md.
 
 ## Rules that must always hold
 1. The night's work never takes more machine minutes or license minutes than there are, and no show
-   is charged more than its budget. That counts head starts.
+   is charged more than its budget. That counts head starts and their simulations.
 2. A final delivery is granted all of its frames at the quality asked for, or nothing. A head start
    isn't a version or a delivery.
 3. I only get a version of my shot that I asked for, or said that I'd accept.
@@ -17,8 +17,8 @@
    quality that's good enough. Each is either run tonight, or done and not stale.
 6. Nobody gets an upgrade with minutes that would have given my shot something to review.
 7. Minutes aren't left unused if they could have given me a better version.
-8. No simulation is run unless a granted shot needs it, or finer than such a shot needs. Nor is one
-   run if it's done, not stale and fine enough.
+8. No simulation is run unless a granted shot or a head start needs it, or finer than they need. Nor
+   is one run if it's done, not stale and fine enough.
 9. The report lists my shot once, with the version that was granted and the true minutes short. It
    lists each simulation that runs once, after those that it needs and that run too.
 10. My shot never loses minutes to one that's due later, except that anyone's first version goes
@@ -28,7 +28,7 @@
 12. Nothing stale is ever reused, for a frame or for a prerequisite.
 13. In the night that `--next` prints, nothing is stale, and tonight's versions cost nothing, apart
     from shots over 10,000 frames. Every frame of a head start is done.
-14. Every shot is granted the same version tonight, with head starts or without.
+14. Every shot has the same version and minutes short tonight, with head starts or without.
 15. A head start only has frames that I want, and none that's already done or being rendered at that
     quality.
 

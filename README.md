@@ -113,8 +113,16 @@ Earlier deadlines go first, then finals before reviews, and then it goes by name
 
 The shot starts on as many of its wanted frames as fit the limits, lowest first, at its wanted
 quality. It skips those that are done at that quality or finer, or that its version renders at that
-quality. It gets none if it wants over 10,000 frames, or unless each simulation that it needs is
-already saved or run tonight at that quality or finer.
+quality. It gets none if it wants over 10,000 frames.
+
+First it runs every simulation that it lacks at that quality, however indirectly it needs them.
+They're charged as for a version: once, to their own show and licenses, and only the difference for
+one that already runs tonight. They're listed with the other simulations, so a head start's MINUTES
+are just its frames.
+
+**They all have to fit in one night's idle minutes, together with at least one frame.** Otherwise
+nothing is run for the shot, even if some of them would fit. A shot whose simulations and first
+frame take more than any night has left never starts.
 
 ```text
 HEAD START  QUALITY  MINUTES  FRAMES
@@ -122,9 +130,10 @@ dock        full          60  2,5-8,10
 ```
 
 A head start isn't a version or a delivery, so a final that has one is still left out. USED counts
-head starts, and every other line, even minutes short, is as it would be without them. In JSON, just
-these shots end with `head_start`, which has `frames`, `quality` and `minutes`. `--next` keeps the
-setting, and adds each piece to the end of the shot's `done`, after tonight's version.
+head starts and their simulations, but versions, next steps and minutes short are as they would be
+without them. In JSON, just these shots end with `head_start`, which has `frames`, `quality` and
+`minutes`. `--next` keeps the setting, saves those simulations like any other, and adds each piece to
+the end of the shot's `done`, after tonight's version.
 
 ## As a library
 In your own Stet project, run `stet add DIR studio/render_shares`, where DIR is this folder. You can
@@ -154,8 +163,8 @@ A `Night` can also be built in code. `allocate` fails with `InvalidNight`, or re
 which has `renders`, `runs`, `head_starts`, `used(limit)`, `to_render(shot)` and `next_night()`.
 `Report(plan)` is what the command prints, and names the stale work. To serve shots in an order of
 your own, start from `Plan(night)` and call `grant` and `give_head_start`, which keep the rules that
-are proved of every `Plan`. Give head starts last, since a grant withdraws them all. Both calls
-panic on a name that isn't one of the night's shots.
+are proved of every `Plan`. Give head starts last, since a grant withdraws them all, along with
+their simulations. Both calls panic on a name that isn't one of the night's shots.
 
 ## What's proved, and what's tested
 Here a *better* version has more frames or a finer quality, and gives up neither for the other. A
@@ -174,14 +183,14 @@ Proved, of every `Plan`:
   that it wants or accepts.
 - Every granted shot or simulation has all the simulations that it needs, at its quality or finer.
   Each is either run tonight, or done and not stale.
-- A simulation is only run if a granted shot depends on it, and no finer than such a shot is. It
-  isn't run if it's done, not stale and fine enough.
+- A simulation is only run if a granted shot or a head start depends on it, and no finer than such
+  work is. It isn't run if it's done, not stale and fine enough.
 - `grant` succeeds just when the shot may have that version, it's better than any that the shot has,
   and it fits, leaving head starts aside. It never changes another shot's version.
 - A head start is the lowest of the shot's wanted frames that aren't done or granted at its wanted
   quality or finer, and is at that quality. It has the simulations that it needs. There's none
   unless the night asks for them, or for a shot that wants over 10,000 frames.
-- `give_head_start` changes no version, no simulation and no other shot's head start.
+- `give_head_start` changes no version, no minutes short and no other shot's head start.
 
 Proved, of `allocate`:
 - It refuses a night just when a name is unknown, an estimate is missing or falls as the quality
@@ -196,8 +205,8 @@ Proved, of `allocate`:
   that has used a smaller share of its budget.
 - At the end, no shot could be given a first version or a better one.
 - Head starts come after the last grant. No shot has its turn while one that's ahead of it has room
-  to start another frame, and at the end, none has. That only covers shots that may have a head
-  start, so minutes can still stand idle while a shot lacks a simulation, however small.
+  to start another frame, along with the simulations that it lacks, and at the end, none has. That
+  only covers shots that may have a head start.
 - It always ends, and never panics, so no sum of minutes overflows.
 
 Proved, of `Report(plan)`, which also ends and never panics:

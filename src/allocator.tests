@@ -249,16 +249,17 @@ test "head starts go by deadline, then to finals, and then by name, whatever the
     == "a"
 }
 
-test "head starts match the plain model, and change no version or simulation" {
+test "head starts match the plain model, and change no version" {
   for seed in 0..1000 {
     for night in [head_start_night(seed), Night { ..random_night(seed), head_starts: true }] {
       plan = allocate(night)
       without = allocate(Night { ..night, head_starts: false })
-      expect plan.renders == without.renders and plan.runs == without.runs
+      expect plan.renders == without.renders
       expect without.head_starts.is_empty()
 
       starts = model.head_starts(night, plan.renders)
       expect (seed, started_frames(plan)) == (seed, starts)
+      expect plan.runs == model.runs_for(night, plan.renders, starts)
       expect model.bill(night, plan.renders, starts).all((limit, used) => plan.used(limit) == used)
     }
   }
@@ -281,4 +282,17 @@ test "the nights with head starts often have them beside a version, done frames 
   }
 
   expect [left_out, reduced, resumed, simulated, shared].all(count => count >= 50)
+}
+
+test "head starts often add a simulation, and raise one that a version needs" {
+  var added = 0, raised = 0
+  for seed in 0..1000 {
+    night = head_start_night(seed)
+    without = allocate(Night { ..night, head_starts: false }).runs
+    for name, quality in allocate(night).runs {
+      if not without.has(name) { added += 1 } else if without[name] != quality { raised += 1 }
+    }
+  }
+
+  expect added >= 50 and raised >= 10
 }

@@ -4,15 +4,16 @@ part of plan
 // Frames that are rendered tonight, but aren't a version of the shot.
 pub data HeadStart { frames: List<Frames>, quality: Quality, minutes: Int }
 
-// Starts on as many of the shot's wanted frames as the idle minutes allow, lowest first. Does
-// nothing if the night doesn't ask for head starts, or if the shot has one already.
+// Runs the simulations that the shot lacks, and starts on as many of its wanted frames as the idle
+// minutes then allow, lowest first. Does nothing if they don't fit together with one frame, if the
+// night doesn't ask for head starts, or if the shot has one already.
 pub fn Plan.give_head_start(edit self, name: Str) {
   require @night.shots.has(name)
   claim never panics
 
-  // No version or simulation changes, and nor does another shot's head start.
+  // No version changes, and nor does what a version would be short by, or another head start.
   claim identical(@night, old @night)
-  claim identical(@renders, old @renders) and identical(@runs, old @runs)
+  claim identical(@renders, old @renders) and identical(@granted_runs, old @granted_runs)
   claim every other: Text {
     if other != name or (old @head_starts).has(name) {
       @head_starts.get(other) == (old @head_starts).get(other)
@@ -25,73 +26,103 @@ pub fn Plan.give_head_start(edit self, name: Str) {
     if (old self).has_started_all_it_can(other) { @has_started_all_it_can(other) }
   }
 
+  spec before = self
   if @head_starts.has(name) { return }
-  start = @longest_head_start(name) else return
+  (start, quote) = @longest_head_start(name) else return
   shot = shot_named(@night, name)
+  proof head_start_fits(before, shot, start, quote)
+  run_all(edit @runs, quote.simulations, start.quality)
+  proof runs_are_completed(before, @runs, shot, quote)
+  prove every limit: Limit { 0 <= amount(quote.charges, limit) <= 1_000_000_000 }
+  prove 0 <= start.minutes <= 1_000_000_000 by { prove start.minutes <= before.spare(:machine) }
+  add_all(edit @head_start_charges, quote.charges)
+  prove every limit: Limit { 0 <= amount(@head_start_charges, limit) <= 2_000_000_000 }
   charge(edit @head_start_charges, shot.show, shot.licenses, start.minutes)
   @head_starts[name] = start
-}
-
-// Returns none if the shot can't start a frame.
-fn Plan.longest_head_start(self, name: Str) -> HeadStart? {
-  proved require @night.shots.has(name)
-  claim if result is some(start) {
-    is_head_start(@night, @renders, @runs, name, start)
-      and start.minutes >= 0
-      and @has_idle(@night.shots[name], start.minutes)
+  prove every limit: Limit {
+    head_starts_bill(@night, @head_starts, limit)
+      == head_starts_bill(@night, before.head_starts, limit)
+        + if draws_on(limit, shot.show, shot.licenses) { @head_starts[name].minutes } else { 0 }
   }
 
-  claim @cannot_go_past(name, result, result?.minutes else 0)
+  proof runs_are_started_for(before, @runs, @head_starts, name, quote)
+  proof leaves_no_more_room(before, self)
+}
+
+// Returns it with a quote for the simulations that it adds, or none if the shot can't start a
+// frame.
+fn Plan.longest_head_start(self, name: Str) -> (HeadStart, Quote)? {
+  proved require @night.shots.has(name), not @head_starts.has(name)
+
+  spec wanted = @night.shots[name]
+  claim if result is some((start, quote)) {
+    has_lowest_frames(@night, @renders, name, start)
+      and start.minutes >= 0
+      and quotes_runs(quote, @night, @runs, wanted.needs, start.quality)
+      and @has_room_to_start(wanted, start.minutes)
+      and (started_frames(start).size == lacking(@night, wanted, @renders.get(name)).size
+        or not @has_room_to_start(wanted, start.minutes + wanted_estimate(wanted)))
+  } else {
+    @has_started_all_it_can(name)
+  }
 
   shot = shot_named(@night, name)
   proof lacks_only_wanted_frames(@night, shot, @renders.get(name))
   if not @may_start(name, shot) { return none }
   quality = shot.wants.quality
   per_frame = shot.minutes_per_frame.at(quality) else panic("a valid shot has an estimate")
-  idle = @idle_minutes(shot)
+  quote = @quote_runs(@runs, shot.needs, quality, Charges())
+  idle = try @idle_minutes(shot, quote)
   if idle < per_frame { return none }  // Most turns end here, before any frame is listed.
 
   frames = @lacking_frames(name, shot)
   count = if frames.size * per_frame <= idle { frames.size } else { idle / per_frame }
   if count == 0 { return none }
-  HeadStart { frames: pieces_of(frames[..count]), quality, minutes: count * per_frame }
+  (HeadStart { frames: pieces_of(frames[..count]), quality, minutes: count * per_frame }, quote)
 }
 
-// No simulation is run for a head start, so those that the shot needs have to be there already.
 fn Plan.may_start(self, name: Str, shot: Shot) -> Bool {
-  claim result
-    == (@renders.get(name) != shot.wants
-      and allows_head_start(@night, shot)
-      and are_covered(@night, @runs, shot.needs, shot.wants.quality))
+  claim result == (@renders.get(name) != shot.wants and allows_head_start(@night, shot))
 
-  @night.head_starts == true
-    and @renders.get(name) != shot.wants
-    and shot.may_have_done()
-    and shot.needs.all(need => @has_simulation(need, shot.wants.quality))
+  @night.head_starts == true and @renders.get(name) != shot.wants and shot.may_have_done()
 }
 
-// The least that's left of any limit that the shot's frames are charged to.
-fn Plan.idle_minutes(self, shot: Shot) -> Minutes {
-  claim @has_idle(shot, result) and not @has_idle(shot, result + 1)
+// The least that the quote would leave of any limit that the shot's frames are charged to. Returns
+// none if the quote doesn't fit, on those limits or any other.
+fn Plan.idle_minutes(self, shot: Shot, quote: Quote) -> Minutes? {
+  proved require every limit: Limit {
+    amount(quote.charges, limit) == needs_bill(@night, @runs, shot.needs, shot.wants.quality, limit)
+  }
 
-  var least = min(@unused(:machine), @unused(:budget(shot.show)))
+  claim if result is some(idle) {
+    @has_room_to_start(shot, idle) and not @has_room_to_start(shot, idle + 1)
+  } else {
+    not @has_room_to_start(shot, 0)
+  }
+
+  if quote.charges.any((limit, _) => @unused(limit, quote) < 0) { return none }
+  var least = min(@unused(:machine, quote), @unused(:budget(shot.show), quote))
   for license in shot.licenses {
-    invariant least <= @spare(:machine) and least <= @spare(:budget(shot.show))
-    invariant every seen in shot.licenses { _rest.has(seen) or least <= @spare(:license(seen)) }
-    invariant any limit: Limit {
-      draws_on(limit, shot.show, shot.licenses) and least == @spare(limit)
+    invariant least <= @unused(:machine, quote) and least <= @unused(:budget(shot.show), quote)
+    invariant every seen in shot.licenses {
+      _rest.has(seen) or least <= @unused(:license(seen), quote)
     }
 
-    least = min(least, @unused(:license(license)))
+    invariant any limit: Limit {
+      draws_on(limit, shot.show, shot.licenses)
+        and least == @spare(limit) - amount(quote.charges, limit)
+    }
+
+    least = min(least, @unused(:license(license), quote))
   }
 
   least
 }
 
-fn Plan.unused(self, limit: Limit) -> Minutes {
-  claim result == @spare(limit)
+fn Plan.unused(self, limit: Limit, quote: Quote) -> Int {
+  claim result == @spare(limit) - amount(quote.charges, limit)
 
-  @night.available(limit) - @used(limit)
+  @night.available(limit) - @used(limit) - (quote.charges.get(limit) else 0)
 }
 
 // The wanted frames that aren't done at the wanted quality or finer, nor granted at that quality.
@@ -133,10 +164,20 @@ spec fn is_head_start(
   name: Str,
   start: HeadStart,
 ) -> Bool {
+  has_lowest_frames(night, renders, name, start)
+    and night.shots.get(name) is some(shot)
+    and are_covered(night, runs, shot.needs, start.quality)
+}
+
+spec fn has_lowest_frames(
+  night: Night,
+  renders: Map<Text, Version>,
+  name: Str,
+  start: HeadStart,
+) -> Bool {
   opaque
   shot = night.shots.get(name) else return false
   allows_head_start(night, shot)
-    and are_covered(night, runs, shot.needs, shot.wants.quality)
     and start.quality == shot.wants.quality
     and started_frames(start).size > 0
     and started_frames(start).is_prefix_of(lacking(night, shot, renders.get(name)))
@@ -162,31 +203,30 @@ spec fn wanted_estimate(shot: Shot) -> Int {
   estimate(shot.minutes_per_frame, shot.wants.quality) else 0
 }
 
-// This many more minutes would fit each limit that the shot draws on.
-spec fn Plan.has_idle(self, shot: Shot, minutes: Int) -> Bool {
-  every limit: Limit {
-    if draws_on(limit, shot.show, shot.licenses) { minutes <= @spare(limit) }
+spec fn is_started_for(
+  night: Night,
+  starts: Map<Text, HeadStart>,
+  simulation: Str,
+  quality: Quality,
+) -> Bool {
+  any name, start in starts {
+    Int(start.quality) >= Int(quality)
+      and night.shots.get(name) is some(shot)
+      and depends_on(night, shot.needs, simulation)
   }
 }
 
-spec fn Plan.spare(self, limit: Limit) -> Int {
-  @night.available(limit) - @bill(limit) - head_starts_bill(@night, @head_starts, limit)
-}
+spec fn Plan.spare(self, limit: Limit) -> Int { @night.available(limit) - @whole_bill(limit) }
 
 // The shot can't have a head start, or has started every frame that it lacks, or one more wouldn't
 // fit along with the simulations that it lacks.
 pub spec fn Plan.has_started_all_it_can(self, name: Str) -> Bool {
   opaque
-  @cannot_go_past(name, @head_starts.get(name), 0)
-}
-
-// The same, of a head start whose `unpaid` minutes aren't yet in the plan.
-spec fn Plan.cannot_go_past(self, name: Str, start: HeadStart?, unpaid: Int) -> Bool {
   shot = @night.shots.get(name) else return false
-  count = if start is some(given) { started_frames(given).size } else { 0 }
+  count = if @head_starts.get(name) is some(given) { started_frames(given).size } else { 0 }
   not allows_head_start(@night, shot)
     or count == lacking(@night, shot, @renders.get(name)).size
-    or not @has_room_to_start(shot, unpaid + wanted_estimate(shot))
+    or not @has_room_to_start(shot, wanted_estimate(shot))
 }
 
 // This many minutes of the shot's frames would fit, along with the simulations that it lacks.
@@ -198,7 +238,7 @@ spec fn Plan.has_room_to_start(self, shot: Shot, minutes: Int) -> Bool {
   }
 }
 
-pub spec fn head_starts_bill(night: Night, starts: Map<Text, HeadStart>, limit: Limit) -> Int {
+spec fn head_starts_bill(night: Night, starts: Map<Text, HeadStart>, limit: Limit) -> Int {
   starts.entry_list().sum(start => head_start_bill(night, start.key, start.value, limit))
 }
 

@@ -59,17 +59,37 @@ test "frames that take no minutes are all started, unless there are over 10,000"
   expect started(plan_of(0, Shot { ..free, wants: version("1-10001", :full) })) == "nothing"
 }
 
-test "a head start needs its simulations saved or run at its quality, and runs none itself" {
+test "a head start runs its simulations, unless they're saved or run at its quality" {
   wet = Shot { ..shot(), needs: ["sea"], accepts: [version("1", :draft), version("1", :full)] }
-  expect started(plan_of(90, wet, [("sea", simulation())])) == "nothing"
+  expect started(plan_of(90, wet, [("sea", simulation())])) == "1-4 full 40"
   expect started(plan_of(90, wet, [("sea", Simulation { ..simulation(), done: :preview })]))
-    == "nothing"
+    == "1-4 full 40"
   expect started(plan_of(90, wet, [("sea", Simulation { ..simulation(), done: :full })]))
     == "1-9 full 90"
 
   var plan = plan_of(90, wet, [("sea", simulation())])
-  expect plan.grant("a", wet.accepts[0]) and started(plan) == "nothing"
+  expect plan.grant("a", wet.accepts[0]) and started(plan) == "1-3 full 30"
   expect plan.grant("a", wet.accepts[1]) and started(plan) == "2-4 full 30"
+}
+
+test "nothing is run for a head start unless all of its simulations fit with a frame" {
+  wet = Shot { ..shot(), needs: ["foam"] }
+  foam = Simulation { ..simulation(), needs: ["sea"] }
+  var enough = plan_of(110, wet, [("sea", simulation()), ("foam", foam)])
+  enough.give_head_start("a")
+  expect started(enough) == "1 full 10" and enough.runs.size == 2 and enough.used(:machine) == 110
+
+  var short = plan_of(109, wet, [("sea", simulation()), ("foam", foam)])
+  short.give_head_start("a")
+  expect short == Plan(short.night)
+}
+
+test "a head start's simulations have to fit a license that its frames don't use" {
+  wet = Shot { ..shot(), needs: ["foam"] }
+  sea = Simulation { ..simulation(), licenses: Set.of(["arnold"]) }
+  foam = Simulation { ..sea, needs: ["sea"], minutes: Estimates { full: each(10, 11) } }
+  expect started(plan_of(90, wet, [("sea", sea), ("foam", foam)]))
+    == if foam.minutes.full == 10 { "1-3 full 30" } else { "nothing" }
 }
 
 test "stale work doesn't count for a head start, as a simulation or as a frame" {
@@ -82,7 +102,7 @@ test "stale work doesn't count for a head start, as a simulation or as a frame" 
 
   foam = Simulation { ..simulation(), needs: ["sea"], done: :full }
   var plan = plan_of(140, wet, [("sea", simulation()), ("foam", foam)])
-  expect started(plan) == "nothing"
+  expect started(plan) == "1-4 full 40"
   expect plan.grant("a", wet.accepts[0]) and started(plan) == "2-4 full 30"
 }
 
@@ -92,4 +112,12 @@ test "a head start never stands in the way of a grant, which withdraws it" {
   expect not plan.grant("a", shot().wants) and plan.used(:machine) == 30
   expect plan.grant("a", shot().accepts[0]) and plan.used(:machine) == 10
   expect plan.head_starts.is_empty() and started(plan) == "1,2 full 20"
+}
+
+test "a grant withdraws a head start's simulations too" {
+  var plan = plan_of(90, Shot { ..shot(), needs: ["sea"] }, [("sea", simulation())])
+  plan.give_head_start("a")
+  expect plan.runs.get("sea") == :full and plan.used(:machine) == 50 + 40
+  expect plan.grant("a", shot().accepts[0])
+  expect plan.runs.get("sea") == :draft and plan.used(:machine) == 20 + 10
 }

@@ -244,7 +244,7 @@ test "the printed tables say what the plain model does" {
     expect rows.size == held_back.size
     for at, name in held_back { expect_held_back(rows[at], night, renders, name) }
 
-    runs = model.runs_for(night, renders).map((name, quality) => {
+    runs = model.runs_for(night, renders, starts).map((name, quality) => {
       work = night.simulations[name]
       "{name} {quality.name} {model.estimate(work.minutes, quality)} {work.show}"
     })

@@ -45,13 +45,15 @@ pub fn render_minutes(night: Night, name: Str, version: Version) -> Int {
     * estimate(night.shots[name].minutes_per_frame, version.quality)
 }
 
-// Each simulation runs once, at the finest quality of the shots that depend on it, unless its saved
-// result serves them.
-pub fn runs_for(night: Night, renders: Renders) -> Map<Text, Quality> {
+// Each simulation runs once, at the finest quality of the versions and head starts that depend on
+// it, unless its saved result serves them.
+pub fn runs_for(night: Night, renders: Renders, starts: HeadStarts = Map()) -> Map<Text, Quality> {
+  work = renders.map((name, version) => (copy name, version))
+    + starts.map((name, _) => (copy name, night.shots[name].wants))
   var runs = Map<Text, Quality>()
   for simulation, _ in night.simulations {
-    users = renders.filter((name, _) => reaches(night, night.shots[name].needs, simulation))
-    if users.values().max_by(version => level(version.quality)) is some(finest) {
+    users = work.filter(((name, _)) => reaches(night, night.shots[name].needs, simulation))
+    if users.map(user => user.1).max_by(version => level(version.quality)) is some(finest) {
       if not serves(night, simulation, finest.quality) { runs[simulation] = finest.quality }
     }
   }
@@ -70,7 +72,7 @@ pub fn bill(night: Night, renders: Renders, starts: HeadStarts = Map()) -> Map<L
     work.push((shot.show, shot.licenses, render_minutes(night, name, version)))
   }
 
-  for name, quality in runs_for(night, renders) {
+  for name, quality in runs_for(night, renders, starts) {
     simulation = night.simulations[name]
     work.push((simulation.show, simulation.licenses, estimate(simulation.minutes, quality)))
   }
@@ -185,7 +187,7 @@ pub fn allocate(night: Night) -> Renders {
   }
 }
 
-// Tries one frame at a time. A shot has its simulations if granting what it wants would add none.
+// Tries one frame at a time. The bill counts a head start's simulations from its first frame.
 pub fn head_starts(night: Night, renders: Renders) -> HeadStarts {
   var starts = HeadStarts()
   if night.head_starts != true { return starts }
@@ -196,7 +198,6 @@ pub fn head_starts(night: Night, renders: Renders) -> HeadStarts {
   for name in turns {
     wants = night.shots[name].wants
     if frame_count(wants) > 10_000 { continue }
-    if runs_for(night, with_render(renders, name, wants)) != runs_for(night, renders) { continue }
     for frame in to_render(night, name, wants) {
       if renders.get(name) is some(got) and got.quality == wants.quality {
         if to_render(night, name, got).has(frame) { continue }
@@ -223,13 +224,14 @@ pub fn next_night(night: Night, renders: Renders) -> Night {
     next.shots[name].done.retain(entry => not is_stale(night, shot.needs, entry.quality))
   }
 
-  for name, quality in runs_for(night, renders) { next.simulations[name].done = quality }
+  starts = head_starts(night, renders)
+  for name, quality in runs_for(night, renders, starts) { next.simulations[name].done = quality }
   for name, version in renders {
     if to_render(night, name, version).is_empty() { continue }
     if frame_count(night.shots[name].wants) <= 10_000 { next.shots[name].done.push(version) }
   }
 
-  for name, frames in head_starts(night, renders) {
+  for name, frames in starts {
     quality = night.shots[name].wants.quality
     for piece in written(frames) { next.shots[name].done.push(samples.version(piece, quality)) }
   }

@@ -20,8 +20,9 @@ pub type Plan {
   pub readonly runs: Map<Text, Quality>,                   // by the simulation's name
   pub readonly head_starts: Map<Text, HeadStart> = Map(),  // by the shot's name
   internal readonly finished: Finished,
-  charged: Charges,  // for what's granted
-  head_start_charges: Charges = Map(),
+  granted_runs: Map<Text, Quality>,     // the runs as they would be without head starts
+  charged: Charges,                     // for what's granted
+  head_start_charges: Charges = Map(),  // for their frames, and what they add to the runs
 }
   claim is_valid(@night)
   claim @finished.describes(@night)
@@ -29,11 +30,14 @@ pub type Plan {
   // The minutes used are those of each granted shot and each simulation, counted once.
   claim every limit: Limit {
     amount(@charged, limit)
-      == renders_bill(@night, @renders, limit) + runs_bill(@night, @runs, limit)
+      == renders_bill(@night, @renders, limit) + runs_bill(@night, @granted_runs, limit)
   }
 
   claim every limit: Limit {
-    amount(@head_start_charges, limit) == head_starts_bill(@night, @head_starts, limit)
+    amount(@head_start_charges, limit)
+      == head_starts_bill(@night, @head_starts, limit)
+        + runs_bill(@night, @runs, limit)
+        - runs_bill(@night, @granted_runs, limit)
   }
 
   // No limit is exceeded, with head starts or without.
@@ -51,17 +55,24 @@ pub type Plan {
   // Every shot and every simulation has all that it needs, at its own quality or a finer one. Each
   // is either run tonight, or done and not stale.
   claim every name, version in @renders {
-    @night.shots.get(name) is some(shot) and are_covered(@night, @runs, shot.needs, version.quality)
+    @night.shots.get(name) is some(shot)
+      and are_covered(@night, @granted_runs, shot.needs, version.quality)
   }
-  claim every name, quality in @runs {
-    @night.simulations.get(name) is some(simulation)
-      and are_covered(@night, @runs, simulation.needs, quality)
-  }
+  claim have_their_needs(@night, @granted_runs) and have_their_needs(@night, @runs)
 
-  // A simulation is only run if a granted shot depends on it, and no finer than such a shot is.
-  claim every name, quality in @runs { is_called_for(@night, @renders, name, quality) }
+  // Head starts only add to the runs.
+  claim include(@runs, @granted_runs)
+  claim if @head_starts.is_empty() { identical(@runs, @granted_runs) }
+
+  // A simulation is only run if a granted shot or a head start depends on it, and no finer than
+  // such work is.
+  claim every name, quality in @granted_runs { is_called_for(@night, @renders, name, quality) }
+  claim every name, quality in @runs {
+    @granted_runs.get(name) == quality or is_started_for(@night, @head_starts, name, quality)
+  }
 
   // Nor is it run if its saved result would do.
+  claim every name, quality in @granted_runs { not is_saved(@night, name, quality) }
   claim every name, quality in @runs { not is_saved(@night, name, quality) }
 
   // A head start is the lowest frames that its shot lacks, at their usual price, and has all the
@@ -94,12 +105,12 @@ pub fn Plan.new(take night: Night) -> Plan fails InvalidNight {
 
   validate(night)
   finished = Finished(night)
-  Plan { night, renders: Map(), runs: Map(), finished, charged: Map() }
+  Plan { night, renders: Map(), runs: Map(), finished, granted_runs: Map(), charged: Map() }
 }
 
 // The minutes of all the night's work, including head starts.
 pub fn Plan.used(self, limit: Limit) -> Int {
-  claim result == @bill(limit) + head_starts_bill(@night, @head_starts, limit)
+  claim result == @whole_bill(limit)
   claim 0 <= result <= @night.available(limit)
 
   @used_by_grants(limit) + (@head_start_charges.get(limit) else 0)
@@ -139,7 +150,7 @@ internal fn Plan.count_to_render(self, name: Str) -> Int {
 
 // Gives the shot this version in place of the one that it has, along with the simulations that it
 // needs. Returns false, and changes nothing, if that's no step up for the shot or doesn't fit.
-// Head starts never stand in the way of a grant, which withdraws them all.
+// Head starts never stand in the way of a grant, which withdraws them and their simulations.
 pub fn Plan.grant(edit self, name: Str, version: Version) -> Bool {
   require @night.shots.has(name)
   claim identical(@night, old @night)
@@ -164,11 +175,14 @@ pub fn Plan.grant(edit self, name: Str, version: Version) -> Bool {
   quote = @quote(name, version)
   if not @shortages(quote).is_empty() { return false }
 
-  @renders[name] = version
-  run_all(edit @runs, quote.simulations, version.quality)
-  add_all(edit @charged, quote.charges)
+  if not @head_starts.is_empty() { @runs = @granted_runs }
   @head_starts.clear()
   @head_start_charges.clear()
+
+  @renders[name] = version
+  run_all(edit @granted_runs, quote.simulations, version.quality)
+  run_all(edit @runs, quote.simulations, version.quality)
+  add_all(edit @charged, quote.charges)
   true
 }
 
@@ -188,7 +202,7 @@ internal fn Plan.quote(self, name: Str, version: Version) -> Quote {
   proved require offers(@night.shots[name], version)
   claim never panics
   claim @night.shots.get(name) is some(shot)
-    and completes(@night, @runs, result.simulations, shot.needs, version.quality)
+    and completes(@night, @granted_runs, result.simulations, shot.needs, version.quality)
   claim every needed in result.simulations { depends_on(@night, @night.shots[name].needs, needed) }
   claim every limit: Limit {
     amount(result.charges, limit) == @added_bill(name, version, limit)
@@ -198,7 +212,7 @@ internal fn Plan.quote(self, name: Str, version: Version) -> Quote {
     amount(result.charges, limit)
       == render_bill(@night, name, version, limit)
         - render_bill(@night, name, @renders.get(name), limit)
-        + rerun_bill(@night, @runs, result.simulations, version.quality, limit)
+        + rerun_bill(@night, @granted_runs, result.simulations, version.quality, limit)
   }
 
   shot = shot_named(@night, name)
@@ -206,7 +220,35 @@ internal fn Plan.quote(self, name: Str, version: Version) -> Quote {
   paid = if @renders.get(name) is some(granted) { @render_minutes(name, shot, granted) } else { 0 }
   charge(edit charges, shot.show, shot.licenses, @render_minutes(name, shot, version) - paid)
 
-  simulations = @missing_simulations(shot.needs, version.quality)
+  @quote_runs(@granted_runs, shot.needs, version.quality, charges)
+}
+
+// Adds to `charges` what it takes to bring all that `needs` depends on up to this quality. One
+// that's already in `runs` is only charged the difference.
+fn Plan.quote_runs(
+  self,
+  runs: Map<Text, Quality>,
+  needs: [Text],
+  quality: Quality,
+  take charges: Charges,
+) -> Quote {
+  proved require have_their_needs(@night, runs)
+  proved require every need in needs { @night.simulations.has(need) }
+  proved require every limit: Limit { amount(charges, limit).abs() <= 1_000_000_001_000_000_000 }
+  claim never panics
+  claim completes(@night, runs, result.simulations, needs, quality)
+  claim every needed in result.simulations { depends_on(@night, needs, needed) }
+  claim every limit: Limit {
+    amount(result.charges, limit)
+      == amount(old charges, limit) + needs_bill(@night, runs, needs, quality, limit)
+  }
+
+  claim every limit: Limit {
+    amount(result.charges, limit)
+      == amount(old charges, limit) + rerun_bill(@night, runs, result.simulations, quality, limit)
+  }
+
+  simulations = @missing_simulations(runs, needs, quality)
   for at, needed in simulations {
     // That's the most frames at the largest estimate, and that estimate for each simulation.
     invariant every limit: Limit {
@@ -215,22 +257,20 @@ internal fn Plan.quote(self, name: Str, version: Version) -> Quote {
 
     invariant every limit: Limit {
       amount(charges, limit)
-        == render_bill(@night, name, version, limit)
-          - render_bill(@night, name, @renders.get(name), limit)
-          + rerun_bill(@night, @runs, simulations[..at], version.quality, limit)
+        == amount(old charges, limit) + rerun_bill(@night, runs, simulations[..at], quality, limit)
     }
 
     simulation = simulation_named(@night, needed)
-    run_paid = if @runs.get(needed) is some(quality) { run_minutes(simulation, quality) } else { 0 }
-    extra = run_minutes(simulation, version.quality) - run_paid
+    paid = if runs.get(needed) is some(rougher) { run_minutes(simulation, rougher) } else { 0 }
+    extra = run_minutes(simulation, quality) - paid
     charge(edit charges, simulation.show, simulation.licenses, extra)
   }
 
   prove every limit: Limit {
-    rerun_bill(@night, @runs, simulations, version.quality, limit)
-      == needs_bill(@night, @runs, shot.needs, version.quality, limit)
+    rerun_bill(@night, runs, simulations, quality, limit)
+      == needs_bill(@night, runs, needs, quality, limit)
   } by {
-    missing_are_billed(self, simulations, shot.needs, version.quality, limit)
+    missing_are_billed(@night, runs, simulations, needs, quality, limit)
   }
 
   Quote { simulations, charges }
@@ -272,8 +312,13 @@ internal fn Plan.shortages(self, quote: Quote) -> List<Shortage> {
 
 // Follows `needs` all the way down, and lists each simulation that isn't yet run or saved at
 // this quality once. It stops at one that is, since all that it needs then is too.
-fn Plan.missing_simulations(self, needs: [Text], quality: Quality) -> List<Text> {
-  claim completes(@night, @runs, result, needs, quality)
+fn Plan.missing_simulations(
+  self,
+  runs: Map<Text, Quality>,
+  needs: [Text],
+  quality: Quality,
+) -> List<Text> {
+  claim completes(@night, runs, result, needs, quality)
   claim result.size <= 1 << 32
   claim every name in result { depends_on(@night, needs, name) }
 
@@ -287,18 +332,18 @@ fn Plan.missing_simulations(self, needs: [Text], quality: Quality) -> List<Text>
     invariant every next in pending { depends_on(@night, needs, next) }
     invariant every found in missing { depends_on(@night, needs, found) }
     invariant every need in needs {
-      covers(@night, @runs, need, quality) or missing.has(need) or pending.has(need)
+      covers(@night, runs, need, quality) or missing.has(need) or pending.has(need)
     }
 
     invariant every found in missing {
-      not covers(@night, @runs, found, quality)
+      not covers(@night, runs, found, quality)
         and @night.simulations.get(found) is some(simulation)
         and every need in simulation.needs {
-          covers(@night, @runs, need, quality) or missing.has(need) or pending.has(need)
+          covers(@night, runs, need, quality) or missing.has(need) or pending.has(need)
         }
     }
 
-    if missing.has(name) or @has_simulation(name, quality) { continue }
+    if missing.has(name) or @has_simulation(runs, name, quality) { continue }
     pending.extend(simulation_named(@night, name).needs)
     missing.add(name)
     proof depends_on_their_needs(@night, needs, name)
@@ -307,9 +352,9 @@ fn Plan.missing_simulations(self, needs: [Text], quality: Quality) -> List<Text>
   missing.into_list()
 }
 
-// Whether the simulation is run tonight or saved, at this quality or a finer one.
-fn Plan.has_simulation(self, name: Str, quality: Quality) -> Bool {
-  has_result(@runs, name, quality) or has_result(@finished.results, name, quality)
+// Whether the simulation is in `runs` or saved, at this quality or a finer one.
+fn Plan.has_simulation(self, runs: Map<Text, Quality>, name: Str, quality: Quality) -> Bool {
+  has_result(runs, name, quality) or has_result(@finished.results, name, quality)
 }
 
 fn run_all(edit runs: Map<Text, Quality>, names: [Text], quality: Quality) {
@@ -409,7 +454,14 @@ pub fn simulation_named(night: Night, name: Str) -> read Simulation {
 
 // The minutes of what's granted, which leaves out head starts.
 pub spec fn Plan.bill(self, limit: Limit) -> Int {
-  renders_bill(@night, @renders, limit) + runs_bill(@night, @runs, limit)
+  renders_bill(@night, @renders, limit) + runs_bill(@night, @granted_runs, limit)
+}
+
+// The minutes of every version, every simulation and every head start.
+pub spec fn Plan.whole_bill(self, limit: Limit) -> Int {
+  renders_bill(@night, @renders, limit)
+    + runs_bill(@night, @runs, limit)
+    + head_starts_bill(@night, @head_starts, limit)
 }
 
 // The shot offers this version, and has nothing yet or has a worse one.
@@ -467,7 +519,7 @@ pub spec fn Plan.added_bill(self, name: Str, version: Version, limit: Limit) -> 
   shot = @night.shots.get(name) else return 0
   render_bill(@night, name, version, limit)
     - render_bill(@night, name, @renders.get(name), limit)
-    + needs_bill(@night, @runs, shot.needs, version.quality, limit)
+    + needs_bill(@night, @granted_runs, shot.needs, version.quality, limit)
 }
 
 // What it would add to the bill to bring all that `needs` depends on up to this quality.
@@ -551,6 +603,20 @@ spec fn draws_on(limit: Limit, show: Str, licenses: Set<Text>) -> Bool {
   }
 }
 
+spec fn have_their_needs(night: Night, runs: Map<Text, Quality>) -> Bool {
+  every name, quality in runs {
+    night.simulations.get(name) is some(simulation)
+      and are_covered(night, runs, simulation.needs, quality)
+  }
+}
+
+// Each of the others is among the runs, at its quality or a finer one.
+spec fn include(runs: Map<Text, Quality>, others: Map<Text, Quality>) -> Bool {
+  every name, rougher in others {
+    runs.get(name) is some(quality) and Int(quality) >= Int(rougher)
+  }
+}
+
 spec fn are_covered(
   night: Night,
   runs: Map<Text, Quality>,
@@ -598,5 +664,22 @@ spec fn completes(
         and every need in simulation.needs {
           covers(night, runs, need, quality) or missing.has(need)
         }
+    }
+}
+
+// The quote is for just the simulations that `needs` lacks at this quality.
+spec fn quotes_runs(
+  quote: Quote,
+  night: Night,
+  runs: Map<Text, Quality>,
+  needs: [Text],
+  quality: Quality,
+) -> Bool {
+  completes(night, runs, quote.simulations, needs, quality)
+    and (every name in quote.simulations { depends_on(night, needs, name) })
+    and every limit: Limit {
+      amount(quote.charges, limit) == needs_bill(night, runs, needs, quality, limit)
+        and amount(quote.charges, limit)
+          == rerun_bill(night, runs, quote.simulations, quality, limit)
     }
 }

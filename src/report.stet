@@ -9,8 +9,7 @@ import ./finished {
 import ./frames { Frames, listing }
 import ./night { Limit, Quality, Version, are_distinct, cycle_rules_out_order, estimate, has_limit }
 import ./plan {
-  HeadStart, Plan, Shortage, head_starts_bill, run_minutes, shot_named, simulation_named,
-  wanted_is_best,
+  HeadStart, Plan, Shortage, run_minutes, shot_named, simulation_named, wanted_is_best,
 }
 
 pub data Report {
@@ -400,8 +399,7 @@ spec fn lists_limits(lines: [LimitLine], plan: Plan) -> Bool {
     lines.count(line => line.limit == limit) == if has_limit(plan.night, limit) { 1 } else { 0 }
   })
     and every line in lines {
-      line.used
-          == plan.bill(line.limit) + head_starts_bill(plan.night, plan.head_starts, line.limit)
+      line.used == plan.whole_bill(line.limit)
         and line.available == plan.night.available(line.limit)
     }
 }

@@ -8,6 +8,10 @@ proof fn next_is_valid(plan: Plan, next: Night) {
   prove every _, simulation in next.simulations { is_sound_simulation(next, simulation) }
   prove every name, shot in next.shots { is_sound_shot(next, shot) } by {
     prove is_sound_shot(plan.night, plan.night.shots[name])
+    prove if plan.head_starts.get(name) is some(start) {
+      has_lowest_frames(plan.night, plan.renders, name, start)
+    }
+
     prove every version: Version {
       offers(shot, version) == offers(plan.night.shots[name], version)
     }
@@ -48,9 +52,23 @@ proof fn next_is_fresh(plan: Plan, next: Night) {
   }
 
   next_saves_all(plan, next)
-  prove every _, shot in next.shots {
+  prove every name: Text, quality: Quality {
+    if covers(plan.night, plan.granted_runs, name, quality) {
+      covers(plan.night, plan.runs, name, quality)
+    }
+  }
+
+  prove every name, shot in next.shots {
     every entry in shot.done {
       are_covered(plan.night, plan.runs, shot.needs, entry.quality)
+    }
+  } by {
+    prove if plan.renders.get(name) is some(version) {
+      are_covered(plan.night, plan.runs, shot.needs, version.quality)
+    }
+
+    prove if plan.head_starts.get(name) is some(start) {
+      are_covered(plan.night, plan.runs, shot.needs, start.quality)
     }
   }
 }

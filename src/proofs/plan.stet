@@ -25,57 +25,72 @@ proof fn depends_on_their_needs(night: Night, needs: [Text], user: Str) {
 }
 
 // A search that leaves out no direct need leaves out no indirect one.
-proof fn reaches_all(plan: Plan, missing: [Text], needs: [Text], quality: Quality) {
-  require completes(plan.night, plan.runs, missing, needs, quality)
+proof fn reaches_all(
+  night: Night,
+  runs: Map<Text, Quality>,
+  missing: [Text],
+  needs: [Text],
+  quality: Quality,
+) {
+  require have_their_needs(night, runs), completes(night, runs, missing, needs, quality)
   claim every name: Text {
-    if depends_on(plan.night, needs, name) {
-      covers(plan.night, plan.runs, name, quality) or missing.has(name)
-    }
+    if depends_on(night, needs, name) { covers(night, runs, name, quality) or missing.has(name) }
   }
 
   prove every name: Text, depth: Depth {
-    if is_needed_at(plan.night, needs, name, depth.levels) {
-      covers(plan.night, plan.runs, name, quality) or missing.has(name)
+    if is_needed_at(night, needs, name, depth.levels) {
+      covers(night, runs, name, quality) or missing.has(name)
     }
   } by {
-    reaches_level(plan, missing, needs, quality, depth.levels)
+    reaches_level(night, runs, missing, needs, quality, depth.levels)
   }
 }
 
-proof fn reaches_level(plan: Plan, missing: [Text], needs: [Text], quality: Quality, levels: Int) {
-  require completes(plan.night, plan.runs, missing, needs, quality)
+proof fn reaches_level(
+  night: Night,
+  runs: Map<Text, Quality>,
+  missing: [Text],
+  needs: [Text],
+  quality: Quality,
+  levels: Int,
+) {
+  require have_their_needs(night, runs), completes(night, runs, missing, needs, quality)
   decreases levels
   claim every name: Text {
-    if is_needed_at(plan.night, needs, name, levels) {
-      covers(plan.night, plan.runs, name, quality) or missing.has(name)
+    if is_needed_at(night, needs, name, levels) {
+      covers(night, runs, name, quality) or missing.has(name)
     }
   }
 
-  if levels > 0 { reaches_level(plan, missing, needs, quality, levels - 1) }
-  prove every name, simulation in plan.night.simulations {
-    if is_saved(plan.night, name, quality) { are_saved(plan.night, simulation.needs, quality) }
+  if levels > 0 {
+    reaches_level(night, runs, missing, needs, quality, levels - 1)
+  }
+
+  prove every name, simulation in night.simulations {
+    if is_saved(night, name, quality) { are_saved(night, simulation.needs, quality) }
   } by {
-    saved_unless_stale(plan.night, name)
+    saved_unless_stale(night, name)
   }
 }
 
 proof fn missing_are_billed(
-  plan: Plan,
+  night: Night,
+  runs: Map<Text, Quality>,
   missing: [Text],
   needs: [Text],
   quality: Quality,
   limit: Limit,
 ) {
-  require completes(plan.night, plan.runs, missing, needs, quality)
-  require every name in missing { depends_on(plan.night, needs, name) }
-  claim rerun_bill(plan.night, plan.runs, missing, quality, limit)
-    == needs_bill(plan.night, plan.runs, needs, quality, limit)
+  require have_their_needs(night, runs), completes(night, runs, missing, needs, quality)
+  require every name in missing { depends_on(night, needs, name) }
+  claim rerun_bill(night, runs, missing, quality, limit)
+    == needs_bill(night, runs, needs, quality, limit)
 
-  reaches_all(plan, missing, needs, quality)
+  reaches_all(night, runs, missing, needs, quality)
   sum_of_part(
     missing,
-    plan.night.simulations.keys(),
-    name => raise_bill(plan.night, plan.runs, needs, quality, name, limit),
+    night.simulations.keys(),
+    name => raise_bill(night, runs, needs, quality, name, limit),
   )
 }
 
@@ -140,24 +155,24 @@ proof fn render_costs_at_least(plan: Plan, other: Plan, name: Str, limit: Limit)
 
 proof fn runs_cost_at_least(plan: Plan, other: Plan, name: Str, limit: Limit) {
   require other.gives_more(name, plan)
-  claim runs_bill(plan.night, plan.runs, limit) + needs_bill(
+  claim runs_bill(plan.night, plan.granted_runs, limit) + needs_bill(
     plan.night,
-    plan.runs,
+    plan.granted_runs,
     plan.night.shots[name].needs,
     other.renders[name].quality,
     limit,
-  ) <= runs_bill(plan.night, other.runs, limit)
+  ) <= runs_bill(plan.night, other.granted_runs, limit)
 
   night = plan.night
   needs = night.shots[name].needs
   quality = other.renders[name].quality
-  runs_bill_by_simulation(plan, limit)
-  runs_bill_by_simulation(other, limit)
-  reaches_all(other, [], needs, quality)
+  runs_bill_by_simulation(night, plan.granted_runs, limit)
+  runs_bill_by_simulation(night, other.granted_runs, limit)
+  reaches_all(other.night, other.granted_runs, [], needs, quality)
   prove every simulation in night.simulations.keys() {
-    run_bill(night, simulation, plan.runs.get(simulation), limit)
-        + raise_bill(night, plan.runs, needs, quality, simulation, limit)
-      <= run_bill(night, simulation, other.runs.get(simulation), limit)
+    run_bill(night, simulation, plan.granted_runs.get(simulation), limit)
+        + raise_bill(night, plan.granted_runs, needs, quality, simulation, limit)
+      <= run_bill(night, simulation, other.granted_runs.get(simulation), limit)
   } by {
     runs_are_included(plan, other, simulation)
   }
@@ -166,16 +181,16 @@ proof fn runs_cost_at_least(plan: Plan, other: Plan, name: Str, limit: Limit) {
 // A plan that includes another's shots has to include its simulations too, as they're all needed.
 proof fn runs_are_included(plan: Plan, other: Plan, simulation: Str) {
   require other.includes(plan)
-  claim if plan.runs.get(simulation) is some(quality) {
-    covers(other.night, other.runs, simulation, quality)
+  claim if plan.granted_runs.get(simulation) is some(quality) {
+    covers(other.night, other.granted_runs, simulation, quality)
   }
 
   prove every name, version in plan.renders {
     if depends_on(plan.night, plan.night.shots[name].needs, simulation) {
-      covers(other.night, other.runs, simulation, version.quality)
+      covers(other.night, other.granted_runs, simulation, version.quality)
     }
   } by {
-    reaches_all(other, [], plan.night.shots[name].needs, version.quality)
+    reaches_all(other.night, other.granted_runs, [], plan.night.shots[name].needs, version.quality)
   }
 }
 
@@ -190,14 +205,15 @@ proof fn renders_bill_by_shot(plan: Plan, limit: Limit) {
   )
 }
 
-proof fn runs_bill_by_simulation(plan: Plan, limit: Limit) {
-  claim runs_bill(plan.night, plan.runs, limit) == plan.night.simulations.keys()
-    .sum(name => run_bill(plan.night, name, plan.runs.get(name), limit))
+proof fn runs_bill_by_simulation(night: Night, runs: Map<Text, Quality>, limit: Limit) {
+  require every name, _ in runs { night.simulations.has(name) }
+  claim runs_bill(night, runs, limit)
+    == night.simulations.keys().sum(name => run_bill(night, name, runs.get(name), limit))
 
   sum_of_part(
-    plan.runs.keys(),
-    plan.night.simulations.keys(),
-    name => run_bill(plan.night, name, plan.runs.get(name), limit),
+    runs.keys(),
+    night.simulations.keys(),
+    name => run_bill(night, name, runs.get(name), limit),
   )
 }
 
@@ -248,11 +264,11 @@ proof fn cheaper_fits_too(plan: Plan, name: Str, version: Version, other: Versio
   prove left_count(plan.night, shot, other) < left_count(plan.night, shot, version)
   reuse_has_its_needs(plan.night, shot, other)
   prove every limit: Limit {
-    needs_bill(plan.night, plan.runs, shot.needs, version.quality, limit) == 0
-      and needs_bill(plan.night, plan.runs, shot.needs, other.quality, limit) == 0
+    needs_bill(plan.night, plan.granted_runs, shot.needs, version.quality, limit) == 0
+      and needs_bill(plan.night, plan.granted_runs, shot.needs, other.quality, limit) == 0
   } by {
-    missing_are_billed(plan, [], shot.needs, version.quality, limit)
-    missing_are_billed(plan, [], shot.needs, other.quality, limit)
+    missing_are_billed(plan.night, plan.granted_runs, [], shot.needs, version.quality, limit)
+    missing_are_billed(plan.night, plan.granted_runs, [], shot.needs, other.quality, limit)
   }
 }
 
