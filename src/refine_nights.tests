@@ -1,0 +1,81 @@
+// Nights whose simulations cost the same at several qualities.
+import json
+import ./allocator { allocate }
+import ./night { Estimates, Night, Shot, Simulation }
+import ./report { Report }
+import ./samples { night_of, shot, simulation, version }
+
+fn reported(night: Str) -> Report { Report(allocate(json.decode_strict<Night>(night))) }
+
+test "a simulation that's paid for in full is run in full, and serves a head start" {
+  night = `
+    {"machine_minutes": 900, "show_budget_minutes": {"harbor": 5000}, "head_starts": true,
+     "simulations": {
+       "ocean": {"show": "harbor", "minutes": {"full": 500}}},
+     "shots": {
+       "dock": {"show": "harbor", "artist": "Ana", "due": "2027-01-11",
+         "wants": {"frames": "1-50", "quality": "full"},
+         "minutes_per_frame": {"draft": 1, "full": 10},
+         "accepts": [{"frames": "1-50", "quality": "draft"}], "needs": ["ocean"]}}}
+    `
+  expect reported(night).tables() == """
+    1 shot: 0 as wanted, 1 reduced, 0 left out.
+
+    SHOT  ARTIST  DUE         FRAMES  QUALITY  MINUTES  OUTCOME
+    dock  Ana     2027-01-11  1-50    draft         50  reduced
+
+    HEAD START  QUALITY  MINUTES  FRAMES
+    dock        full         350  1-35
+
+    HELD BACK  NEXT STEP  MINUTES SHORT
+    dock       1-50 full  machines 100
+
+    SIMULATION  QUALITY  MINUTES  CHARGED TO
+    ocean       full         500  harbor
+
+    LIMIT          USED  AVAILABLE
+    machines        900        900
+    harbor budget   900       5000
+
+    """
+}
+
+test "a simulation is run as finely as its estimate and those that it needs allow" {
+  night = `
+    {"machine_minutes": 500, "show_budget_minutes": {"harbor": 5000},
+     "simulations": {
+       "ocean": {"show": "harbor", "minutes": {"preview": 20, "full": 60}},
+       "foam": {"show": "harbor", "minutes": {"full": 30}, "needs": ["ocean"]},
+       "spray": {"show": "harbor", "minutes": {"draft": 5, "full": 40}, "needs": ["foam"]}},
+     "shots": {
+       "dock": {"show": "harbor", "artist": "Ana", "due": "2027-01-11",
+         "wants": {"frames": "1-10", "quality": "draft"}, "minutes_per_frame": {"draft": 1},
+         "needs": ["spray"]}}}
+    `
+  expect reported(night).tables() == """
+    1 shot: 1 as wanted, 0 reduced, 0 left out.
+
+    SHOT  ARTIST  DUE         FRAMES  QUALITY  MINUTES  OUTCOME
+    dock  Ana     2027-01-11  1-10    draft         10  as wanted
+
+    SIMULATION  QUALITY  MINUTES  CHARGED TO
+    ocean       preview       20  harbor
+    foam        preview       30  harbor
+    spray       draft          5  harbor
+
+    LIMIT          USED  AVAILABLE
+    machines         65        500
+    harbor budget    65       5000
+
+    """
+}
+
+test "a simulation with one estimate isn't paid for again when the shot goes on to full" {
+  ocean = Simulation { ..simulation(), minutes: Estimates { full: 500 } }
+  tonight =
+    allocate(night_of(550, [("a", Shot { ..shot(), needs: ["ocean"] })], [("ocean", ocean)]))
+  expect tonight.renders["a"] == version("1-10x2", :draft) and tonight.used(:machine) == 510
+
+  tomorrow = allocate(tonight.next_night())
+  expect tomorrow.renders["a"] == version("1-10", :full) and tomorrow.used(:machine) == 100
+}
