@@ -50,6 +50,9 @@ pub fn allocate(night: Night) -> Plan {
     every name, _ in night.shots { result.has_started_all_it_can(name) }
   }
 
+  // No simulation is run rougher than was paid for, unless one that it needs is.
+  claim if succeeds { result.has_finest_runs() }
+
   var plan = Plan(night)
   requests = requests_by_urgency(night, plan)
   grant_smallest_versions(edit plan, requests)

@@ -28,8 +28,22 @@ pub fn Plan.next_night(self) -> Night {
     }
   }
 
+  // After `allocate`, nobody pays the same price again for a simulation that ran tonight, unless
+  // one that it needs is saved too roughly.
+  claim if @has_finest_runs() {
+    every name, paid in @runs {
+      every quality: Quality {
+        if price(@night, name, quality) <= price(@night, name, paid)
+            and are_saved(result, @night.simulations[name].needs, quality) {
+          is_saved(result, name, quality)
+        }
+      }
+    }
+  }
+
   next = Night { ..@night, simulations: @next_simulations(), shots: @next_shots() }
   proof next_is_valid(self, next)
+  proof next_saves_all(self, next)
   proof next_is_fresh(self, next)
   proof next_is_paid_for(self, next)
   proof next_has_head_starts(self, next)

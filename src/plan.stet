@@ -506,6 +506,24 @@ pub spec fn Plan.has_no_refund(self) -> Bool {
   every name, had in @renders { is_no_dearer(@night, name, had) }
 }
 
+// A simulation could only be run finer for more minutes, or if one that it needs were finer too.
+pub spec fn Plan.has_finest_runs(self) -> Bool {
+  every name, quality in @runs { is_finest(@night, @runs, name, quality) }
+}
+
+spec fn is_finest(night: Night, runs: Map<Text, Quality>, name: Str, quality: Quality) -> Bool {
+  every finer: Quality {
+    if Int(finer) > Int(quality) and night.simulations.get(name) is some(simulation) {
+      price(night, name, finer) > price(night, name, quality)
+        or not are_covered(night, runs, simulation.needs, finer)
+    }
+  }
+}
+
+spec fn price(night: Night, name: Str, quality: Quality) -> Int {
+  run_bill(night, name, quality, :machine)
+}
+
 spec fn is_no_dearer(night: Night, name: Str, had: Version) -> Bool {
   every version: Version {
     if night.shots.get(name) is some(shot) and offers(shot, version) and is_as_good(version, had) {

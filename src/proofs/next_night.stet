@@ -22,12 +22,12 @@ proof fn next_is_valid(plan: Plan, next: Night) {
   }
 }
 
-// Whatever was saved or has run is saved tomorrow, at that quality or a finer one.
+// Just what was saved or has run is saved tomorrow.
 proof fn next_saves_all(plan: Plan, next: Night) {
   require plan.leads_to(next)
   claim every name: Text { not has_stale_result(next, name) }
   claim every name: Text, quality: Quality {
-    if covers(plan.night, plan.runs, name, quality) { is_saved(next, name, quality) }
+    covers(plan.night, plan.runs, name, quality) == is_saved(next, name, quality)
   }
 
   prove every name: Text { said_done(next, name) == plan.result_after(name) } by {
