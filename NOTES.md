@@ -17,8 +17,9 @@
    quality that's good enough. Each is either run tonight, or done and not stale.
 6. Nobody gets an upgrade with minutes that would have given my shot something to review.
 7. Minutes aren't left unused if they could have given me a better version.
-8. No simulation is run unless a granted shot or a head start needs it, or finer than they need. Nor
-   is one run if it's done, not stale and fine enough.
+8. No simulation is run unless a granted shot or a head start needs it, or for more minutes than
+   they need. Nor is one run if it's done, not stale and fine enough. It's never saved rougher than
+   was paid for, unless one that it needs is.
 9. The report lists my shot once, with the version that was granted and the true minutes short. It
    lists each simulation that runs once, after those that it needs and that run too.
 10. My shot never loses minutes to one that's due later, except that anyone's first version goes

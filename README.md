@@ -80,6 +80,11 @@ Among shots that are otherwise equal, the turn goes to the show that has used th
 its budget. A show's own shots take turns, starting with the one that would be smallest if it were
 alone, and needed all of its unfinished work run.
 
+Last of all, after any head starts, each simulation that runs is raised to the finest quality that
+has the same estimate, and is listed and saved at that. So one whose only estimate is for `full` is
+run in full, even for a draft. It's never finer than a simulation that it needs is saved or run
+tonight. This changes no version and no charge, and runs no other simulation.
+
 ## Finished work
 A version is only charged for the frames that aren't done at its quality or finer. A done simulation
 serves work at its quality or rougher, and isn't run for it. If it's needed finer, it runs at the
@@ -162,9 +167,11 @@ pub fn jobs(source: [u8], shot: Str) -> List<Version> {
 A `Night` can also be built in code. `allocate` fails with `InvalidNight`, or returns a `Plan`,
 which has `renders`, `runs`, `head_starts`, `used(limit)`, `to_render(shot)` and `next_night()`.
 `Report(plan)` is what the command prints, and names the stale work. To serve shots in an order of
-your own, start from `Plan(night)` and call `grant` and `give_head_start`, which keep the rules that
-are proved of every `Plan`. Give head starts last, since a grant withdraws them all, along with
-their simulations. Both calls panic on a name that isn't one of the night's shots.
+your own, start from `Plan(night)` and call `grant`, then `give_head_start`, and `refine_runs()`
+last. Without that last call, a simulation may be saved rougher than was paid for. All three keep the
+rules that are proved of every `Plan`. Their order matters, since a grant withdraws every head start
+with its simulations, and undoes `refine_runs()`. The first two panic on a name that isn't one of the
+night's shots.
 
 ## What's proved, and what's tested
 Here a *better* version has more frames or a finer quality, and gives up neither for the other. A
@@ -183,14 +190,15 @@ Proved, of every `Plan`:
   that it wants or accepts.
 - Every granted shot or simulation has all the simulations that it needs, at its quality or finer.
   Each is either run tonight, or done and not stale.
-- A simulation is only run if a granted shot or a head start depends on it, and no finer than such
-  work is. It isn't run if it's done, not stale and fine enough.
+- A simulation is only run if a granted shot or a head start depends on it, and for no more
+  minutes than such work needs. It isn't run if it's done, not stale and fine enough.
 - `grant` succeeds just when the shot may have that version, it's better than any that the shot has,
   and it fits, leaving head starts aside. It never changes another shot's version.
 - A head start is the lowest of the shot's wanted frames that aren't done or granted at its wanted
   quality or finer, and is at that quality. It has the simulations that it needs. There's none
   unless the night asks for them, or for a shot that wants over 10,000 frames.
 - `give_head_start` changes no version, no minutes short and no other shot's head start.
+- `refine_runs` changes no version, no head start and no charge, and runs no other simulation.
 
 Proved, of `allocate`:
 - It refuses a night just when a name is unknown, an estimate is missing or falls as the quality
@@ -207,6 +215,8 @@ Proved, of `allocate`:
 - Head starts come after the last grant. No shot has its turn while one that's ahead of it has room
   to start another frame, along with the simulations that it lacks, and at the end, none has. That
   only covers shots that may have a head start.
+- No simulation is run rougher than a quality that has the same estimate, unless one that it needs
+  is saved or run too roughly for that. The same holds of how `next_night()` saves it.
 - It always ends, and never panics, so no sum of minutes overflows.
 
 Proved, of `Report(plan)`, which also ends and never panics:

@@ -11,7 +11,8 @@ data Request { name: Str, shot: read Shot, smallest_minutes: Int }
 data ShowQueue { show: Str, requests: Deque<Request> }
 
 // Gives the shots their smallest versions, and spends what's left on upgrades, and then on head
-// starts if the night asks for them. Fails if the night isn't valid.
+// starts if the night asks for them. Each simulation is then run as finely as it was paid for.
+// Fails if the night isn't valid.
 pub fn allocate(night: Night) -> Plan {
   claim succeeds == is_valid(night)
   claim never panics
@@ -58,6 +59,9 @@ pub fn allocate(night: Night) -> Plan {
   grant_smallest_versions(edit plan, requests)
   grant_upgrades(edit plan, requests)
   if night.head_starts == true { give_head_starts(edit plan, requests) }
+  spec shared = plan
+  plan.refine_runs()
+  proof stays_at_best(shared, plan)
   plan
 }
 

@@ -181,6 +181,19 @@ test "the resumed nights often have versions that are partly done, all done and 
   expect partly >= 100 and wholly >= 100 and stale >= 100
 }
 
+test "the random nights often run a simulation finer than it's needed" {
+  var refined = 0
+  for seed in 0..1000 {
+    for night in both_nights(seed) {
+      plan = allocate(night)
+      needed = model.needed_runs(night, plan.renders)
+      refined += plan.runs.count((name, quality) => quality != needed[name])
+    }
+  }
+
+  expect refined >= 50
+}
+
 test "no upgrade takes minutes that would have given a shot something" (seed: Int) {
   night = each(random_night(seed), resumed_night(seed))
   renders = allocate(night).renders

@@ -39,6 +39,7 @@ pub fn Plan.give_head_start(edit self, name: Str) {
   prove every limit: Limit { 0 <= amount(@head_start_charges, limit) <= 2_000_000_000 }
   charge(edit @head_start_charges, shot.show, shot.licenses, start.minutes)
   @head_starts[name] = start
+  @has_extra_runs = true
   prove every limit: Limit {
     head_starts_bill(@night, @head_starts, limit)
       == head_starts_bill(@night, before.head_starts, limit)

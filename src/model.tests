@@ -47,7 +47,11 @@ pub fn render_minutes(night: Night, name: Str, version: Version) -> Int {
 
 // Each simulation runs once, at the finest quality of the versions and head starts that depend on
 // it, unless its saved result serves them.
-pub fn runs_for(night: Night, renders: Renders, starts: HeadStarts = Map()) -> Map<Text, Quality> {
+pub fn needed_runs(
+  night: Night,
+  renders: Renders,
+  starts: HeadStarts = Map(),
+) -> Map<Text, Quality> {
   work = renders.map((name, version) => (copy name, version))
     + starts.map((name, _) => (copy name, night.shots[name].wants))
   var runs = Map<Text, Quality>()
@@ -61,6 +65,26 @@ pub fn runs_for(night: Night, renders: Renders, starts: HeadStarts = Map()) -> M
   runs
 }
 
+// What's run is the finest quality that has the same estimate as the one that's needed, but is no
+// finer than a simulation that it needs is saved or run.
+pub fn runs_for(night: Night, renders: Renders, starts: HeadStarts = Map()) -> Map<Text, Quality> {
+  needed = needed_runs(night, renders, starts)
+  Map.of(
+    needed.keys(),
+    name => (
+      name,
+      Quality.all.filter(quality => is_had(night, needed, name, quality)).reversed()[0],
+    ),
+  )
+}
+
+fn is_had(night: Night, needed: Map<Text, Quality>, name: Str, quality: Quality) -> Bool {
+  simulation = night.simulations[name]
+  paid = needed.get(name) else return serves(night, name, quality)
+  estimate(simulation.minutes, quality) <= estimate(simulation.minutes, paid)
+    and simulation.needs.all(need => is_had(night, needed, need, quality))
+}
+
 pub fn head_start_minutes(shot: Shot, frames: [Int]) -> Int {
   frames.size * estimate(shot.minutes_per_frame, shot.wants.quality)
 }
@@ -72,7 +96,7 @@ pub fn bill(night: Night, renders: Renders, starts: HeadStarts = Map()) -> Map<L
     work.push((shot.show, shot.licenses, render_minutes(night, name, version)))
   }
 
-  for name, quality in runs_for(night, renders, starts) {
+  for name, quality in needed_runs(night, renders, starts) {
     simulation = night.simulations[name]
     work.push((simulation.show, simulation.licenses, estimate(simulation.minutes, quality)))
   }

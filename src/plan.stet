@@ -1,6 +1,12 @@
-// A night's work. `grant` and `give_head_start` are the only ways to add to it, so the rules that
-// are claimed here hold whatever order the shots are served in.
-part head_start, next_night, proofs/head_start, proofs/next_night, proofs/plan
+// A night's work. `grant`, `give_head_start` and `refine_runs` are the only ways to change it, so
+// the rules that are claimed here hold whatever order the shots are served in.
+part head_start
+part next_night
+part refine
+part proofs/head_start
+part proofs/next_night
+part proofs/plan
+part proofs/refine
 
 import ./finished {
   Depth, Finished, said_done, none_is_stale, none_left, are_results, are_saved, has_stale_entry,
@@ -9,8 +15,8 @@ import ./finished {
 }
 import ./frames { Frames, are_rising_frames, is_among, listing, part_has_fewer, pieces_of }
 import ./night {
-  Limit, Minutes, Night, Quality, Shot, Simulation, Version, are_distinct, estimate, is_as_good,
-  is_better, is_run_order, offers,
+  Limit, Minutes, Night, Quality, Shot, Simulation, Version, are_distinct, cycle_rules_out_order,
+  estimate, is_as_good, is_better, is_run_order, offers,
 }
 import ./validation { InvalidNight, is_sound_shot, is_sound_simulation, is_valid, validate }
 
@@ -20,7 +26,8 @@ pub type Plan {
   pub readonly runs: Map<Text, Quality>,                   // by the simulation's name
   pub readonly head_starts: Map<Text, HeadStart> = Map(),  // by the shot's name
   internal readonly finished: Finished,
-  granted_runs: Map<Text, Quality>,     // the runs as they would be without head starts
+  granted_runs: Map<Text, Quality>,     // just what the versions need of the runs
+  has_extra_runs: Bool = false,         // whether head starts or refining may have added to that
   charged: Charges,                     // for what's granted
   head_start_charges: Charges = Map(),  // for their frames, and what they add to the runs
 }
@@ -60,15 +67,15 @@ pub type Plan {
   }
   claim have_their_needs(@night, @granted_runs) and have_their_needs(@night, @runs)
 
-  // Head starts only add to the runs.
+  // Head starts and refining only add to the runs.
   claim include(@runs, @granted_runs)
-  claim if @head_starts.is_empty() { identical(@runs, @granted_runs) }
+  claim @has_extra_runs or (identical(@runs, @granted_runs) and @head_starts.is_empty())
 
-  // A simulation is only run if a granted shot or a head start depends on it, and no finer than
-  // such work is.
+  // A simulation is only run if a granted shot or a head start depends on it, and for no more
+  // minutes than such work needs.
   claim every name, quality in @granted_runs { is_called_for(@night, @renders, name, quality) }
   claim every name, quality in @runs {
-    @granted_runs.get(name) == quality or is_started_for(@night, @head_starts, name, quality)
+    is_worth_running(@night, @granted_runs, @head_starts, name, quality)
   }
 
   // Nor is it run if its saved result would do.
@@ -150,7 +157,8 @@ internal fn Plan.count_to_render(self, name: Str) -> Int {
 
 // Gives the shot this version in place of the one that it has, along with the simulations that it
 // needs. Returns false, and changes nothing, if that's no step up for the shot or doesn't fit.
-// Head starts never stand in the way of a grant, which withdraws them and their simulations.
+// Head starts never stand in the way of a grant, which withdraws them and their simulations, and
+// undoes `refine_runs`.
 pub fn Plan.grant(edit self, name: Str, version: Version) -> Bool {
   require @night.shots.has(name)
   claim identical(@night, old @night)
@@ -175,7 +183,8 @@ pub fn Plan.grant(edit self, name: Str, version: Version) -> Bool {
   quote = @quote(name, version)
   if not @shortages(quote).is_empty() { return false }
 
-  if not @head_starts.is_empty() { @runs = @granted_runs }
+  if @has_extra_runs { @runs = @granted_runs }
+  @has_extra_runs = false
   @head_starts.clear()
   @head_start_charges.clear()
 
@@ -506,20 +515,6 @@ pub spec fn Plan.has_no_refund(self) -> Bool {
   every name, had in @renders { is_no_dearer(@night, name, had) }
 }
 
-// A simulation could only be run finer for more minutes, or if one that it needs were finer too.
-pub spec fn Plan.has_finest_runs(self) -> Bool {
-  every name, quality in @runs { is_finest(@night, @runs, name, quality) }
-}
-
-spec fn is_finest(night: Night, runs: Map<Text, Quality>, name: Str, quality: Quality) -> Bool {
-  every finer: Quality {
-    if Int(finer) > Int(quality) and night.simulations.get(name) is some(simulation) {
-      price(night, name, finer) > price(night, name, quality)
-        or not are_covered(night, runs, simulation.needs, finer)
-    }
-  }
-}
-
 spec fn price(night: Night, name: Str, quality: Quality) -> Int {
   run_bill(night, name, quality, :machine)
 }
@@ -573,6 +568,20 @@ spec fn is_called_for(
     Int(version.quality) >= Int(quality)
       and night.shots.get(name) is some(shot)
       and depends_on(night, shot.needs, simulation)
+  }
+}
+
+// A granted shot or a head start needs the simulation, at a quality that has this one's price.
+spec fn is_worth_running(
+  night: Night,
+  granted_runs: Map<Text, Quality>,
+  starts: Map<Text, HeadStart>,
+  name: Str,
+  quality: Quality,
+) -> Bool {
+  any needed: Quality {
+    price(night, name, needed) == price(night, name, quality)
+      and (granted_runs.get(name) == needed or is_started_for(night, starts, name, needed))
   }
 }
 

@@ -138,6 +138,6 @@ proof fn runs_are_started_for(
   }
 
   claim every other, quality in runs {
-    plan.granted_runs.get(other) == quality or is_started_for(plan.night, starts, other, quality)
+    is_worth_running(plan.night, plan.granted_runs, starts, other, quality)
   }
 }
