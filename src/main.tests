@@ -40,6 +40,63 @@ test "--next prints a night that doesn't buy the demo's work again" with scenari
   })
 }
 
+test "--next warns on standard error of the work that it drops" with scenarios {
+  night = `
+    {"machine_minutes": 100, "show_budget_minutes": {"harbor": 5000},
+     "simulations": {
+       "ocean": {"show": "harbor", "minutes": {"full": 50}}},
+     "shots": {
+       "dock": {"show": "harbor", "artist": "Ana", "due": "2027-01-11",
+         "wants": {"frames": "1-100", "quality": "full"}, "minutes_per_frame": {"full": 10},
+         "is_final": true, "needs": ["ocean"], "done": [{"frames": "1-98", "quality": "full"}]}}}
+    `
+  next = """
+    \{
+      "machine_minutes": 100,
+      "license_hours": \{},
+      "show_budget_minutes": \{
+        "harbor": 5000
+      },
+      "simulations": \{
+        "ocean": \{
+          "show": "harbor",
+          "minutes": \{
+            "full": 50
+          },
+          "licenses": [],
+          "needs": []
+        }
+      },
+      "shots": \{
+        "dock": \{
+          "show": "harbor",
+          "artist": "Ana",
+          "due": "2027-01-11",
+          "is_final": true,
+          "wants": \{
+            "frames": "1-100",
+            "quality": "full"
+          },
+          "accepts": [],
+          "minutes_per_frame": \{
+            "full": 10
+          },
+          "licenses": [],
+          "needs": [
+            "ocean"
+          ],
+          "done": []
+        }
+      }
+    }
+
+    """
+  stderr = "Warning: 1 final delivery is left out.\nWarning: shot dock has stale work.\n"
+  with_tool(() => {
+    expect run_command("--next", input: night) == CommandResult { stdout: next, stderr }
+  })
+}
+
 test "with head starts, the whole demo is as wanted on the third night" with scenarios {
   with_tool(() => {
     first = demo.replace(`"shots"`, `"head_starts": true, "shots"`)
