@@ -1,8 +1,9 @@
 // These tests run the real main on a simulated machine.
 import server/scenarios { CommandResult, run_command, start_command }
 import ./model
-import ./night { Limit }
+import ./night { Limit, Shot }
 import ./random_nights { head_start_night, random_night, resumed_night }
+import ./samples
 
 const demo: Str = embed "../demo/night.json"
 const demo_plan: Str = embed "../demo/plan.txt"
@@ -332,4 +333,35 @@ test "what --next prints reads back as the next night, in the same order" (seed:
   expect printed.shots.keys() == night.shots.keys()
   expect printed.simulations.keys() == night.simulations.keys()
   expect printed.limits() == night.limits()
+}
+
+// Runs the night both ways, and returns how many warnings its plan has.
+fn expect_same_warnings(night: Night) -> Int {
+  input = json.encode(night)
+  warnings = run_command("", input).stdout
+    .lines()
+    .filter(line => line.starts_with("Warning:"))
+    .map(line => "{line}\n")
+  next = run_command("--next", input)
+  expect next.exit_code == 0 and next.stderr == warnings.join("")
+  expect json.decode_strict<Night>(next.stdout) == allocate(night).next_night()
+  warnings.size
+}
+
+test "--next gives just the plan's warnings, in their order" with scenarios {
+  with_tool(() => {
+    counts = List.filled_by(60, seed => expect_same_warnings(head_start_night(seed)))
+    expect counts.has(0) and counts.count(count => count >= 3) >= 10
+  })
+}
+
+test "--next gives a warning word for word, whatever a name holds" with scenarios {
+  var odd = ` "quoted" \ `
+  for code in 0..0x2070 {
+    odd.push_char(Char.of(u32(code)) else panic("that's a character"))
+  }
+
+  stale = Shot { ..samples.shot(), needs: ["sea"], done: [samples.version("1", :draft)] }
+  night = samples.night_of(0, [("a{odd}", stale)], [("sea", samples.simulation())])
+  with_tool(() => { expect expect_same_warnings(night) == 1 })
 }
