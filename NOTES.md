@@ -69,4 +69,5 @@
 - A frame that's rendered roughly for tonight's version can be in the head start too. Both are
   charged.
 - Head starts ignore show shares and artists, and an earlier turn may take all the idle minutes.
+- `--next` still prints its night and exits with 0 if its warnings can't be written.
 - `"head_starts": null` is refused.

@@ -111,6 +111,10 @@ back. Stale work is dropped, and each simulation that ran is done at that qualit
 had frames to render gains its version at the end of `done`, unless it wants over 10,000 frames. It
 can't be used with `--json`.
 
+`--next` also prints the plan's `Warning:` lines on standard error, and still exits with 0. **Keep the
+old night,** and don't let a script overwrite it. If a simulation's `done` was left out by mistake,
+the old night is the only record of the frames that were dropped as stale.
+
 ## Head starts
 A shot may need more minutes than one night can give it. With `"head_starts": true`, the night is
 shared as usual, and then each shot that lacks what it wants has one turn at the idle minutes.
@@ -166,8 +170,10 @@ pub fn jobs(source: [u8], shot: Str) -> List<Version> {
 
 A `Night` can also be built in code. `allocate` fails with `InvalidNight`, or returns a `Plan`,
 which has `renders`, `runs`, `head_starts`, `used(limit)`, `to_render(shot)` and `next_night()`.
-`Report(plan)` is what the command prints, and names the stale work. To serve shots in an order of
-your own, start from `Plan(night)` and call `grant`, then `give_head_start`, and `refine_runs()`
+`Report(plan)` is what the command prints, and names the stale work. `Report.warnings_of(plan)` is
+just its warnings.
+
+To serve shots in an order of your own, start from `Plan(night)` and call `grant`, then `give_head_start`, and `refine_runs()`
 last. Without that last call, a simulation may be saved rougher than was paid for. All three keep the
 rules that are proved of every `Plan`. Their order matters, since a grant withdraws every head start
 with its simulations, and undoes `refine_runs()`. The first two panic on a name that isn't one of the
@@ -250,7 +256,8 @@ Only tested:
   but that the sharing before it ignores the setting is tested, by planning random nights both ways.
 - **Reading and printing:** the JSON, the notation for frames and how they're cut into ranges, the
   order of the warnings, and the tables. On random nights, the printed tables and what `--next`
-  prints are compared with the model's figures, and the JSON with the report.
+  prints are compared with the model's figures, the JSON with the report, and `--next`'s warnings
+  with the plan's.
 - **Refusals and exit codes:** which mistake a refusal names, and the refusal of a repeated name, an
   unknown field or a number that's out of range.
 - **Size:** a script audits the built program's plan for 100,000 shots, which it makes in under 4

@@ -26,8 +26,12 @@ fn planned(input: [u8], as_json: Bool) -> Text {
   if as_json { json.pretty(json.encode(report)) + "\n" } else { report.tables() }
 }
 
+// Standard output is only for the night, so the plan's warnings go to standard error. They're
+// already safe to print, and a failure to write them has nowhere to be reported.
 fn next_night(input: [u8]) -> Text {
-  json.pretty(json.encode(allocate(json.decode_strict<Night>(input)).next_night())) + "\n"
+  plan = allocate(json.decode_strict<Night>(input))
+  _ = Stderr.write(Report.warnings_of(plan))
+  json.pretty(json.encode(plan.next_night())) + "\n"
 }
 
 // Prints the message on standard error, with any control characters escaped, and returns the code.

@@ -234,15 +234,26 @@ pub fn Report.tables(self) -> Text {
 fn Report.summary(self) -> Text {
   counts =
     Outcome.all.map(outcome => "{@shots.count(line => line.outcome == outcome)} {outcome.words}")
-  var summary = "{@shots.size.with_noun("shot", "shots")}: {counts.join(", ")}.\n"
   missed = @shots.count(line => line.is_final and line.outcome == :left_out)
-  if missed > 0 {
-    summary += "Warning: {missed.with_noun("final delivery is", "final deliveries are")} left out.\n"
+  "{@shots.size.with_noun("shot", "shots")}: {counts.join(", ")}.\n"
+    + warning_lines(missed, @stale_simulations, @stale_shots)
+}
+
+// The warnings that the plan's tables would start with, without the work of making its report.
+pub fn Report.warnings_of(plan: Plan) -> Text {
+  missed = plan.night.shots.count((name, shot) => shot.is_final and not plan.renders.has(name))
+  warning_lines(missed, stale_simulations(plan), stale_shots(plan))
+}
+
+fn warning_lines(missed_finals: Int, simulations: [Text], shots: [Text]) -> Text {
+  var lines = ""
+  if missed_finals > 0 {
+    lines += "Warning: {missed_finals.with_noun("final delivery is", "final deliveries are")} left out.\n"
   }
 
-  for name in @stale_simulations { summary += stale_warning("simulation {name}") }
-  for name in @stale_shots { summary += stale_warning("shot {name}") }
-  summary
+  for name in simulations { lines += stale_warning("simulation {name}") }
+  for name in shots { lines += stale_warning("shot {name}") }
+  lines
 }
 
 // It's formatted as a table of one cell, so that a name's control characters are replaced.

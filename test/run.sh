@@ -26,6 +26,12 @@ echo '{"machine_minutes": 60}' > incomplete.json
 expect_exit 1 "$PROGRAM" incomplete.json
 expect_text err show_budget_minutes
 
+# With no minutes the demo's final is left out, which is a warning.
+sed 's/5200/0/' "$demo/night.json" > no_minutes.json
+expect_exit 0 "$PROGRAM" --next no_minutes.json
+echo 'Warning: 1 final delivery is left out.' | diff - err
+mv out tomorrow.json
+
 expect_exit 2 "$PROGRAM" missing
 expect_text err 'no such file or folder'
 
@@ -41,6 +47,9 @@ if [ -c /dev/full ]; then
     expect_exit 3 sh -c '"$PROGRAM" "$1" < "$2" > /dev/full' sh "$option" "$demo/night.json"
     expect_text err 'the output is incomplete'
   done
+
+  expect_exit 0 sh -c '"$PROGRAM" --next no_minutes.json 2> /dev/full'
+  diff tomorrow.json out
 fi
 
 expect_exit 0 "$PROGRAM" --help
