@@ -141,6 +141,24 @@ test "a version with nothing to render doesn't count as its artist having someth
   expect granted(night_of(10, others + [("a", instant)])) == "a 1-10 full, c 1-9x2 draft"
 }
 
+// Each of these takes 20 minutes, and the last two have the most frames.
+fn tied() -> Shot {
+  Shot {
+    ..shot(),
+    accepts: [version("1-2", :full), version("1-5", :draft), version("1-5", :preview)],
+    minutes_per_frame: Estimates { preview: 4, full: 10 },
+  }
+}
+
+test "of first versions that cost the same, the one with more frames is taken, and then the finer" {
+  expect granted(night_of(20, [("a", tied())])) == "a 1-5 preview"
+}
+
+test "of upgrades that cost the same, the one with more frames is taken" {
+  request = Shot { ..tied(), accepts: tied().accepts + [version("1", :draft)] }
+  expect granted(night_of(20, [("a", request)])) == "a 1-5 preview"
+}
+
 test "matches the plain model" {
   for seed in 0..1000 {
     for night in both_nights(seed) {

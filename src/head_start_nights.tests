@@ -341,3 +341,35 @@ test "a simulation is run only if a frame fits too, and is charged to its own sh
 
     """
 }
+
+test "last night's head start doesn't take the place of a version that has more frames" {
+  night = `
+    {"machine_minutes": 300, "show_budget_minutes": {"harbor": 5000}, "head_starts": true,
+     "shots": {
+       "dock": {"show": "harbor", "artist": "Ana", "due": "2027-01-11",
+         "wants": {"frames": "1-100", "quality": "full"},
+         "minutes_per_frame": {"draft": 1, "full": 20},
+         "accepts": [{"frames": "1-100", "quality": "draft"}, {"frames": "1-10", "quality": "full"}],
+         "done": [{"frames": "1-100", "quality": "draft"}, {"frames": "1-10", "quality": "full"}]}}}
+    `
+  expect reported(night).tables() == """
+    1 shot: 0 as wanted, 1 reduced, 0 left out.
+
+    SHOT  ARTIST  DUE         FRAMES  QUALITY  MINUTES  OUTCOME
+    dock  Ana     2027-01-11  1-100   draft          0  reduced
+
+    REUSING  DONE  TO RENDER
+    dock      100  -
+
+    HEAD START  QUALITY  MINUTES  FRAMES
+    dock        full         300  11-25
+
+    HELD BACK  NEXT STEP   MINUTES SHORT
+    dock       1-100 full  machines 1500
+
+    LIMIT          USED  AVAILABLE
+    machines        300        300
+    harbor budget   300       5000
+
+    """
+}

@@ -55,6 +55,12 @@ test "the JSON has the same facts" {
     == `{"limit":{"license":"arnold"},"used":0,"available":60}`
 }
 
+test "of next steps that cost the same, the one with more frames is given" {
+  request = Shot { ..shot(), accepts: [version("1", :full), version("1-5", :draft)] }
+  expect Report(allocate(night_of(9, [("a", request)]))).shots[0].next_step?.version
+    == version("1-5", :draft)
+}
+
 test "a name can't send control characters to the terminal" {
   report = Report(allocate(night_of(10, [("a\u{1b}[2J\n", shot())])))
   expect not report.tables().contains("\u{1b}")
