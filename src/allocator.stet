@@ -1,7 +1,8 @@
 // Decides who is served next. The plan decides what's allowed.
 part proofs/allocator
 
-import ./night { Minutes, Night, Shot, Version }
+import ./finished { are_saved, left_count }
+import ./night { Minutes, Night, Shot, Version, offers }
 import ./plan { Plan, cheapest_leaves_no_refund, had_room, shot_named, stays_at_best }
 import ./validation { is_valid }
 
@@ -27,6 +28,10 @@ pub fn allocate(night: Night) -> Plan {
   // Nor is an upgrade hidden in a first version: no plan could serve the shot in fewer minutes.
   claim before Plan.grant(plan, name, version) { is_cheapest(plan, name, version) }
 
+  // Of the steps that fit and cost the same, it gets the one with the most frames, and then the
+  // finest.
+  claim before Plan.grant(plan, name, version) { wins_its_ties(plan, name, version) }
+
   // No shot is served while there's any way to do the same for one that's more urgent.
   claim before Plan.grant(plan, name, _) { overtakes_nobody(plan, name) }
 
@@ -38,6 +43,11 @@ pub fn allocate(night: Night) -> Plan {
   // Minutes aren't left unused if they could have given a shot something, or something better.
   claim if succeeds {
     every name, _ in night.shots { result.is_at_best(name) }
+  }
+
+  // No shot has fewer frames than a version that earlier nights have finished.
+  claim if succeeds {
+    every name, _ in night.shots { has_its_finished_frames(result, name) }
   }
 
   // Head starts come last, so no version is chosen while one has minutes.
@@ -63,6 +73,14 @@ pub fn allocate(night: Night) -> Plan {
   plan.refine_runs()
   proof stays_at_best(shared, plan)
   plan
+}
+
+// Whatever the plan, no shot is granted fewer frames in the night that it leaves for tomorrow,
+// unless the shot is too long for its work to be carried over.
+pub proof fn no_review_shrinks(tonight: Plan, name: Text) {
+  require tonight.renders.has(name), tonight.night.shots[name].wants.frames.count() <= 10_000
+  claim allocate(tonight.next_night()).renders.get(name) is some(tomorrow)
+    and tomorrow.frames.count() >= tonight.renders[name].frames.count()
 }
 
 // The earliest deadline comes first, and on one day, the final deliveries. After that small
@@ -291,9 +309,7 @@ pub fn steps_by_cost(plan: Plan, name: Str) -> List<Version> {
   require plan.night.shots.has(name)
   claim every version: Version { result.has(version) == plan.is_step_up(name, version) }
   claim every j in 0..result.size {
-    every i in 0..j {
-      plan.added_bill(name, result[i], :machine) <= plan.added_bill(name, result[j], :machine)
-    }
+    every i in 0..j { not is_preferred(plan, name, result[j], result[i]) }
   }
 
   priced =
@@ -456,6 +472,43 @@ spec fn is_cheapest(plan: Plan, name: Str, version: Version) -> Bool {
       plan.bill(:machine) + plan.added_bill(name, version, :machine) <= other.bill(:machine)
     }
   }
+}
+
+spec fn wins_its_ties(plan: Plan, name: Str, version: Version) -> Bool {
+  every other: Version {
+    if plan.is_step_up(name, other) and plan.has_room(name, other) {
+      not is_preferred(plan, name, other, version)
+    }
+  }
+}
+
+// The version adds fewer machine minutes than the other. Or it adds as many, and has more frames,
+// or has as many of those too, and is finer.
+pub spec fn is_preferred(plan: Plan, name: Str, version: Version, other: Version) -> Bool {
+  cost = plan.added_bill(name, version, :machine)
+  other_cost = plan.added_bill(name, other, :machine)
+  if cost != other_cost { return cost < other_cost }
+  if version.frames.count() != other.frames.count() {
+    return version.frames.count() > other.frames.count()
+  }
+
+  Int(version.quality) > Int(other.quality)
+}
+
+spec fn has_its_finished_frames(plan: Plan, name: Str) -> Bool {
+  every version: Version {
+    if is_finished(plan.night, name, version) {
+      plan.renders.get(name) is some(granted) and granted.frames.count() >= version.frames.count()
+    }
+  }
+}
+
+// The shot offers this version, and it needs no frame rendered and no simulation run.
+spec fn is_finished(night: Night, name: Str, version: Version) -> Bool {
+  night.shots.get(name) is some(shot)
+    and offers(shot, version)
+    and left_count(night, shot, version) == 0
+    and are_saved(night, shot.needs, version.quality)
 }
 
 // A number that each grant makes smaller, so the upgrades come to an end.

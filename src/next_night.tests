@@ -78,3 +78,17 @@ test "night after night, nothing is stale and nothing is paid for twice" {
     }
   }
 }
+
+test "night after night, no shot is granted fewer frames than it was" {
+  for seed in 0..1000 {
+    var tonight = allocate(head_start_night(seed))
+    for _ in 0..3 {
+      tomorrow = allocate(tonight.next_night())
+      for name, had in tonight.renders {
+        expect tomorrow.renders[name].frames.count() >= had.frames.count()
+      }
+
+      tonight = tomorrow
+    }
+  }
+}

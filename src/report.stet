@@ -2,7 +2,7 @@
 import json { Json }
 import time
 import unicode
-import ./allocator { steps_by_cost }
+import ./allocator { is_preferred, steps_by_cost }
 import ./finished {
   has_stale_entry, has_stale_result, left_count, left_to_render, saved_unless_stale,
 }
@@ -352,9 +352,7 @@ spec fn explains(next_step: NextStep?, plan: Plan, name: Str) -> Bool {
 
 spec fn is_cheapest_step(plan: Plan, name: Str, version: Version) -> Bool {
   plan.is_step_up(name, version) and every other: Version {
-    if plan.is_step_up(name, other) {
-      plan.added_bill(name, version, :machine) <= plan.added_bill(name, other, :machine)
-    }
+    if plan.is_step_up(name, other) { not is_preferred(plan, name, other, version) }
   }
 }
 
