@@ -32,6 +32,8 @@
 14. Every shot has the same version and minutes short tonight, with head starts or without.
 15. A head start only has frames that I want, and none that's already done or being rendered at that
     quality.
+16. In the night that `--next` prints, my shot isn't granted fewer frames than tonight, unless it
+    wants over 10,000.
 
 ## Other rules
 - Minutes are whole numbers, and neither they nor frame numbers can be negative or over a billion.
@@ -51,8 +53,7 @@
 - Each simulation belongs to one show, which pays for all of it, even if only another show uses it.
   So that show's review can use up the budget that the owner's final needed.
 - A simulation costs the same however few of a shot's frames are granted.
-- A version's size is the machine minutes that it's charged. Of two that cost the same, the finer is
-  taken, and then the one with more frames.
+- A version's size is the machine minutes that it's charged.
 - A shot's first version is the one that takes the fewest machine minutes at its turn, even if
   another would have spared a license or a budget for someone else. Rule 6 is only about upgrades.
 - A shot's place in its show's queue is fixed by its size before anything is granted. It doesn't

@@ -76,6 +76,9 @@ A quality with no estimate takes that of the next finer one.
    cheapest better version that fits, and raises its simulations to that quality. Only the
    difference is charged. An upgrade never has fewer frames or a rougher quality.
 
+Of two versions that cost the same, the one with more frames is taken, and then the finer. That goes
+for first versions, upgrades and NEXT STEP.
+
 Among shots that are otherwise equal, the turn goes to the show that has used the smallest share of
 its budget. A show's own shots take turns, starting with the one that would be smallest if it were
 alone, and needed all of its unfinished work run.
@@ -212,7 +215,10 @@ Proved, of `allocate`:
   that wants over 10,000 frames has any done.
 - No shot is upgraded while one that has nothing could be given a version.
 - At its turn, a shot gets whichever of its next steps fits and adds the fewest machine minutes.
-  That goes for its first version too.
+  Of those that add the same, it gets the most frames, and then the finest quality. That goes for
+  its first version too.
+- In the night that `next_night()` returns, no shot is granted fewer frames than it has tonight,
+  unless it wants over 10,000.
 - No shot gets its first version while one that's due sooner could get its first. Nor does a review
   while a final delivery that's due the same day could.
 - No shot is upgraded while another could be that's due sooner, or that's due the same day in a show
@@ -230,8 +236,8 @@ Proved, of `Report(plan)`, which also ends and never panics:
   granted, its minutes, its outcome and its head start. Its frames to render are given just when it
   reuses any.
 - Each shot that lacks what it wants is listed with its next step, the one that would add the fewest
-  machine minutes. Every limit which that step would go over is listed once, with the exact minutes
-  short, leaving head starts aside.
+  machine minutes, with ties broken as for a grant. Every limit which that step would go over is
+  listed once, with the exact minutes short, leaving head starts aside.
 - Each simulation that runs is listed once, after those that it needs and that run too, with its
   quality, its minutes and its show. No other is listed.
 - Each limit is listed once, with the minutes that are used and available.
@@ -250,8 +256,8 @@ which it may not.
 Only tested:
 - **The rest of whose turn it is:** the order of first versions by artist and show share, whether
   an artist has something, the order of a show's own shots, and the choice between versions that
-  cost the same. This is compared with a plain model on random nights, with and without finished
-  work.
+  have the same cost, frame count and quality. This is compared with a plain model on random nights,
+  with and without finished work.
 - **The same versions, with head starts or without:** a head start is proved to change no version,
   but that the sharing before it ignores the setting is tested, by planning random nights both ways.
 - **Reading and printing:** the JSON, the notation for frames and how they're cut into ranges, the

@@ -3,7 +3,9 @@ part proofs/allocator
 
 import ./finished { are_saved, left_count }
 import ./night { Minutes, Night, Shot, Version, offers }
-import ./plan { Plan, cheapest_leaves_no_refund, had_room, shot_named, stays_at_best }
+import ./plan {
+  Plan, cheapest_leaves_no_refund, had_room, nothing_to_add, shot_named, stays_at_best,
+}
 import ./validation { is_valid }
 
 data Request { name: Str, shot: read Shot, smallest_minutes: Int }
@@ -68,10 +70,11 @@ pub fn allocate(night: Night) -> Plan {
   requests = requests_by_urgency(night, plan)
   grant_smallest_versions(edit plan, requests)
   grant_upgrades(edit plan, requests)
-  if night.head_starts == true { give_head_starts(edit plan, requests) }
   spec shared = plan
+  if night.head_starts == true { give_head_starts(edit plan, requests) }
   plan.refine_runs()
   proof stays_at_best(shared, plan)
+  proof keeps_finished_frames(shared, plan)
   plan
 }
 
@@ -112,7 +115,7 @@ fn requests_by_urgency(night: Night, empty: Plan) -> List<Request> {
 fn grant_smallest_versions(edit plan: Plan, requests: [Request]) {
   proved require are_shots(plan.night, requests), are_by_urgency(requests)
   proved require every name, _ in plan.night.shots { lists(requests, name) }
-  proved require plan.has_no_refund()
+  proved require plan.has_no_refund(), plan.renders.is_empty()
   claim identical(plan.night, old plan.night) and plan.has_no_refund()
   claim if (old plan).head_starts.is_empty() { plan.head_starts.is_empty() }
   claim every request in requests { has_had_its_turn(plan, request.name) }
@@ -127,12 +130,14 @@ fn grant_smallest_versions(edit plan: Plan, requests: [Request]) {
 
   for done, equally_urgent in groups {
     invariant plan.has_no_refund()
+    invariant every name, _ in plan.renders { has_its_finished_frames(plan, name) }
     invariant every group in groups[..done] {
       every request in group { has_had_its_turn(plan, request.name) }
     }
 
     for round, is_first_round in [true, false] {
       invariant plan.has_no_refund()
+      invariant every name, _ in plan.renders { has_its_finished_frames(plan, name) }
       invariant every group in groups[..done] {
         every request in group { has_had_its_turn(plan, request.name) }
       }
@@ -144,6 +149,7 @@ fn grant_smallest_versions(edit plan: Plan, requests: [Request]) {
       while next_turn(plan, queues) is some(at) {
         decreases waiting_count(queues)
         invariant plan.has_no_refund()
+        invariant every name, _ in plan.renders { has_its_finished_frames(plan, name) }
         invariant are_from(queues, equally_urgent)
         invariant every group in groups[..done] {
           every request in group { has_had_its_turn(plan, request.name) }
@@ -180,6 +186,7 @@ fn grant_upgrades(edit plan: Plan, requests: [Request]) {
   claim identical(plan.night, old plan.night)
   claim if (old plan).head_starts.is_empty() { plan.head_starts.is_empty() }
   claim every request in requests { plan.is_at_best(request.name) }
+  claim none_can_be_added(plan)
 
   days = requests.chunks_by(request => request.shot.due)
   proof ahead_is_in_earlier_group(
@@ -274,7 +281,17 @@ fn grant_next_step(edit plan: Plan, name: Str) -> Bool {
     if (old plan).is_at_best(other) { plan.is_at_best(other) }
   }
 
+  claim has_its_finished_frames(plan, name)
+  claim every other: Text {
+    if has_its_finished_frames(old plan, other) { has_its_finished_frames(plan, other) }
+  }
+
+  claim every other: Text {
+    other == name or plan.renders.has(other) == (old plan).renders.has(other)
+  }
+
   spec before = plan
+  proof finished_steps_are_free(plan, name)
   steps = steps_by_cost(plan, name)
   for tried, version in steps {
     invariant identical(plan, before)
@@ -292,6 +309,8 @@ fn grant_next_step(edit plan: Plan, name: Str) -> Bool {
       proof cheapest_leaves_no_refund(before, plan, name, version)
       proof stays_at_best(before, plan)
       proof leaves_less_room(before, plan, name)
+      proof keeps_finished_frames(before, plan)
+      proof gets_finished_frames(before, plan, name, version)
       return true
     }
   }
@@ -304,7 +323,8 @@ fn grant_next_step(edit plan: Plan, name: Str) -> Bool {
 }
 
 // The shot's steps up, by the machine minutes that each would add with its simulations. At the same
-// cost, the better version comes first.
+// cost, more frames come first, and then a finer quality. So a few fine frames that are done never
+// take the place of many rough ones.
 pub fn steps_by_cost(plan: Plan, name: Str) -> List<Version> {
   require plan.night.shots.has(name)
   claim every version: Version { result.has(version) == plan.is_step_up(name, version) }
@@ -317,7 +337,7 @@ pub fn steps_by_cost(plan: Plan, name: Str) -> List<Version> {
   prove every step in priced { step.0 == plan.added_bill(name, step.1, :machine) }
   by_cost = priced.sorted_by(((minutes, version)) => {
     frames = version.frames
-    (minutes, -version.quality.rank, -Int(frames.count()), frames.first, frames.step)
+    (minutes, -Int(frames.count()), -version.quality.rank, frames.first, frames.step)
   })
 
   prove every step in by_cost { step.0 == plan.added_bill(name, step.1, :machine) }
@@ -406,9 +426,10 @@ spec fn none_can_be_added(plan: Plan) -> Bool {
   every name, _ in plan.night.shots { has_had_its_turn(plan, name) }
 }
 
-// The shot has something, or else there's no way to give it anything.
+// The shot has something, or else there's no way to give it anything. Either way, it has as many
+// frames as any version that's finished.
 spec fn has_had_its_turn(plan: Plan, name: Str) -> Bool {
-  plan.renders.has(name) or plan.is_at_best(name)
+  (plan.renders.has(name) or plan.is_at_best(name)) and has_its_finished_frames(plan, name)
 }
 
 // A first version waits for those of more urgent shots, and an upgrade waits for all the upgrades
@@ -496,6 +517,7 @@ pub spec fn is_preferred(plan: Plan, name: Str, version: Version, other: Version
 }
 
 spec fn has_its_finished_frames(plan: Plan, name: Str) -> Bool {
+  opaque
   every version: Version {
     if is_finished(plan.night, name, version) {
       plan.renders.get(name) is some(granted) and granted.frames.count() >= version.frames.count()

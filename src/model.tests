@@ -153,7 +153,7 @@ pub fn steps_up(night: Night, renders: Renders, name: Str) -> List<Version> {
 
   steps.sorted_by(version => {
     total = bill(night, with_render(renders, name, version))[:machine]
-    (total, -level(version.quality), -frame_count(version), version.frames.list())
+    (total, -frame_count(version), -level(version.quality), version.frames.list())
   })
 }
 

@@ -97,3 +97,39 @@ proof fn those_ahead_have_started(plan: Plan, turns: [Request], at: Int) {
   require every done in turns[..at] { plan.has_started_all_it_can(done.name) }
   claim starts_ahead_of_nobody(plan, turns[at].name)
 }
+
+// A finished version adds nothing to the bill of a shot that has none, so it always fits.
+proof fn finished_steps_are_free(plan: Plan, name: Str) {
+  require plan.night.shots.has(name),
+    not plan.renders.has(name) or has_its_finished_frames(plan, name)
+  claim every version: Version {
+    if not plan.renders.has(name) and is_finished(plan.night, name, version) {
+      plan.is_step_up(name, version)
+        and plan.has_room(name, version)
+        and plan.added_bill(name, version, :machine) == 0
+    }
+  } by {
+    nothing_to_add(plan, name, version)
+  }
+}
+
+proof fn gets_finished_frames(plan: Plan, later: Plan, name: Str, version: Version) {
+  require later.includes(plan), later.renders.get(name) == version, plan.is_step_up(name, version)
+  require if plan.renders.has(name) {
+    has_its_finished_frames(plan, name)
+  } else {
+    wins_its_ties(plan, name, version)
+  }
+
+  claim has_its_finished_frames(later, name)
+
+  finished_steps_are_free(plan, name)
+  nothing_to_add(plan, name, version)
+}
+
+proof fn keeps_finished_frames(plan: Plan, later: Plan) {
+  require later.includes(plan)
+  claim every name: Text {
+    if has_its_finished_frames(plan, name) { has_its_finished_frames(later, name) }
+  }
+}

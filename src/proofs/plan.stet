@@ -272,6 +272,30 @@ proof fn cheaper_fits_too(plan: Plan, name: Str, version: Version, other: Versio
   }
 }
 
+// A first version never gives minutes back, and adds none if its frames and simulations are done.
+pub proof fn nothing_to_add(plan: Plan, name: Str, version: Version) {
+  require plan.night.shots.has(name)
+
+  spec shot = plan.night.shots[name]
+  claim every limit: Limit {
+    if not plan.renders.has(name) {
+      plan.added_bill(name, version, limit) >= 0
+        and if left_count(plan.night, shot, version) == 0
+            and are_saved(plan.night, shot.needs, version.quality) {
+              plan.added_bill(name, version, limit) == 0
+            }
+    }
+  } by {
+    prove every needed in plan.night.simulations.keys() {
+      raise_bill(plan.night, plan.granted_runs, shot.needs, version.quality, needed, limit) >= 0
+    }
+
+    if are_saved(plan.night, shot.needs, version.quality) {
+      missing_are_billed(plan.night, plan.granted_runs, [], shot.needs, version.quality, limit)
+    }
+  }
+}
+
 // A shot that's at its best stays so, whatever else is granted.
 pub proof fn stays_at_best(plan: Plan, later: Plan) {
   require later.includes(plan)
