@@ -22,8 +22,9 @@
    was paid for, unless one that it needs is.
 9. The report lists my shot once, with the version that was granted and the true minutes short. It
    lists each simulation that runs once, after those that it needs and that run too.
-10. My shot never loses minutes to one that's due later, except that anyone's first version goes
-    before my upgrade. Among one day's upgrades, the show that has had the least share goes first.
+10. My shot never loses minutes to one that's due later, with two exceptions. Anyone's first version
+    goes before my upgrade. And anyone's first version or upgrade goes before my head start, even if
+    mine is a final. Among one day's upgrades, the show that has had the least share goes first.
 11. Every frame of my granted version is either done, not stale and fine enough, or is to be
     rendered and charged. None is both.
 12. Nothing stale is ever reused, for a frame or for a prerequisite.
@@ -49,7 +50,8 @@
 - A show's budget is both a limit and a weight. A show never goes over it, even if machines would
   stand idle, and even for a final delivery.
 - A final delivery goes ahead of the reviews that are due on the same day or later, and of every
-  upgrade, but not of a review that's due sooner. One that doesn't fit gets nothing.
+  upgrade, but not of a review that's due sooner. One that doesn't fit gets no version, and its
+  head start waits for them all.
 - Each simulation belongs to one show, which pays for all of it, even if only another show uses it.
   So that show's review can use up the budget that the owner's final needed.
 - A simulation costs the same however few of a shot's frames are granted.

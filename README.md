@@ -141,6 +141,10 @@ HEAD START  QUALITY  MINUTES  FRAMES
 dock        full          60  2,5-8,10
 ```
 
+**A final that's too large for one night can miss its deadline.** Head starts cost nobody a version,
+so such a final waits for every upgrade, even of reviews that are due weeks later. On a busy night it
+may start nothing.
+
 A head start isn't a version or a delivery, so a final that has one is still left out. USED counts
 head starts and their simulations, but versions, next steps and minutes short are as they would be
 without them. In JSON, just these shots end with `head_start`, which has `frames`, `quality` and

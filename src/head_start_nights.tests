@@ -373,3 +373,39 @@ test "last night's head start doesn't take the place of a version that has more 
 
     """
 }
+
+test "a final that's too large for one night waits for the upgrades of later reviews" {
+  night = `
+    {"machine_minutes": 1000, "show_budget_minutes": {"harbor": 5000}, "head_starts": true,
+     "shots": {
+       "dock": {"show": "harbor", "artist": "Ana", "due": "2027-01-11",
+         "wants": {"frames": "1-150", "quality": "full"}, "minutes_per_frame": {"full": 10},
+         "is_final": true},
+       "pier": {"show": "harbor", "artist": "Bo", "due": "2027-03-01",
+         "wants": {"frames": "1-99", "quality": "full"},
+         "minutes_per_frame": {"draft": 1, "full": 10},
+         "accepts": [{"frames": "1-10", "quality": "draft"}]},
+       "quay": {"show": "harbor", "artist": "Cy", "due": "2027-03-01",
+         "wants": {"frames": "1-99", "quality": "full"},
+         "minutes_per_frame": {"draft": 1, "full": 10},
+         "accepts": [{"frames": "1-10", "quality": "draft"}]}}}
+    `
+  expect reported(night).tables() == """
+    3 shots: 1 as wanted, 1 reduced, 1 left out.
+    Warning: 1 final delivery is left out.
+
+    SHOT  ARTIST  DUE         FRAMES  QUALITY  MINUTES  OUTCOME
+    dock  Ana     2027-01-11  -       -              0  final, left out
+    pier  Bo      2027-03-01  1-99    full         990  as wanted
+    quay  Cy      2027-03-01  1-10    draft         10  reduced
+
+    HELD BACK  NEXT STEP   MINUTES SHORT
+    dock       1-150 full  machines 1500
+    quay       1-99 full   machines 980
+
+    LIMIT          USED  AVAILABLE
+    machines       1000       1000
+    harbor budget  1000       5000
+
+    """
+}
