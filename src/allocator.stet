@@ -84,6 +84,9 @@ pub proof fn no_review_shrinks(tonight: Plan, name: Text) {
   require tonight.renders.has(name), tonight.night.shots[name].wants.frames.count() <= 10_000
   claim allocate(tonight.next_night()).renders.get(name) is some(tomorrow)
     and tomorrow.frames.count() >= tonight.renders[name].frames.count()
+
+  // Tonight's version is finished tomorrow, so the shot gets it or one with as many frames.
+  finished_tomorrow(tonight, name)
 }
 
 // The earliest deadline comes first, and on one day, the final deliveries. After that small
