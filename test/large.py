@@ -76,9 +76,12 @@ def audit(night, plan):
     bill = Counter()
     ran = {}
 
+    def has_its_needs(job, quality):
+        results = [ran.get(need) or night["simulations"][need]["done"] for need in job["needs"]]
+        return all(QUALITIES.index(result) >= QUALITIES.index(quality) for result in results)
+
     def account_for(job, quality, minutes):
-        for need in job["needs"]:
-            assert QUALITIES.index(ran.get(need) or night["simulations"][need]["done"]) >= QUALITIES.index(quality)
+        assert has_its_needs(job, quality)
         for limit in ["machine", job["show"], *job["licenses"]]:
             bill[limit] += minutes
 
@@ -86,6 +89,8 @@ def audit(night, plan):
         simulation = night["simulations"][line["name"]]
         assert line["name"] not in ran
         account_for(simulation, line["quality"], simulation["minutes"][line["quality"]])
+        for finer in QUALITIES[QUALITIES.index(line["quality"]) + 1 :]:
+            assert simulation["minutes"][finer] > line["minutes"] or not has_its_needs(simulation, finer)
         ran[line["name"]] = line["quality"]
 
     assert sorted(line["name"] for line in plan["shots"]) == sorted(night["shots"])
@@ -146,6 +151,22 @@ def night_of_head_starts(shot_count):
     return night | {"head_starts": True}
 
 
+def night_of_one_chain(length, estimates):
+    """Has one shot at the end of a chain of simulations, which are listed last first.
+
+    It accepts a draft, and there are minutes for the whole chain in full, and 100 more.
+    """
+    night = make_night(4, 1, length, length)
+    for simulation in night["simulations"].values():
+        simulation.update(minutes=estimates, licenses=[])
+    night["simulations"] = dict(reversed(night["simulations"].items()))
+    shot = night["shots"]["shot0"] | {"is_final": False, "licenses": [], "needs": [f"sim{length - 1}"]}
+    shot.update(wants={"frames": "1-100", "quality": "full"}, accepts=[{"frames": "1-10", "quality": "draft"}])
+    night["shots"] = {"last": shot}
+    night["machine_minutes"] = night["show_budget_minutes"]["show0"] = length * estimates["full"] + 100
+    return night
+
+
 def next_night(night):
     source = json.dumps(night).encode()
     return json.loads(subprocess.check_output([os.environ["PROGRAM"], "--next"], input=source))
@@ -184,3 +205,9 @@ idle = make_night(100_000, 20, 20_000, 4) | {"head_starts": True, "machine_minut
 plan_and_audit("100,000 turns at a head start", idle)
 plan_and_audit("1,000 long head starts", night_of_head_starts(1000), most_seconds=20)
 plan_and_audit("the night after head starts", next_night(night_of_head_starts(200)), most_seconds=20)
+
+chain = night_of_one_chain(200_000, dict.fromkeys(QUALITIES, 3))
+plan_and_audit("a chain that's paid for in full", chain, most_seconds=20)
+
+chain = night_of_one_chain(200_000, {"draft": 1, "preview": 2, "full": 3}) | {"head_starts": True}
+plan_and_audit("a chain that a head start raises", chain, most_seconds=20)
