@@ -137,12 +137,4 @@ proof fn keeps_finished_frames(plan: Plan, later: Plan) {
 proof fn finished_tomorrow(tonight: Plan, name: Str) {
   require tonight.renders.has(name), tonight.night.shots[name].wants.frames.count() <= 10_000
   claim is_finished(tonight.next_night(), name, tonight.renders[name])
-
-  next = tonight.next_night()
-  prove next.shots.has(name) and identical(next.shots[name], Shot {
-    ..tonight.night.shots[name],
-    done: next.shots[name].done,
-  })
-
-  prove offers(next.shots[name], tonight.renders[name])
 }

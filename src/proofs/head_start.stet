@@ -92,14 +92,6 @@ proof fn head_start_fits(plan: Plan, shot: Shot, start: HeadStart, quote: Quote)
   } by {
     prove plan.used_by_grants(limit) >= 0
   }
-
-  prove every limit: Limit {
-    needs_bill(plan.night, plan.runs, shot.needs, shot.wants.quality, limit) >= 0
-  } by {
-    prove every name in plan.night.simulations.keys() {
-      raise_bill(plan.night, plan.runs, shot.needs, shot.wants.quality, name, limit) >= 0
-    }
-  }
 }
 
 // Once the quoted simulations are run, the shot lacks none, and nor does any other work.

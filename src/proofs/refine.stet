@@ -16,8 +16,6 @@ proof fn stay_finest(
       is_finest(night, raised, done, quality) == is_finest(night, runs, done, quality)
     }
   }
-
-  prove every i in 0..=at { not night.simulations[order[i]].needs.has(order[at]) }
 }
 
 proof fn refining_is_free(plan: Plan, runs: Map<Text, Quality>) {
