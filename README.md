@@ -114,9 +114,9 @@ back. Stale work is dropped, and each simulation that ran is done at that qualit
 had frames to render gains its version at the end of `done`, unless it wants over 10,000 frames. It
 can't be used with `--json`.
 
-`--next` also prints the plan's `Warning:` lines on standard error, and still exits with 0. **Keep the
-old night,** and don't let a script overwrite it. If a simulation's `done` was left out by mistake,
-the old night is the only record of the frames that were dropped as stale.
+`--next` also prints the plan's `Warning:` lines on standard error, and still exits with 0. **Keep
+the old night,** and don't let a script overwrite it. If a simulation's `done` was left out by
+mistake, the old night is the only record of the frames that were dropped as stale.
 
 ## Head starts
 A shot may need more minutes than one night can give it. With `"head_starts": true`, the night is
@@ -142,14 +142,14 @@ dock        full          60  2,5-8,10
 ```
 
 **A final that's too large for one night can miss its deadline.** Head starts cost nobody a version,
-so such a final waits for every upgrade, even of reviews that are due weeks later. On a busy night it
-may start nothing.
+so such a final waits for every upgrade, even of reviews that are due weeks later. On a busy night
+it may start nothing.
 
 A head start isn't a version or a delivery, so a final that has one is still left out. USED counts
 head starts and their simulations, but versions, next steps and minutes short are as they would be
 without them. In JSON, just these shots end with `head_start`, which has `frames`, `quality` and
-`minutes`. `--next` keeps the setting, saves those simulations like any other, and adds each piece to
-the end of the shot's `done`, after tonight's version.
+`minutes`. `--next` keeps the setting, saves those simulations like any other, and adds each piece
+to the end of the shot's `done`, after tonight's version.
 
 ## As a library
 In your own Stet project, run `stet add DIR studio/render_shares`, where DIR is this folder. You can
@@ -180,11 +180,11 @@ which has `renders`, `runs`, `head_starts`, `used(limit)`, `to_render(shot)` and
 `Report(plan)` is what the command prints, and names the stale work. `Report.warnings_of(plan)` is
 just its warnings.
 
-To serve shots in an order of your own, start from `Plan(night)` and call `grant`, then `give_head_start`, and `refine_runs()`
-last. Without that last call, a simulation may be saved rougher than was paid for. All three keep the
-rules that are proved of every `Plan`. Their order matters, since a grant withdraws every head start
-with its simulations, and undoes `refine_runs()`. The first two panic on a name that isn't one of the
-night's shots.
+To serve shots in an order of your own, start from `Plan(night)` and call `grant`, then
+`give_head_start`, and `refine_runs()` last. Without that last call, a simulation may be saved
+rougher than was paid for. All three keep the rules that are proved of every `Plan`. Their order
+matters, since a grant withdraws every head start with its simulations, and undoes `refine_runs()`.
+The first two panic on a name that isn't one of the night's shots.
 
 ## What's proved, and what's tested
 Here a *better* version has more frames or a finer quality, and gives up neither for the other. A
@@ -276,5 +276,6 @@ Only tested:
   chain of a thousand simulations and 5,000 versions, which take about a second each. A shot that
   has `done` adds its frames times its versions, and the wanted frames that each entry spans. A
   thousand shots of 10,000 frames, with three entries each, take under a second. So do a thousand
-  such shots that each get a head start, which adds its shot's wanted frames.
+  such shots that each get a head start, which adds its shot's wanted frames. Raising a chain of
+  200,000 simulations for one shot takes about a second.
 - **Use as a library:** a script adds it to a new project, and runs the example above.

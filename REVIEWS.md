@@ -1,5 +1,7 @@
 # Reviews
 
+The owner has since settled questions 1, 2, 3, 5 and 7. NOTES.md lists those that are still open.
+
 ## 2027-01-09, at 0ee5ea9: no bug found
 
 Tried, on the built program:
