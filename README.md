@@ -151,6 +151,14 @@ without them. In JSON, just these shots end with `head_start`, which has `frames
 `minutes`. `--next` keeps the setting, saves those simulations like any other, and adds each piece
 to the end of the shot's `done`, after tonight's version.
 
+## Limits
+- **A shot that wants over 10,000 frames carries nothing over, and isn't warned of.** However small
+  its version is, `--next` doesn't record it, so the same frames are charged again every night. Such
+  a shot gets no head start either.
+- **A version with nothing to render still holds its shot to its quality.** Say that a shot accepts
+  every fourth frame at full quality, or all of them as a preview. If the first is done, it's granted
+  for nothing, and the preview never is, even with the farm idle. An upgrade is never rougher.
+
 ## As a library
 In your own Stet project, run `stet add DIR studio/render_shares`, where DIR is this folder. You can
 then use the names in [render_shares.stet](render_shares.stet):
