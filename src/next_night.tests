@@ -56,6 +56,16 @@ test "each piece of a head start is added at the wanted quality, after tonight's
     == [version("2", :full), version("1-9x2", :draft), version("1", :full), version("3-5", :full)]
 }
 
+test "a simulation with one estimate isn't paid for again when the shot goes on to full" {
+  ocean = Simulation { ..simulation(), minutes: Estimates { full: 500 } }
+  tonight =
+    allocate(night_of(550, [("a", Shot { ..shot(), needs: ["ocean"] })], [("ocean", ocean)]))
+  expect tonight.renders["a"] == version("1-10x2", :draft) and tonight.used(:machine) == 510
+
+  tomorrow = allocate(tonight.next_night())
+  expect tomorrow.renders["a"] == version("1-10", :full) and tomorrow.used(:machine) == 100
+}
+
 test "night after night, nothing is stale and nothing is paid for twice" {
   kind = each(0..3)
   for seed in 0..300 {

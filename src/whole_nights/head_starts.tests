@@ -1,10 +1,9 @@
-// Whole nights with head starts, from their JSON to the plan that's printed.
+// Whole nights with head starts.
 import json
-import ./allocator { allocate }
-import ./night { Night }
-import ./report { Report }
-
-fn reported(night: Str) -> Report { Report(allocate(json.decode_strict<Night>(night))) }
+import ../allocator { allocate }
+import ../night { Night }
+import ../report { Report }
+import ./helpers { reported }
 
 const meadow: Str = `
   {"machine_minutes": 5200, "license_hours": {"arnold": 70},

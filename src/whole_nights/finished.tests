@@ -1,10 +1,6 @@
-// Whole nights with finished work, from their JSON to the plan that's printed.
+// Whole nights with finished work.
 import json
-import ./allocator { allocate }
-import ./report { Report }
-
-fn reported(night: Str) -> Report { Report(allocate(json.decode_strict<Night>(night))) }
-fn tables(night: Str) -> Text { reported(night).tables() }
+import ./helpers { reported }
 
 test "entries may overlap, come in any order, be too rough or go beyond what's wanted" {
   night = `
@@ -24,7 +20,7 @@ test "entries may overlap, come in any order, be too rough or go beyond what's w
          "wants": {"frames": "1-5", "quality": "full"}, "minutes_per_frame": {"full": 4},
          "done": [{"frames": "1-5", "quality": "preview"}]}}}
     `
-  expect tables(night) == """
+  expect reported(night).tables() == """
     3 shots: 3 as wanted, 0 reduced, 0 left out.
 
     SHOT  ARTIST  DUE         FRAMES  QUALITY  MINUTES  OUTCOME
@@ -57,7 +53,7 @@ test "a final is charged, and is short, by just the frames that it lacks" {
          "minutes_per_frame": {"draft": 1, "full": 25}, "is_final": true, "licenses": ["arnold"],
          "done": [{"frames": "1-17", "quality": "full"}, {"frames": "1-20", "quality": "draft"}]}}}
     `
-  expect tables(night) == """
+  expect reported(night).tables() == """
     2 shots: 1 as wanted, 0 reduced, 1 left out.
     Warning: 1 final delivery is left out.
 
@@ -99,7 +95,7 @@ test "a saved simulation isn't listed, and one that's needed finer runs in full"
          "minutes_per_frame": {"draft": 1, "full": 4}, "needs": ["spray"],
          "done": [{"frames": "1-5", "quality": "draft"}]}}}
     `
-  expect tables(night) == """
+  expect reported(night).tables() == """
     2 shots: 2 as wanted, 0 reduced, 0 left out.
 
     SHOT  ARTIST  DUE         FRAMES  QUALITY  MINUTES  OUTCOME
@@ -134,7 +130,7 @@ test "an artist whose shot is all done still has nothing" {
        "quay": {"show": "harbor", "artist": "Bo", "due": "2027-01-11",
          "wants": {"frames": "1-5", "quality": "full"}, "minutes_per_frame": {"full": 2}}}}
     `
-  expect tables(night) == """
+  expect reported(night).tables() == """
     4 shots: 3 as wanted, 0 reduced, 1 left out.
 
     SHOT  ARTIST  DUE         FRAMES  QUALITY  MINUTES  OUTCOME
@@ -180,7 +176,7 @@ test "stale work is warned of and done again, even if its simulations run tonigh
          "wants": {"frames": "1-100", "quality": "full"}, "minutes_per_frame": {"full": 4},
          "is_final": true}}}
     `
-  expect tables(night) == """
+  expect reported(night).tables() == """
     3 shots: 2 as wanted, 0 reduced, 1 left out.
     Warning: 1 final delivery is left out.
     Warning: simulation foam has stale work.

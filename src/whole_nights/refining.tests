@@ -1,11 +1,5 @@
-// Nights whose simulations cost the same at several qualities.
-import json
-import ./allocator { allocate }
-import ./night { Estimates, Night, Shot, Simulation }
-import ./report { Report }
-import ./samples { night_of, shot, simulation, version }
-
-fn reported(night: Str) -> Report { Report(allocate(json.decode_strict<Night>(night))) }
+// Whole nights whose simulations cost the same at several qualities.
+import ./helpers { reported }
 
 test "a simulation that's paid for in full is run in full, and serves a head start" {
   night = `
@@ -68,14 +62,4 @@ test "a simulation is run as finely as its estimate and those that it needs allo
     harbor budget    65       5000
 
     """
-}
-
-test "a simulation with one estimate isn't paid for again when the shot goes on to full" {
-  ocean = Simulation { ..simulation(), minutes: Estimates { full: 500 } }
-  tonight =
-    allocate(night_of(550, [("a", Shot { ..shot(), needs: ["ocean"] })], [("ocean", ocean)]))
-  expect tonight.renders["a"] == version("1-10x2", :draft) and tonight.used(:machine) == 510
-
-  tomorrow = allocate(tonight.next_night())
-  expect tomorrow.renders["a"] == version("1-10", :full) and tomorrow.used(:machine) == 100
 }
