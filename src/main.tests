@@ -98,6 +98,107 @@ test "--next warns on standard error of the work that it drops" with scenarios {
   })
 }
 
+test "--next carries nothing over for a shot of over 10,000 frames, and doesn't warn"
+    with scenarios {
+  night = `
+    {"machine_minutes": 130, "show_budget_minutes": {"harbor": 5000}, "head_starts": true,
+     "simulations": {
+       "ocean": {"show": "harbor", "minutes": {"draft": 20, "full": 50}}},
+     "shots": {
+       "dock": {"show": "harbor", "artist": "Ana", "due": "2027-01-11",
+         "wants": {"frames": "1-20", "quality": "full"},
+         "minutes_per_frame": {"draft": 1, "full": 10},
+         "accepts": [{"frames": "1-20", "quality": "draft"}], "needs": ["ocean"]},
+       "long_take": {"show": "harbor", "artist": "Bo", "due": "2027-01-11",
+         "wants": {"frames": "1-10001", "quality": "full"}, "minutes_per_frame": {"full": 1},
+         "accepts": [{"frames": "1-25", "quality": "full"}]}}}
+    `
+  next = """
+    \{
+      "machine_minutes": 130,
+      "license_hours": \{},
+      "show_budget_minutes": \{
+        "harbor": 5000
+      },
+      "simulations": \{
+        "ocean": \{
+          "show": "harbor",
+          "minutes": \{
+            "draft": 20,
+            "full": 50
+          },
+          "licenses": [],
+          "needs": [],
+          "done": "full"
+        }
+      },
+      "shots": \{
+        "dock": \{
+          "show": "harbor",
+          "artist": "Ana",
+          "due": "2027-01-11",
+          "is_final": false,
+          "wants": \{
+            "frames": "1-20",
+            "quality": "full"
+          },
+          "accepts": [
+            \{
+              "frames": "1-20",
+              "quality": "draft"
+            }
+          ],
+          "minutes_per_frame": \{
+            "draft": 1,
+            "full": 10
+          },
+          "licenses": [],
+          "needs": [
+            "ocean"
+          ],
+          "done": [
+            \{
+              "frames": "1-20",
+              "quality": "draft"
+            },
+            \{
+              "frames": "1-3",
+              "quality": "full"
+            }
+          ]
+        },
+        "long_take": \{
+          "show": "harbor",
+          "artist": "Bo",
+          "due": "2027-01-11",
+          "is_final": false,
+          "wants": \{
+            "frames": "1-10001",
+            "quality": "full"
+          },
+          "accepts": [
+            \{
+              "frames": "1-25",
+              "quality": "full"
+            }
+          ],
+          "minutes_per_frame": \{
+            "full": 1
+          },
+          "licenses": [],
+          "needs": [],
+          "done": []
+        }
+      },
+      "head_starts": true
+    }
+
+    """
+  with_tool(() => {
+    expect run_command("--next", input: night) == CommandResult { stdout: next }
+  })
+}
+
 test "with head starts, the whole demo is as wanted on the third night" with scenarios {
   with_tool(() => {
     first = demo.replace(`"shots"`, `"head_starts": true, "shots"`)
@@ -136,6 +237,22 @@ test "a shot of over 10,000 frames that has any done is refused by name" with sc
   with_tool(() => {
     expect run_command(each("", "--next"), input: night)
       == refusal("shot long_take: it wants over 10,000 frames, so it can't have any that are done")
+  })
+}
+
+test "simulations that need each other are refused, even if no shot needs them" with scenarios {
+  night = `
+    {"machine_minutes": 100, "show_budget_minutes": {"harbor": 5000},
+     "simulations": {
+       "foam": {"show": "harbor", "minutes": {"full": 5}, "needs": ["ocean"]},
+       "ocean": {"show": "harbor", "minutes": {"full": 5}, "needs": ["foam"]}},
+     "shots": {
+       "dock": {"show": "harbor", "artist": "Ana", "due": "2027-01-11",
+         "wants": {"frames": "1-10", "quality": "full"}, "minutes_per_frame": {"full": 1}}}}
+    `
+  with_tool(() => {
+    expect run_command("", input: night)
+      == refusal("simulation foam: it needs itself: foam -> ocean -> foam")
   })
 }
 
@@ -189,8 +306,9 @@ test "head_starts has to be true or false" with scenarios {
 
 test "a missing file exits with 2" with scenarios {
   with_tool(() => {
-    expect run_command("x")
-      == CommandResult { exit_code: 2, stderr: "render-shares: \"x\": no such file or folder\n" }
+    file = each("x", "missing.json")
+    stderr = "render-shares: \"{file}\": no such file or folder\n"
+    expect run_command(file) == CommandResult { exit_code: 2, stderr }
   })
 }
 

@@ -242,3 +242,33 @@ test "the JSON gives the frames to render, and ends with the stale work" {
       + `{"limit":{"budget":"harbor"},"used":9,"available":1000}],"stale_simulations":["foam"],`
       + `"stale_shots":["quay"]}`
 }
+
+test "a version with nothing to render still holds its shot to its quality" {
+  night = `
+    {"machine_minutes": 300, "show_budget_minutes": {"harbor": 5000},
+     "shots": {
+       "dock": {"show": "harbor", "artist": "Ana", "due": "2027-01-11",
+         "wants": {"frames": "1-100", "quality": "full"},
+         "minutes_per_frame": {"preview": 2, "full": 20},
+         "accepts": [{"frames": "1-100", "quality": "preview"},
+           {"frames": "1-100x4", "quality": "full"}],
+         "done": [{"frames": "1-100x4", "quality": "full"}]}}}
+    `
+  expect reported(night).tables() == """
+    1 shot: 0 as wanted, 1 reduced, 0 left out.
+
+    SHOT  ARTIST  DUE         FRAMES  QUALITY  MINUTES  OUTCOME
+    dock  Ana     2027-01-11  1-97x4  full           0  reduced
+
+    REUSING  DONE  TO RENDER
+    dock       25  -
+
+    HELD BACK  NEXT STEP   MINUTES SHORT
+    dock       1-100 full  machines 1200
+
+    LIMIT          USED  AVAILABLE
+    machines          0        300
+    harbor budget     0       5000
+
+    """
+}
