@@ -302,7 +302,8 @@ fn grant_next_step(edit plan: Plan, name: Str) -> Bool {
 
     prove every other: Plan {
       if other.gives_more(name, plan) {
-        plan.bill(:machine) + plan.added_bill(name, version, :machine) <= other.bill(:machine)
+        plan.granted_bill(:machine) + plan.added_bill(name, version, :machine)
+          <= other.granted_bill(:machine)
       }
     } by {
       had_room(plan, other, name)
@@ -461,8 +462,8 @@ spec fn has_least_share(plan: Plan, name: Str) -> Bool {
 // The show has used a smaller share of its budget than the other has.
 spec fn has_had_less(plan: Plan, show: Str, other: Str) -> Bool {
   opaque
-  plan.bill(:budget(show)) * max(plan.night.available(:budget(other)), 1)
-    < plan.bill(:budget(other)) * max(plan.night.available(:budget(show)), 1)
+  plan.granted_bill(:budget(show)) * max(plan.night.available(:budget(other)), 1)
+    < plan.granted_bill(:budget(other)) * max(plan.night.available(:budget(show)), 1)
 }
 
 spec fn is_more_urgent(shot: Shot, other: Shot) -> Bool {
@@ -493,7 +494,8 @@ spec fn are_in_starting_order(turns: [Request]) -> Bool {
 spec fn is_cheapest(plan: Plan, name: Str, version: Version) -> Bool {
   every other: Plan {
     if other.gives_more(name, plan) {
-      plan.bill(:machine) + plan.added_bill(name, version, :machine) <= other.bill(:machine)
+      plan.granted_bill(:machine) + plan.added_bill(name, version, :machine)
+        <= other.granted_bill(:machine)
     }
   }
 }

@@ -13,7 +13,7 @@ pub fn Plan.give_head_start(edit self, name: Str) {
 
   // No version changes, and nor does what a version would be short by, or another head start.
   claim identical(@night, old @night)
-  claim identical(@renders, old @renders) and identical(@granted_runs, old @granted_runs)
+  claim identical(@renders, old @renders) and identical(@granted_runs(), (old self).granted_runs())
   claim every other: Text {
     if other != name or (old @head_starts).has(name) {
       @head_starts.get(other) == (old @head_starts).get(other)
@@ -29,17 +29,21 @@ pub fn Plan.give_head_start(edit self, name: Str) {
   spec before = self
   if @head_starts.has(name) { return }
   (start, quote) = @longest_head_start(name) else return
+  @begin_extras()
+  edit extras = @extras else panic("the extras have just begun")
   shot = shot_named(@night, name)
   proof head_start_fits(before, shot, start, quote)
   run_all(edit @runs, quote.simulations, start.quality)
   proof runs_are_completed(before, @runs, shot, quote)
   prove every limit: Limit { 0 <= amount(quote.charges, limit) <= 1_000_000_000 }
-  prove 0 <= start.minutes <= 1_000_000_000 by { prove start.minutes <= before.spare(:machine) }
-  add_all(edit @head_start_charges, quote.charges)
-  prove every limit: Limit { 0 <= amount(@head_start_charges, limit) <= 2_000_000_000 }
-  charge(edit @head_start_charges, shot.show, shot.licenses, start.minutes)
+  prove 0 <= start.minutes <= 1_000_000_000 by {
+    prove start.minutes <= before.left_by_all_work(:machine)
+  }
+
+  add_all(edit extras.charges, quote.charges)
+  prove every limit: Limit { 0 <= amount(extras.charges, limit) <= 2_000_000_000 }
+  charge(edit extras.charges, shot.show, shot.licenses, start.minutes)
   @head_starts[name] = start
-  @has_extra_runs = true
   prove every limit: Limit {
     head_starts_bill(@night, @head_starts, limit)
       == head_starts_bill(@night, before.head_starts, limit)
@@ -101,27 +105,29 @@ fn Plan.idle_minutes(self, shot: Shot, quote: Quote) -> Minutes? {
     not @has_room_to_start(shot, 0)
   }
 
-  if quote.charges.any((limit, _) => @unused(limit, quote) < 0) { return none }
-  var least = min(@unused(:machine, quote), @unused(:budget(shot.show), quote))
+  if quote.charges.any((limit, _) => @left_by_all_work_and(quote, limit) < 0) { return none }
+  var least =
+    min(@left_by_all_work_and(quote, :machine), @left_by_all_work_and(quote, :budget(shot.show)))
   for license in shot.licenses {
-    invariant least <= @unused(:machine, quote) and least <= @unused(:budget(shot.show), quote)
+    invariant least <= @left_by_all_work_and(quote, :machine)
+      and least <= @left_by_all_work_and(quote, :budget(shot.show))
     invariant every seen in shot.licenses {
-      _rest.has(seen) or least <= @unused(:license(seen), quote)
+      _rest.has(seen) or least <= @left_by_all_work_and(quote, :license(seen))
     }
 
     invariant any limit: Limit {
       draws_on(limit, shot.show, shot.licenses)
-        and least == @spare(limit) - amount(quote.charges, limit)
+        and least == @left_by_all_work(limit) - amount(quote.charges, limit)
     }
 
-    least = min(least, @unused(:license(license), quote))
+    least = min(least, @left_by_all_work_and(quote, :license(license)))
   }
 
   least
 }
 
-fn Plan.unused(self, limit: Limit, quote: Quote) -> Int {
-  claim result == @spare(limit) - amount(quote.charges, limit)
+fn Plan.left_by_all_work_and(self, quote: Quote, limit: Limit) -> Int {
+  claim result == @left_by_all_work(limit) - amount(quote.charges, limit)
 
   @night.available(limit) - @used(limit) - (quote.charges.get(limit) else 0)
 }
@@ -161,7 +167,7 @@ pub proof fn head_start_wastes_no_frame(plan: Plan, name: Text, frame: Int) {
 spec fn is_head_start(
   night: Night,
   renders: Map<Text, Version>,
-  runs: Map<Text, Quality>,
+  runs: Runs,
   name: Str,
   start: HeadStart,
 ) -> Bool {
@@ -217,7 +223,9 @@ spec fn is_started_for(
   }
 }
 
-spec fn Plan.spare(self, limit: Limit) -> Int { @night.available(limit) - @whole_bill(limit) }
+spec fn Plan.left_by_all_work(self, limit: Limit) -> Int {
+  @night.available(limit) - @whole_bill(limit)
+}
 
 // The shot can't have a head start, or has started every frame that it lacks, or one more wouldn't
 // fit along with the simulations that it lacks.
@@ -235,7 +243,7 @@ spec fn Plan.has_room_to_start(self, shot: Shot, minutes: Int) -> Bool {
   every limit: Limit {
     (if draws_on(limit, shot.show, shot.licenses) { minutes } else { 0 })
         + needs_bill(@night, @runs, shot.needs, shot.wants.quality, limit)
-      <= @spare(limit)
+      <= @left_by_all_work(limit)
   }
 }
 

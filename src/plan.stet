@@ -20,37 +20,31 @@ import ./night {
 }
 import ./validation { InvalidNight, is_sound_shot, is_sound_simulation, is_valid, validate }
 
+// The work is in two layers. The grants are the shots' versions, with the simulations that they
+// need. The extras go on top: head starts with their simulations, and runs that are refined. Grants
+// are priced and fitted as if there were no extras, and a name that has "grant" leaves them out.
 pub type Plan {
   pub readonly night: Night,
-  pub readonly renders: Map<Text, Version>,                // by the shot's name
-  pub readonly runs: Map<Text, Quality>,                   // by the simulation's name
+  pub readonly renders: Map<Text, Version> = Map(),        // by the shot's name
+  pub readonly runs: Runs = Map(),                         // for both layers
   pub readonly head_starts: Map<Text, HeadStart> = Map(),  // by the shot's name
   internal readonly finished: Finished,
-  granted_runs: Map<Text, Quality>,     // just what the versions need of the runs
-  has_extra_runs: Bool = false,         // whether head starts or refining may have added to that
-  charged: Charges,                     // for what's granted
-  head_start_charges: Charges = Map(),  // for their frames, and what they add to the runs
+  granted_charges: Charges = Map(),
+  extras: Extras? = none,  // none while the plan has only grants
 }
   claim is_valid(@night)
   claim @finished.describes(@night)
 
-  // The minutes used are those of each granted shot and each simulation, counted once.
+  // The minutes used are those of each granted shot, each head start and each simulation, counted
+  // once.
+  claim every limit: Limit { amount(@granted_charges, limit) == @granted_bill(limit) }
   claim every limit: Limit {
-    amount(@charged, limit)
-      == renders_bill(@night, @renders, limit) + runs_bill(@night, @granted_runs, limit)
+    @used_by_extras(limit) == @whole_bill(limit) - @granted_bill(limit)
   }
 
+  // No limit is exceeded, with the extras or without.
   claim every limit: Limit {
-    amount(@head_start_charges, limit)
-      == head_starts_bill(@night, @head_starts, limit)
-        + runs_bill(@night, @runs, limit)
-        - runs_bill(@night, @granted_runs, limit)
-  }
-
-  // No limit is exceeded, with head starts or without.
-  claim every limit: Limit { amount(@charged, limit) <= @night.available(limit) }
-  claim every limit: Limit {
-    0 <= amount(@head_start_charges, limit) <= @night.available(limit) - amount(@charged, limit)
+    0 <= @used_by_extras(limit) <= @night.available(limit) - amount(@granted_charges, limit)
   }
 
   // A shot gets what it wants, or else it isn't a final delivery and gets something it accepts.
@@ -63,28 +57,38 @@ pub type Plan {
   // is either run tonight, or done and not stale.
   claim every name, version in @renders {
     @night.shots.get(name) is some(shot)
-      and are_covered(@night, @granted_runs, shot.needs, version.quality)
+      and are_covered(@night, @granted_runs(), shot.needs, version.quality)
   }
-  claim have_their_needs(@night, @granted_runs) and have_their_needs(@night, @runs)
+  claim have_their_needs(@night, @granted_runs()) and have_their_needs(@night, @runs)
 
-  // Head starts and refining only add to the runs.
-  claim include(@runs, @granted_runs)
-  claim @has_extra_runs or (identical(@runs, @granted_runs) and @head_starts.is_empty())
+  // The extras only add to the runs, and every head start is one of them.
+  claim include(@runs, @granted_runs())
+  claim @extras is not none or @head_starts.is_empty()
 
   // A simulation is only run if a granted shot or a head start depends on it, and for no more
   // minutes than such work needs.
-  claim every name, quality in @granted_runs { is_called_for(@night, @renders, name, quality) }
+  claim every name, quality in @granted_runs() { is_called_for(@night, @renders, name, quality) }
   claim every name, quality in @runs {
-    is_worth_running(@night, @granted_runs, @head_starts, name, quality)
+    is_worth_running(@night, @granted_runs(), @head_starts, name, quality)
   }
 
   // Nor is it run if its saved result would do.
-  claim every name, quality in @granted_runs { not is_saved(@night, name, quality) }
+  claim every name, quality in @granted_runs() { not is_saved(@night, name, quality) }
   claim every name, quality in @runs { not is_saved(@night, name, quality) }
 
   // A head start is the lowest frames that its shot lacks, at their usual price, and has all the
   // simulations that it needs.
   claim every name, start in @head_starts { is_head_start(@night, @renders, @runs, name, start) }
+
+// Extras change a plan's `runs` in place, so what the grants need of them is kept here. That way a
+// grant has only one set of runs to update, and copies none.
+type Extras {
+  granted_runs: Runs,
+  charges: Charges = Map(),  // for the head starts' frames, and what they add to the runs
+}
+
+// The quality that each simulation is run at, by its name.
+type Runs = Map<Text, Quality>
 
 // Minutes for each limit. One that isn't listed has 0.
 type Charges = Map<Limit, Int>
@@ -112,7 +116,7 @@ pub fn Plan.new(take night: Night) -> Plan fails InvalidNight {
 
   validate(night)
   finished = Finished(night)
-  Plan { night, renders: Map(), runs: Map(), finished, granted_runs: Map(), charged: Map() }
+  Plan { night, finished }
 }
 
 // The minutes of all the night's work, including head starts.
@@ -120,14 +124,23 @@ pub fn Plan.used(self, limit: Limit) -> Int {
   claim result == @whole_bill(limit)
   claim 0 <= result <= @night.available(limit)
 
-  @used_by_grants(limit) + (@head_start_charges.get(limit) else 0)
+  @used_by_grants(limit) + @used_by_extras(limit)
 }
 
 internal fn Plan.used_by_grants(self, limit: Limit) -> Int {
-  claim result == @bill(limit)
+  claim result == @granted_bill(limit)
   claim 0 <= result <= @night.available(limit)
 
-  @charged.get(limit) else 0
+  @granted_charges.get(limit) else 0
+}
+
+fn Plan.used_by_extras(self, limit: Limit) -> Int {
+  extras = @extras else return 0
+  extras.charges.get(limit) else 0
+}
+
+fn Plan.granted_runs(self) -> read Runs {
+  if @extras is some(extras) { extras.granted_runs } else { @runs }
 }
 
 // The frames that the shot's version has to render tonight, rising. One that's left out has none.
@@ -166,7 +179,8 @@ pub fn Plan.grant(edit self, name: Str, version: Version) -> Bool {
   claim if not result { identical(self, old self) }
   claim if result {
     every limit: Limit {
-      @bill(limit) == (old self).bill(limit) + (old self).added_bill(name, version, limit)
+      @granted_bill(limit)
+        == (old self).granted_bill(limit) + (old self).added_bill(name, version, limit)
     }
   }
 
@@ -183,16 +197,22 @@ pub fn Plan.grant(edit self, name: Str, version: Version) -> Bool {
   quote = @quote(name, version)
   if not @shortages(quote).is_empty() { return false }
 
-  if @has_extra_runs { @runs = @granted_runs }
-  @has_extra_runs = false
-  @head_starts.clear()
-  @head_start_charges.clear()
-
+  @withdraw_extras()
   @renders[name] = version
-  run_all(edit @granted_runs, quote.simulations, version.quality)
   run_all(edit @runs, quote.simulations, version.quality)
-  add_all(edit @charged, quote.charges)
+  add_all(edit @granted_charges, quote.charges)
   true
+}
+
+// Call this before adding any extra, so that it can be withdrawn.
+fn Plan.begin_extras(edit self) {
+  if @extras is none { @extras = Extras { granted_runs: @runs } }
+}
+
+fn Plan.withdraw_extras(edit self) {
+  extras = @extras.take() else return
+  @runs = extras.granted_runs
+  @head_starts.clear()
 }
 
 // The versions that the shot could be granted next, if they fit.
@@ -211,7 +231,7 @@ internal fn Plan.quote(self, name: Str, version: Version) -> Quote {
   proved require offers(@night.shots[name], version)
   claim never panics
   claim @night.shots.get(name) is some(shot)
-    and completes(@night, @granted_runs, result.simulations, shot.needs, version.quality)
+    and completes(@night, @granted_runs(), result.simulations, shot.needs, version.quality)
   claim every needed in result.simulations { depends_on(@night, @night.shots[name].needs, needed) }
   claim every limit: Limit {
     amount(result.charges, limit) == @added_bill(name, version, limit)
@@ -221,7 +241,7 @@ internal fn Plan.quote(self, name: Str, version: Version) -> Quote {
     amount(result.charges, limit)
       == render_bill(@night, name, version, limit)
         - render_bill(@night, name, @renders.get(name), limit)
-        + rerun_bill(@night, @granted_runs, result.simulations, version.quality, limit)
+        + rerun_bill(@night, @granted_runs(), result.simulations, version.quality, limit)
   }
 
   shot = shot_named(@night, name)
@@ -229,14 +249,14 @@ internal fn Plan.quote(self, name: Str, version: Version) -> Quote {
   paid = if @renders.get(name) is some(granted) { @render_minutes(name, shot, granted) } else { 0 }
   charge(edit charges, shot.show, shot.licenses, @render_minutes(name, shot, version) - paid)
 
-  @quote_runs(@granted_runs, shot.needs, version.quality, charges)
+  @quote_runs(@granted_runs(), shot.needs, version.quality, charges)
 }
 
 // Adds to `charges` what it takes to bring all that `needs` depends on up to this quality. One
 // that's already in `runs` is only charged the difference.
 fn Plan.quote_runs(
   self,
-  runs: Map<Text, Quality>,
+  runs: Runs,
   needs: [Text],
   quality: Quality,
   take charges: Charges,
@@ -290,7 +310,7 @@ internal fn Quote.machine_minutes(self) -> Int { @charges.get(:machine) else 0 }
 // The limits that the quote would go over, and by how much.
 internal fn Plan.shortages(self, quote: Quote) -> List<Shortage> {
   claim result.is_empty() == every limit: Limit {
-    amount(@charged, limit) + amount(quote.charges, limit) <= @night.available(limit)
+    amount(@granted_charges, limit) + amount(quote.charges, limit) <= @night.available(limit)
   }
 
   claim every limit: Limit {
@@ -304,7 +324,7 @@ internal fn Plan.shortages(self, quote: Quote) -> List<Shortage> {
   for limit, minutes in quote.charges {
     invariant shortages.is_empty() == every done: Limit {
       _rest.has(done)
-        or amount(@charged, done) + amount(quote.charges, done) <= @night.available(done)
+        or amount(@granted_charges, done) + amount(quote.charges, done) <= @night.available(done)
     }
 
     invariant every done: Limit {
@@ -321,12 +341,7 @@ internal fn Plan.shortages(self, quote: Quote) -> List<Shortage> {
 
 // Follows `needs` all the way down, and lists each simulation that isn't yet run or saved at
 // this quality once. It stops at one that is, since all that it needs then is too.
-fn Plan.missing_simulations(
-  self,
-  runs: Map<Text, Quality>,
-  needs: [Text],
-  quality: Quality,
-) -> List<Text> {
+fn Plan.missing_simulations(self, runs: Runs, needs: [Text], quality: Quality) -> List<Text> {
   claim completes(@night, runs, result, needs, quality)
   claim result.size <= 1 << 32
   claim every name in result { depends_on(@night, needs, name) }
@@ -362,11 +377,11 @@ fn Plan.missing_simulations(
 }
 
 // Whether the simulation is in `runs` or saved, at this quality or a finer one.
-fn Plan.has_simulation(self, runs: Map<Text, Quality>, name: Str, quality: Quality) -> Bool {
+fn Plan.has_simulation(self, runs: Runs, name: Str, quality: Quality) -> Bool {
   has_result(runs, name, quality) or has_result(@finished.results, name, quality)
 }
 
-fn run_all(edit runs: Map<Text, Quality>, names: [Text], quality: Quality) {
+fn run_all(edit runs: Runs, names: [Text], quality: Quality) {
   claim every name: Text {
     runs.get(name) == if names.has(name) { quality } else { (old runs).get(name) }
   }
@@ -461,10 +476,13 @@ pub fn simulation_named(night: Night, name: Str) -> read Simulation {
 // The rest defines the terms that the claims use. The bills are worked out from the night itself,
 // apart from the code above, so that one slip can't change both.
 
-// The minutes of what's granted, which leaves out head starts.
-pub spec fn Plan.bill(self, limit: Limit) -> Int {
-  renders_bill(@night, @renders, limit) + runs_bill(@night, @granted_runs, limit)
+// The minutes of the versions, and of the simulations that they need.
+pub spec fn Plan.granted_bill(self, limit: Limit) -> Int {
+  renders_bill(@night, @renders, limit) + runs_bill(@night, @granted_runs(), limit)
 }
+
+// The former name of `granted_bill`, which other projects' claims may use.
+pub spec fn Plan.bill(self, limit: Limit) -> Int { @granted_bill(limit) }
 
 // The minutes of every version, every simulation and every head start.
 pub spec fn Plan.whole_bill(self, limit: Limit) -> Int {
@@ -483,12 +501,12 @@ pub spec fn Plan.is_step_up(self, name: Str, version: Version) -> Bool {
 
 pub spec fn Plan.has_room(self, name: Str, version: Version) -> Bool {
   every limit: Limit {
-    @bill(limit) + @added_bill(name, version, limit) <= @night.available(limit)
+    @granted_bill(limit) + @added_bill(name, version, limit) <= @night.available(limit)
   }
 }
 
 spec fn Plan.overrun(self, quote: Quote, limit: Limit) -> Int {
-  @bill(limit) + amount(quote.charges, limit) - @night.available(limit)
+  @granted_bill(limit) + amount(quote.charges, limit) - @night.available(limit)
 }
 
 // Both plans are for the same night, and no shot is worse off in this one.
@@ -532,23 +550,17 @@ pub spec fn Plan.added_bill(self, name: Str, version: Version, limit: Limit) -> 
   shot = @night.shots.get(name) else return 0
   render_bill(@night, name, version, limit)
     - render_bill(@night, name, @renders.get(name), limit)
-    + needs_bill(@night, @granted_runs, shot.needs, version.quality, limit)
+    + needs_bill(@night, @granted_runs(), shot.needs, version.quality, limit)
 }
 
 // What it would add to the bill to bring all that `needs` depends on up to this quality.
-spec fn needs_bill(
-  night: Night,
-  runs: Map<Text, Quality>,
-  needs: [Text],
-  quality: Quality,
-  limit: Limit,
-) -> Int {
+spec fn needs_bill(night: Night, runs: Runs, needs: [Text], quality: Quality, limit: Limit) -> Int {
   night.simulations.keys().sum(name => raise_bill(night, runs, needs, quality, name, limit))
 }
 
 spec fn raise_bill(
   night: Night,
-  runs: Map<Text, Quality>,
+  runs: Runs,
   needs: [Text],
   quality: Quality,
   name: Str,
@@ -574,7 +586,7 @@ spec fn is_called_for(
 // A granted shot or a head start needs the simulation, at a quality that has this one's price.
 spec fn is_worth_running(
   night: Night,
-  granted_runs: Map<Text, Quality>,
+  granted_runs: Runs,
   starts: Map<Text, HeadStart>,
   name: Str,
   quality: Quality,
@@ -604,7 +616,7 @@ spec fn renders_bill(night: Night, renders: Map<Text, Version>, limit: Limit) ->
   renders.entry_list().sum(render => render_bill(night, render.key, render.value, limit))
 }
 
-spec fn runs_bill(night: Night, runs: Map<Text, Quality>, limit: Limit) -> Int {
+spec fn runs_bill(night: Night, runs: Runs, limit: Limit) -> Int {
   runs.entry_list().sum(run => run_bill(night, run.key, run.value, limit))
 }
 
@@ -630,7 +642,7 @@ spec fn draws_on(limit: Limit, show: Str, licenses: Set<Text>) -> Bool {
   }
 }
 
-spec fn have_their_needs(night: Night, runs: Map<Text, Quality>) -> Bool {
+spec fn have_their_needs(night: Night, runs: Runs) -> Bool {
   every name, quality in runs {
     night.simulations.get(name) is some(simulation)
       and are_covered(night, runs, simulation.needs, quality)
@@ -638,22 +650,17 @@ spec fn have_their_needs(night: Night, runs: Map<Text, Quality>) -> Bool {
 }
 
 // Each of the others is among the runs, at its quality or a finer one.
-spec fn include(runs: Map<Text, Quality>, others: Map<Text, Quality>) -> Bool {
+spec fn include(runs: Runs, others: Runs) -> Bool {
   every name, rougher in others {
     runs.get(name) is some(quality) and Int(quality) >= Int(rougher)
   }
 }
 
-spec fn are_covered(
-  night: Night,
-  runs: Map<Text, Quality>,
-  needs: [Text],
-  quality: Quality,
-) -> Bool {
+spec fn are_covered(night: Night, runs: Runs, needs: [Text], quality: Quality) -> Bool {
   every need in needs { covers(night, runs, need, quality) }
 }
 
-spec fn covers(night: Night, runs: Map<Text, Quality>, name: Str, needed: Quality) -> Bool {
+spec fn covers(night: Night, runs: Runs, name: Str, needed: Quality) -> Bool {
   is_saved(night, name, needed) or (runs.get(name) is some(quality) and Int(quality) >= Int(needed))
 }
 
@@ -662,13 +669,7 @@ spec fn fits_an_int(number: Int) -> Bool { Int.min_value() <= number <= Int.max_
 spec fn amount(charges: Charges, limit: Limit) -> Int { charges.get(limit) else 0 }
 
 // What it would add to the bill to run these simulations at this quality.
-spec fn rerun_bill(
-  night: Night,
-  runs: Map<Text, Quality>,
-  names: [Text],
-  quality: Quality,
-  limit: Limit,
-) -> Int {
+spec fn rerun_bill(night: Night, runs: Runs, names: [Text], quality: Quality, limit: Limit) -> Int {
   names.sum(
     name => run_bill(night, name, quality, limit) - run_bill(night, name, runs.get(name), limit)
   )
@@ -678,7 +679,7 @@ spec fn rerun_bill(
 // and leaves out none that `needs` or they themselves depend on.
 spec fn completes(
   night: Night,
-  runs: Map<Text, Quality>,
+  runs: Runs,
   missing: [Text],
   needs: [Text],
   quality: Quality,
@@ -698,7 +699,7 @@ spec fn completes(
 spec fn quotes_runs(
   quote: Quote,
   night: Night,
-  runs: Map<Text, Quality>,
+  runs: Runs,
   needs: [Text],
   quality: Quality,
 ) -> Bool {

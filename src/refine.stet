@@ -10,7 +10,8 @@ pub fn Plan.refine_runs(edit self) {
   // No other simulation is run, and no version, head start or charge changes.
   claim every name: Text { @runs.has(name) == (old @runs).has(name) }
   claim identical(@night, old @night) and identical(@renders, old @renders)
-  claim identical(@head_starts, old @head_starts) and identical(@granted_runs, old @granted_runs)
+  claim identical(@head_starts, old @head_starts)
+    and identical(@granted_runs(), (old self).granted_runs())
   claim every limit: Limit { @whole_bill(limit) == (old self).whole_bill(limit) }
   claim every name: Text {
     if (old self).has_started_all_it_can(name) { @has_started_all_it_can(name) }
@@ -19,13 +20,13 @@ pub fn Plan.refine_runs(edit self) {
   spec before = self
   runs = @finest_runs()
   proof refining_is_free(before, runs)
+  @begin_extras()
   @runs = runs
-  @has_extra_runs = true
   proof leaves_no_more_room(before, self)
 }
 
 // Each simulation is raised after those that it needs, so a finer quality passes up a whole chain.
-fn Plan.finest_runs(self) -> Map<Text, Quality> {
+fn Plan.finest_runs(self) -> Runs {
   claim @is_refined_by(result)
   claim every name, quality in result { is_finest(@night, result, name, quality) }
 
@@ -48,7 +49,7 @@ fn Plan.finest_runs(self) -> Map<Text, Quality> {
   runs
 }
 
-fn Plan.finest_quality(self, runs: Map<Text, Quality>, name: Str, paid: Quality) -> Quality {
+fn Plan.finest_quality(self, runs: Runs, name: Str, paid: Quality) -> Quality {
   proved require @night.simulations.get(name) is some(run)
     and are_covered(@night, runs, run.needs, paid)
   claim Int(result) >= Int(paid) and price(@night, name, result) == price(@night, name, paid)
@@ -65,7 +66,7 @@ fn Plan.finest_quality(self, runs: Map<Text, Quality>, name: Str, paid: Quality)
 // The rest defines the terms that the claims use.
 
 // These are the plan's runs, each at the same price and as fine or finer, with all that it needs.
-spec fn Plan.is_refined_by(self, runs: Map<Text, Quality>) -> Bool {
+spec fn Plan.is_refined_by(self, runs: Runs) -> Bool {
   include(runs, @runs) and have_their_needs(@night, runs) and every name, quality in runs {
     @runs.get(name) is some(paid) and price(@night, name, quality) == price(@night, name, paid)
   }
@@ -76,7 +77,7 @@ pub spec fn Plan.has_finest_runs(self) -> Bool {
   every name, quality in @runs { is_finest(@night, @runs, name, quality) }
 }
 
-spec fn is_finest(night: Night, runs: Map<Text, Quality>, name: Str, quality: Quality) -> Bool {
+spec fn is_finest(night: Night, runs: Runs, name: Str, quality: Quality) -> Bool {
   every finer: Quality {
     if Int(finer) > Int(quality) and night.simulations.get(name) is some(simulation) {
       price(night, name, finer) > price(night, name, quality)

@@ -368,7 +368,7 @@ spec fn lists_shortages(shortages: [Shortage], plan: Plan, name: Str, version: V
 }
 
 spec fn lacking(plan: Plan, name: Str, version: Version, limit: Limit) -> Int {
-  plan.bill(limit) + plan.added_bill(name, version, limit) - plan.night.available(limit)
+  plan.granted_bill(limit) + plan.added_bill(name, version, limit) - plan.night.available(limit)
 }
 
 spec fn lists_runs(lines: [SimulationLine], plan: Plan) -> Bool {

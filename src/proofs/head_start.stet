@@ -21,12 +21,7 @@ proof fn is_in_a_piece(pieces: [Frames], frame: Int) {
 }
 
 // Whatever simulations are added, a shot saves no more by them than they cost.
-proof fn runs_save_at_most_their_cost(
-  plan: Plan,
-  runs: Map<Text, Quality>,
-  shot: Shot,
-  limit: Limit,
-) {
+proof fn runs_save_at_most_their_cost(plan: Plan, runs: Runs, shot: Shot, limit: Limit) {
   require include(runs, plan.runs), have_their_needs(plan.night, runs)
   claim runs_bill(plan.night, plan.runs, limit) <= runs_bill(plan.night, runs, limit)
   claim runs_bill(plan.night, plan.runs, limit)
@@ -68,8 +63,9 @@ proof fn leaves_no_more_room(plan: Plan, later: Plan) {
 
   prove every _, shot in plan.night.shots {
     every limit: Limit {
-      later.spare(limit) - needs_bill(plan.night, later.runs, shot.needs, shot.wants.quality, limit)
-        <= plan.spare(limit)
+      later.left_by_all_work(limit)
+          - needs_bill(plan.night, later.runs, shot.needs, shot.wants.quality, limit)
+        <= plan.left_by_all_work(limit)
           - needs_bill(plan.night, plan.runs, shot.needs, shot.wants.quality, limit)
     }
   } by {
@@ -84,18 +80,18 @@ proof fn head_start_fits(plan: Plan, shot: Shot, start: HeadStart, quote: Quote)
     0 <= amount(quote.charges, limit)
       and amount(quote.charges, limit)
           + (if draws_on(limit, shot.show, shot.licenses) { start.minutes } else { 0 })
-        <= plan.spare(limit)
+        <= plan.left_by_all_work(limit)
   }
 
   claim every limit: Limit {
-    plan.spare(limit) + amount(plan.head_start_charges, limit) <= 1_000_000_000
+    plan.left_by_all_work(limit) + plan.used_by_extras(limit) <= 1_000_000_000
   } by {
     prove plan.used_by_grants(limit) >= 0
   }
 }
 
 // Once the quoted simulations are run, the shot lacks none, and nor does any other work.
-proof fn runs_are_completed(plan: Plan, runs: Map<Text, Quality>, shot: Shot, quote: Quote) {
+proof fn runs_are_completed(plan: Plan, runs: Runs, shot: Shot, quote: Quote) {
   require completes(plan.night, plan.runs, quote.simulations, shot.needs, shot.wants.quality)
   require every name: Text {
     runs.get(name)
@@ -113,7 +109,7 @@ proof fn runs_are_completed(plan: Plan, runs: Map<Text, Quality>, shot: Shot, qu
 
 proof fn runs_are_started_for(
   plan: Plan,
-  runs: Map<Text, Quality>,
+  runs: Runs,
   starts: Map<Text, HeadStart>,
   name: Str,
   quote: Quote,
@@ -130,6 +126,6 @@ proof fn runs_are_started_for(
   }
 
   claim every other, quality in runs {
-    is_worth_running(plan.night, plan.granted_runs, starts, other, quality)
+    is_worth_running(plan.night, plan.granted_runs(), starts, other, quality)
   }
 }

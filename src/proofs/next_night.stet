@@ -53,7 +53,7 @@ proof fn next_is_fresh(plan: Plan, next: Night) {
 
   next_saves_all(plan, next)
   prove every name: Text, quality: Quality {
-    if covers(plan.night, plan.granted_runs, name, quality) {
+    if covers(plan.night, plan.granted_runs(), name, quality) {
       covers(plan.night, plan.runs, name, quality)
     }
   }

@@ -25,13 +25,7 @@ proof fn depends_on_their_needs(night: Night, needs: [Text], user: Str) {
 }
 
 // A search that leaves out no direct need leaves out no indirect one.
-proof fn reaches_all(
-  night: Night,
-  runs: Map<Text, Quality>,
-  missing: [Text],
-  needs: [Text],
-  quality: Quality,
-) {
+proof fn reaches_all(night: Night, runs: Runs, missing: [Text], needs: [Text], quality: Quality) {
   require have_their_needs(night, runs), completes(night, runs, missing, needs, quality)
   claim every name: Text {
     if depends_on(night, needs, name) { covers(night, runs, name, quality) or missing.has(name) }
@@ -48,7 +42,7 @@ proof fn reaches_all(
 
 proof fn reaches_level(
   night: Night,
-  runs: Map<Text, Quality>,
+  runs: Runs,
   missing: [Text],
   needs: [Text],
   quality: Quality,
@@ -75,7 +69,7 @@ proof fn reaches_level(
 
 proof fn missing_are_billed(
   night: Night,
-  runs: Map<Text, Quality>,
+  runs: Runs,
   missing: [Text],
   needs: [Text],
   quality: Quality,
@@ -99,11 +93,12 @@ proof fn missing_are_billed(
 pub proof fn had_room(plan: Plan, other: Plan, name: Str) {
   require other.gives_more(name, plan), plan.has_no_refund()
   claim plan.has_room(name, other.renders[name])
-  claim plan.bill(:machine) + plan.added_bill(name, other.renders[name], :machine)
-    <= other.bill(:machine)
+  claim plan.granted_bill(:machine) + plan.added_bill(name, other.renders[name], :machine)
+    <= other.granted_bill(:machine)
 
   prove every limit: Limit {
-    plan.bill(limit) + plan.added_bill(name, other.renders[name], limit) <= other.bill(limit)
+    plan.granted_bill(limit) + plan.added_bill(name, other.renders[name], limit)
+      <= other.granted_bill(limit)
   } by {
     costs_at_least(plan, other, name, limit)
   }
@@ -111,7 +106,8 @@ pub proof fn had_room(plan: Plan, other: Plan, name: Str) {
 
 proof fn costs_at_least(plan: Plan, other: Plan, name: Str, limit: Limit) {
   require other.gives_more(name, plan), plan.has_no_refund()
-  claim plan.bill(limit) + plan.added_bill(name, other.renders[name], limit) <= other.bill(limit)
+  claim plan.granted_bill(limit) + plan.added_bill(name, other.renders[name], limit)
+    <= other.granted_bill(limit)
 
   renders_cost_at_least(plan, other, name, limit)
   runs_cost_at_least(plan, other, name, limit)
@@ -155,24 +151,24 @@ proof fn render_costs_at_least(plan: Plan, other: Plan, name: Str, limit: Limit)
 
 proof fn runs_cost_at_least(plan: Plan, other: Plan, name: Str, limit: Limit) {
   require other.gives_more(name, plan)
-  claim runs_bill(plan.night, plan.granted_runs, limit) + needs_bill(
+  claim runs_bill(plan.night, plan.granted_runs(), limit) + needs_bill(
     plan.night,
-    plan.granted_runs,
+    plan.granted_runs(),
     plan.night.shots[name].needs,
     other.renders[name].quality,
     limit,
-  ) <= runs_bill(plan.night, other.granted_runs, limit)
+  ) <= runs_bill(plan.night, other.granted_runs(), limit)
 
   night = plan.night
   needs = night.shots[name].needs
   quality = other.renders[name].quality
-  runs_bill_by_simulation(night, plan.granted_runs, limit)
-  runs_bill_by_simulation(night, other.granted_runs, limit)
-  reaches_all(other.night, other.granted_runs, [], needs, quality)
+  runs_bill_by_simulation(night, plan.granted_runs(), limit)
+  runs_bill_by_simulation(night, other.granted_runs(), limit)
+  reaches_all(other.night, other.granted_runs(), [], needs, quality)
   prove every simulation in night.simulations.keys() {
-    run_bill(night, simulation, plan.granted_runs.get(simulation), limit)
-        + raise_bill(night, plan.granted_runs, needs, quality, simulation, limit)
-      <= run_bill(night, simulation, other.granted_runs.get(simulation), limit)
+    run_bill(night, simulation, plan.granted_runs().get(simulation), limit)
+        + raise_bill(night, plan.granted_runs(), needs, quality, simulation, limit)
+      <= run_bill(night, simulation, other.granted_runs().get(simulation), limit)
   } by {
     runs_are_included(plan, other, simulation)
   }
@@ -181,16 +177,22 @@ proof fn runs_cost_at_least(plan: Plan, other: Plan, name: Str, limit: Limit) {
 // A plan that includes another's shots has to include its simulations too, as they're all needed.
 proof fn runs_are_included(plan: Plan, other: Plan, simulation: Str) {
   require other.includes(plan)
-  claim if plan.granted_runs.get(simulation) is some(quality) {
-    covers(other.night, other.granted_runs, simulation, quality)
+  claim if plan.granted_runs().get(simulation) is some(quality) {
+    covers(other.night, other.granted_runs(), simulation, quality)
   }
 
   prove every name, version in plan.renders {
     if depends_on(plan.night, plan.night.shots[name].needs, simulation) {
-      covers(other.night, other.granted_runs, simulation, version.quality)
+      covers(other.night, other.granted_runs(), simulation, version.quality)
     }
   } by {
-    reaches_all(other.night, other.granted_runs, [], plan.night.shots[name].needs, version.quality)
+    reaches_all(
+      other.night,
+      other.granted_runs(),
+      [],
+      plan.night.shots[name].needs,
+      version.quality,
+    )
   }
 }
 
@@ -205,7 +207,7 @@ proof fn renders_bill_by_shot(plan: Plan, limit: Limit) {
   )
 }
 
-proof fn runs_bill_by_simulation(night: Night, runs: Map<Text, Quality>, limit: Limit) {
+proof fn runs_bill_by_simulation(night: Night, runs: Runs, limit: Limit) {
   require every name, _ in runs { night.simulations.has(name) }
   claim runs_bill(night, runs, limit)
     == night.simulations.keys().sum(name => run_bill(night, name, runs.get(name), limit))
@@ -264,11 +266,11 @@ proof fn cheaper_fits_too(plan: Plan, name: Str, version: Version, other: Versio
   prove left_count(plan.night, shot, other) < left_count(plan.night, shot, version)
   reuse_has_its_needs(plan.night, shot, other)
   prove every limit: Limit {
-    needs_bill(plan.night, plan.granted_runs, shot.needs, version.quality, limit) == 0
-      and needs_bill(plan.night, plan.granted_runs, shot.needs, other.quality, limit) == 0
+    needs_bill(plan.night, plan.granted_runs(), shot.needs, version.quality, limit) == 0
+      and needs_bill(plan.night, plan.granted_runs(), shot.needs, other.quality, limit) == 0
   } by {
-    missing_are_billed(plan.night, plan.granted_runs, [], shot.needs, version.quality, limit)
-    missing_are_billed(plan.night, plan.granted_runs, [], shot.needs, other.quality, limit)
+    missing_are_billed(plan.night, plan.granted_runs(), [], shot.needs, version.quality, limit)
+    missing_are_billed(plan.night, plan.granted_runs(), [], shot.needs, other.quality, limit)
   }
 }
 
@@ -287,11 +289,11 @@ pub proof fn nothing_to_add(plan: Plan, name: Str, version: Version) {
     }
   } by {
     prove every needed in plan.night.simulations.keys() {
-      raise_bill(plan.night, plan.granted_runs, shot.needs, version.quality, needed, limit) >= 0
+      raise_bill(plan.night, plan.granted_runs(), shot.needs, version.quality, needed, limit) >= 0
     }
 
     if are_saved(plan.night, shot.needs, version.quality) {
-      missing_are_billed(plan.night, plan.granted_runs, [], shot.needs, version.quality, limit)
+      missing_are_billed(plan.night, plan.granted_runs(), [], shot.needs, version.quality, limit)
     }
   }
 }

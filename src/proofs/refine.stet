@@ -2,13 +2,7 @@
 part of plan
 
 // Raising a simulation frees none that's before it in the order, since none of those needs it.
-proof fn stay_finest(
-  night: Night,
-  runs: Map<Text, Quality>,
-  raised: Map<Text, Quality>,
-  order: [Text],
-  at: Int,
-) {
+proof fn stay_finest(night: Night, runs: Runs, raised: Runs, order: [Text], at: Int) {
   require is_run_order(night, order), 0 <= at < order.size
   require every name: Text { name == order[at] or raised.get(name) == runs.get(name) }
   claim every done in order[..=at] {
@@ -18,7 +12,7 @@ proof fn stay_finest(
   }
 }
 
-proof fn refining_is_free(plan: Plan, runs: Map<Text, Quality>) {
+proof fn refining_is_free(plan: Plan, runs: Runs) {
   require plan.is_refined_by(runs)
   claim every limit: Limit {
     runs_bill(plan.night, runs, limit) == runs_bill(plan.night, plan.runs, limit)
@@ -32,6 +26,6 @@ proof fn refining_is_free(plan: Plan, runs: Map<Text, Quality>) {
   }
 
   claim every name, quality in runs {
-    is_worth_running(plan.night, plan.granted_runs, plan.head_starts, name, quality)
+    is_worth_running(plan.night, plan.granted_runs(), plan.head_starts, name, quality)
   }
 }
