@@ -3,9 +3,7 @@ part proofs/allocator
 
 import ./finished { are_saved, left_count }
 import ./night { Minutes, Night, Shot, Version, offers }
-import ./plan {
-  Plan, cheapest_leaves_no_refund, had_room, nothing_to_add, shot_named, stays_at_best,
-}
+import ./plan { Plan, cheapest_leaves_no_refund, had_room, nothing_to_add, stays_at_best }
 import ./validation { is_valid }
 
 data Request { name: Str, shot: read Shot, smallest_minutes: Int }

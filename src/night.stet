@@ -128,6 +128,18 @@ pub fn Night.available(self, limit: Limit) -> Minutes {
   }
 }
 
+pub fn shot_named(night: Night, name: Str) -> read Shot {
+  night.shots.get(name) else panic("the shot is one of the night's")
+}
+
+pub fn simulation_named(night: Night, name: Str) -> read Simulation {
+  night.simulations.get(name) else panic("a valid night lists every simulation that's needed")
+}
+
+pub fn run_minutes(simulation: Simulation, quality: Quality) -> Int {
+  simulation.minutes.at(quality) else panic("a valid simulation has an estimate")
+}
+
 pub Limit is Shown {
   fn text(self) -> Text {
     match self {

@@ -8,6 +8,7 @@ part proofs/next_night
 part proofs/plan
 part proofs/refine
 
+import ./charges { Charges, add_all, amount, charge, draws_on }
 import ./finished {
   Depth, Finished, said_done, none_is_stale, none_left, are_results, are_saved, has_stale_entry,
   has_stale_result, not_stale, reuse_has_its_needs, saved, saved_unless_stale, has_result, is_saved,
@@ -16,7 +17,7 @@ import ./finished {
 import ./frames { Frames, are_rising_frames, is_among, listing, part_has_fewer, pieces_of }
 import ./night {
   Limit, Minutes, Night, Quality, Shot, Simulation, Version, are_distinct, cycle_rules_out_order,
-  estimate, is_as_good, is_better, is_run_order, offers,
+  estimate, is_as_good, is_better, is_run_order, offers, run_minutes, shot_named, simulation_named,
 }
 import ./validation { InvalidNight, is_sound_shot, is_sound_simulation, is_valid, validate }
 
@@ -89,9 +90,6 @@ type Extras {
 
 // The quality that each simulation is run at, by its name.
 type Runs = Map<Text, Quality>
-
-// Minutes for each limit. One that isn't listed has 0.
-type Charges = Map<Limit, Int>
 
 // What a grant would add to the plan as it stands.
 internal type Quote {
@@ -410,45 +408,6 @@ fn run_all(edit runs: Runs, names: [Text], quality: Quality) {
   }
 }
 
-fn charge(edit charges: Charges, show: Str, licenses: Set<Text>, minutes: Int) {
-  proved require every limit: Limit { fits_an_int(amount(charges, limit) + minutes) }
-  claim every limit: Limit {
-    amount(charges, limit)
-      == amount(old charges, limit) + if draws_on(limit, show, licenses) { minutes } else { 0 }
-  }
-
-  add(edit charges, :machine, minutes)
-  for license in licenses {
-    invariant every limit: Limit {
-      is_done = limit is :machine
-        or (limit is :license(name) and licenses.has(name) and not _rest.has(name))
-      amount(charges, limit) == amount(old charges, limit) + if is_done { minutes } else { 0 }
-    }
-
-    add(edit charges, :license(license), minutes)
-  }
-
-  add(edit charges, :budget(show), minutes)
-}
-
-fn add_all(edit charges: Charges, more: Charges) {
-  proved require every limit: Limit { fits_an_int(amount(charges, limit) + amount(more, limit)) }
-  claim every limit: Limit {
-    amount(charges, limit) == amount(old charges, limit) + amount(more, limit)
-  }
-
-  for limit, minutes in more { add(edit charges, limit, minutes) }
-}
-
-fn add(edit charges: Charges, limit: Limit, minutes: Int) {
-  proved require fits_an_int(amount(charges, limit) + minutes)
-  claim every other: Limit {
-    amount(charges, other) == amount(old charges, other) + if other == limit { minutes } else { 0 }
-  }
-
-  charges.get_or_insert(limit, 0) += minutes
-}
-
 // Only the frames that aren't done are charged.
 internal fn Plan.render_minutes(self, name: Str, shot: Shot, version: Version) -> Int {
   proved require @night.shots.get(name) is some(named)
@@ -459,18 +418,6 @@ internal fn Plan.render_minutes(self, name: Str, shot: Shot, version: Version) -
 
   per_frame = shot.minutes_per_frame.at(version.quality) else panic("a valid shot has an estimate")
   @finished.count_to_render(name, version) * per_frame
-}
-
-pub fn run_minutes(simulation: Simulation, quality: Quality) -> Int {
-  simulation.minutes.at(quality) else panic("a valid simulation has an estimate")
-}
-
-pub fn shot_named(night: Night, name: Str) -> read Shot {
-  night.shots.get(name) else panic("the shot is one of the night's")
-}
-
-pub fn simulation_named(night: Night, name: Str) -> read Simulation {
-  night.simulations.get(name) else panic("a valid night lists every simulation that's needed")
 }
 
 // The rest defines the terms that the claims use. The bills are worked out from the night itself,
@@ -634,14 +581,6 @@ spec fn run_bill(night: Night, name: Str, granted: Quality?, limit: Limit) -> In
   estimate(simulation.minutes, quality) else 0
 }
 
-spec fn draws_on(limit: Limit, show: Str, licenses: Set<Text>) -> Bool {
-  match limit {
-    :machine => true
-    :license(name) => licenses.has(name)
-    :budget(name) => name == show
-  }
-}
-
 spec fn have_their_needs(night: Night, runs: Runs) -> Bool {
   every name, quality in runs {
     night.simulations.get(name) is some(simulation)
@@ -663,10 +602,6 @@ spec fn are_covered(night: Night, runs: Runs, needs: [Text], quality: Quality) -
 spec fn covers(night: Night, runs: Runs, name: Str, needed: Quality) -> Bool {
   is_saved(night, name, needed) or (runs.get(name) is some(quality) and Int(quality) >= Int(needed))
 }
-
-spec fn fits_an_int(number: Int) -> Bool { Int.min_value() <= number <= Int.max_value() }
-
-spec fn amount(charges: Charges, limit: Limit) -> Int { charges.get(limit) else 0 }
 
 // What it would add to the bill to run these simulations at this quality.
 spec fn rerun_bill(night: Night, runs: Runs, names: [Text], quality: Quality, limit: Limit) -> Int {

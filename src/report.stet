@@ -7,10 +7,11 @@ import ./finished {
   has_stale_entry, has_stale_result, left_count, left_to_render, saved_unless_stale,
 }
 import ./frames { Frames, listing }
-import ./night { Limit, Quality, Version, are_distinct, cycle_rules_out_order, estimate, has_limit }
-import ./plan {
-  HeadStart, Plan, Shortage, run_minutes, shot_named, simulation_named, wanted_is_best,
+import ./night {
+  Limit, Quality, Version, are_distinct, cycle_rules_out_order, estimate, has_limit, run_minutes,
+  shot_named, simulation_named,
 }
+import ./plan { HeadStart, Plan, Shortage, wanted_is_best }
 
 pub data Report {
   shots: List<ShotLine>,              // by deadline, and then by name
