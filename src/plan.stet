@@ -19,6 +19,11 @@ import ./night {
   Limit, Minutes, Night, Quality, Shot, Simulation, Version, are_distinct, cycle_rules_out_order,
   estimate, is_as_good, is_better, is_run_order, offers, run_minutes, shot_named, simulation_named,
 }
+import ./runs {
+  Runs, are_covered, completes, covers, depends_on, has_simulation, have_their_needs, include,
+  missing_are_billed, missing_simulations, needs_bill, price, raise_bill, reaches_all, rerun_bill,
+  run_all, run_bill, runs_bill, runs_bill_by_simulation, sum_of_part,
+}
 import ./validation { InvalidNight, is_sound_shot, is_sound_simulation, is_valid, validate }
 
 // The work is in two layers. The grants are the shots' versions, with the simulations that they
@@ -87,9 +92,6 @@ type Extras {
   granted_runs: Runs,
   charges: Charges = Map(),  // for the head starts' frames, and what they add to the runs
 }
-
-// The quality that each simulation is run at, by its name.
-type Runs = Map<Text, Quality>
 
 // What a grant would add to the plan as it stands.
 internal type Quote {
@@ -275,7 +277,7 @@ fn Plan.quote_runs(
       == amount(old charges, limit) + rerun_bill(@night, runs, result.simulations, quality, limit)
   }
 
-  simulations = @missing_simulations(runs, needs, quality)
+  simulations = missing_simulations(@night, @finished.results, runs, needs, quality)
   for at, needed in simulations {
     // That's the most frames at the largest estimate, and that estimate for each simulation.
     invariant every limit: Limit {
@@ -335,77 +337,6 @@ internal fn Plan.shortages(self, quote: Quote) -> List<Shortage> {
   }
 
   shortages
-}
-
-// Follows `needs` all the way down, and lists each simulation that isn't yet run or saved at
-// this quality once. It stops at one that is, since all that it needs then is too.
-fn Plan.missing_simulations(self, runs: Runs, needs: [Text], quality: Quality) -> List<Text> {
-  claim completes(@night, runs, result, needs, quality)
-  claim result.size <= 1 << 32
-  claim every name in result { depends_on(@night, needs, name) }
-
-  var missing = Set<Text>(), pending = copy needs
-  prove every need in needs { depends_on(@night, needs, need) } by {
-    depends_on_need(@night, needs, need)
-  }
-
-  while pending.pop() is some(name) {
-    decreases (@night.simulations.keys().count(other => not missing.has(other)), pending.size)
-    invariant every next in pending { depends_on(@night, needs, next) }
-    invariant every found in missing { depends_on(@night, needs, found) }
-    invariant every need in needs {
-      covers(@night, runs, need, quality) or missing.has(need) or pending.has(need)
-    }
-
-    invariant every found in missing {
-      not covers(@night, runs, found, quality)
-        and @night.simulations.get(found) is some(simulation)
-        and every need in simulation.needs {
-          covers(@night, runs, need, quality) or missing.has(need) or pending.has(need)
-        }
-    }
-
-    if missing.has(name) or @has_simulation(runs, name, quality) { continue }
-    pending.extend(simulation_named(@night, name).needs)
-    missing.add(name)
-    proof depends_on_their_needs(@night, needs, name)
-  }
-
-  missing.into_list()
-}
-
-// Whether the simulation is in `runs` or saved, at this quality or a finer one.
-fn Plan.has_simulation(self, runs: Runs, name: Str, quality: Quality) -> Bool {
-  has_result(runs, name, quality) or has_result(@finished.results, name, quality)
-}
-
-fn run_all(edit runs: Runs, names: [Text], quality: Quality) {
-  claim every name: Text {
-    runs.get(name) == if names.has(name) { quality } else { (old runs).get(name) }
-  }
-
-  claim every night: Night, limit: Limit {
-    if are_distinct(names) {
-      runs_bill(night, runs, limit)
-        == runs_bill(night, old runs, limit) + rerun_bill(night, old runs, names, quality, limit)
-    }
-  }
-
-  for at, name in names {
-    invariant every other: Text {
-      runs.get(other) == if names[..at].has(other) { quality } else { (old runs).get(other) }
-    }
-
-    invariant every night: Night, limit: Limit {
-      if are_distinct(names) {
-        runs_bill(night, runs, limit)
-          == runs_bill(night, old runs, limit)
-            + rerun_bill(night, old runs, names[..at], quality, limit)
-      }
-    }
-
-    runs[name] = quality
-  }
 }
 
 // Only the frames that aren't done are charged.
@@ -480,10 +411,6 @@ pub spec fn Plan.has_no_refund(self) -> Bool {
   every name, had in @renders { is_no_dearer(@night, name, had) }
 }
 
-spec fn price(night: Night, name: Str, quality: Quality) -> Int {
-  run_bill(night, name, quality, :machine)
-}
-
 spec fn is_no_dearer(night: Night, name: Str, had: Version) -> Bool {
   every version: Version {
     if night.shots.get(name) is some(shot) and offers(shot, version) and is_as_good(version, had) {
@@ -498,23 +425,6 @@ pub spec fn Plan.added_bill(self, name: Str, version: Version, limit: Limit) -> 
   render_bill(@night, name, version, limit)
     - render_bill(@night, name, @renders.get(name), limit)
     + needs_bill(@night, @granted_runs(), shot.needs, version.quality, limit)
-}
-
-// What it would add to the bill to bring all that `needs` depends on up to this quality.
-spec fn needs_bill(night: Night, runs: Runs, needs: [Text], quality: Quality, limit: Limit) -> Int {
-  night.simulations.keys().sum(name => raise_bill(night, runs, needs, quality, name, limit))
-}
-
-spec fn raise_bill(
-  night: Night,
-  runs: Runs,
-  needs: [Text],
-  quality: Quality,
-  name: Str,
-  limit: Limit,
-) -> Int {
-  if covers(night, runs, name, quality) or not depends_on(night, needs, name) { return 0 }
-  run_bill(night, name, quality, limit) - run_bill(night, name, runs.get(name), limit)
 }
 
 spec fn is_called_for(
@@ -544,27 +454,8 @@ spec fn is_worth_running(
   }
 }
 
-// The simulation is one of `needs`, or is needed by one of them, however indirectly.
-spec fn depends_on(night: Night, needs: [Text], name: Str) -> Bool {
-  opaque
-  any depth: Depth { is_needed_at(night, needs, name, depth.levels) }
-}
-
-spec fn is_needed_at(night: Night, needs: [Text], name: Str, levels: Int) -> Bool {
-  decreases levels
-
-  if levels <= 0 { return needs.has(name) }
-  any user, simulation in night.simulations {
-    simulation.needs.has(name) and is_needed_at(night, needs, user, levels - 1)
-  }
-}
-
 spec fn renders_bill(night: Night, renders: Map<Text, Version>, limit: Limit) -> Int {
   renders.entry_list().sum(render => render_bill(night, render.key, render.value, limit))
-}
-
-spec fn runs_bill(night: Night, runs: Runs, limit: Limit) -> Int {
-  runs.entry_list().sum(run => run_bill(night, run.key, run.value, limit))
 }
 
 spec fn render_bill(night: Night, name: Str, granted: Version?, limit: Limit) -> Int {
@@ -572,62 +463,6 @@ spec fn render_bill(night: Night, name: Str, granted: Version?, limit: Limit) ->
   version = granted else return 0
   if not draws_on(limit, shot.show, shot.licenses) { return 0 }
   left_count(night, shot, version) * (estimate(shot.minutes_per_frame, version.quality) else 0)
-}
-
-spec fn run_bill(night: Night, name: Str, granted: Quality?, limit: Limit) -> Int {
-  simulation = night.simulations.get(name) else return 0
-  quality = granted else return 0
-  if not draws_on(limit, simulation.show, simulation.licenses) { return 0 }
-  estimate(simulation.minutes, quality) else 0
-}
-
-spec fn have_their_needs(night: Night, runs: Runs) -> Bool {
-  every name, quality in runs {
-    night.simulations.get(name) is some(simulation)
-      and are_covered(night, runs, simulation.needs, quality)
-  }
-}
-
-// Each of the others is among the runs, at its quality or a finer one.
-spec fn include(runs: Runs, others: Runs) -> Bool {
-  every name, rougher in others {
-    runs.get(name) is some(quality) and Int(quality) >= Int(rougher)
-  }
-}
-
-spec fn are_covered(night: Night, runs: Runs, needs: [Text], quality: Quality) -> Bool {
-  every need in needs { covers(night, runs, need, quality) }
-}
-
-spec fn covers(night: Night, runs: Runs, name: Str, needed: Quality) -> Bool {
-  is_saved(night, name, needed) or (runs.get(name) is some(quality) and Int(quality) >= Int(needed))
-}
-
-// What it would add to the bill to run these simulations at this quality.
-spec fn rerun_bill(night: Night, runs: Runs, names: [Text], quality: Quality, limit: Limit) -> Int {
-  names.sum(
-    name => run_bill(night, name, quality, limit) - run_bill(night, name, runs.get(name), limit)
-  )
-}
-
-// Whether `missing` lists, once each, simulations that aren't yet run or saved at this quality,
-// and leaves out none that `needs` or they themselves depend on.
-spec fn completes(
-  night: Night,
-  runs: Runs,
-  missing: [Text],
-  needs: [Text],
-  quality: Quality,
-) -> Bool {
-  are_distinct(missing)
-    and (every need in needs { covers(night, runs, need, quality) or missing.has(need) })
-    and every name in missing {
-      not covers(night, runs, name, quality)
-        and night.simulations.get(name) is some(simulation)
-        and every need in simulation.needs {
-          covers(night, runs, need, quality) or missing.has(need)
-        }
-    }
 }
 
 // The quote is for just the simulations that `needs` lacks at this quality.

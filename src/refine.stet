@@ -59,7 +59,7 @@ fn Plan.finest_quality(self, runs: Runs, name: Str, paid: Quality) -> Quality {
   simulation = simulation_named(@night, name)
   Quality.all.last_where(quality => {
     run_minutes(simulation, quality) == run_minutes(simulation, paid)
-      and simulation.needs.all(need => @has_simulation(runs, need, quality))
+      and simulation.needs.all(need => has_simulation(@finished.results, runs, need, quality))
   }) else panic("a run has what it needs at the quality that was paid for")
 }
 
