@@ -2,6 +2,8 @@
 // the rules that are claimed here hold whatever order the shots are served in.
 part head_start
 part next_night
+part plan_terms
+part quote
 part refine
 part proofs/head_start
 part proofs/next_night
@@ -92,18 +94,6 @@ type Extras {
   granted_runs: Runs,
   charges: Charges = Map(),  // for the head starts' frames, and what they add to the runs
 }
-
-// What a grant would add to the plan as it stands.
-internal type Quote {
-  simulations: List<Text>,  // those that would have to be run, or run at a finer quality
-  charges: Charges,
-}
-  // Even the most frames, with as many simulations as a Map can hold, are far from overflowing.
-  claim every limit: Limit { -most_quoted <= amount(@charges, limit) <= most_quoted }
-
-const most_quoted = 6_000_000_000_000_000_000
-
-pub data Shortage { limit: Limit, minutes: Int }
 
 // Returns a plan that grants nothing yet. Fails if the night isn't valid.
 pub fn Plan.new(take night: Night) -> Plan fails InvalidNight {
@@ -223,261 +213,4 @@ pub fn Plan.steps_up(self, name: Str) -> List<Version> {
   versions = shot_named(@night, name).versions()
   granted = @renders.get(name) else return versions
   versions.filter(version => version.improves_on(granted))
-}
-
-// Only the difference from what's already granted is charged.
-internal fn Plan.quote(self, name: Str, version: Version) -> Quote {
-  require @night.shots.has(name)
-  proved require offers(@night.shots[name], version)
-  claim never panics
-  claim @night.shots.get(name) is some(shot)
-    and completes(@night, @granted_runs(), result.simulations, shot.needs, version.quality)
-  claim every needed in result.simulations { depends_on(@night, @night.shots[name].needs, needed) }
-  claim every limit: Limit {
-    amount(result.charges, limit) == @added_bill(name, version, limit)
-  }
-
-  claim every limit: Limit {
-    amount(result.charges, limit)
-      == render_bill(@night, name, version, limit)
-        - render_bill(@night, name, @renders.get(name), limit)
-        + rerun_bill(@night, @granted_runs(), result.simulations, version.quality, limit)
-  }
-
-  shot = shot_named(@night, name)
-  var charges = Charges()
-  paid = if @renders.get(name) is some(granted) { @render_minutes(name, shot, granted) } else { 0 }
-  charge(edit charges, shot.show, shot.licenses, @render_minutes(name, shot, version) - paid)
-
-  @quote_runs(@granted_runs(), shot.needs, version.quality, charges)
-}
-
-// Adds to `charges` what it takes to bring all that `needs` depends on up to this quality. One
-// that's already in `runs` is only charged the difference.
-fn Plan.quote_runs(
-  self,
-  runs: Runs,
-  needs: [Text],
-  quality: Quality,
-  take charges: Charges,
-) -> Quote {
-  proved require have_their_needs(@night, runs)
-  proved require every need in needs { @night.simulations.has(need) }
-  proved require every limit: Limit { amount(charges, limit).abs() <= 1_000_000_001_000_000_000 }
-  claim never panics
-  claim completes(@night, runs, result.simulations, needs, quality)
-  claim every needed in result.simulations { depends_on(@night, needs, needed) }
-  claim every limit: Limit {
-    amount(result.charges, limit)
-      == amount(old charges, limit) + needs_bill(@night, runs, needs, quality, limit)
-  }
-
-  claim every limit: Limit {
-    amount(result.charges, limit)
-      == amount(old charges, limit) + rerun_bill(@night, runs, result.simulations, quality, limit)
-  }
-
-  simulations = missing_simulations(@night, @finished.results, runs, needs, quality)
-  for at, needed in simulations {
-    // That's the most frames at the largest estimate, and that estimate for each simulation.
-    invariant every limit: Limit {
-      amount(charges, limit).abs() <= 1_000_000_001_000_000_000 + at * 1_000_000_000
-    }
-
-    invariant every limit: Limit {
-      amount(charges, limit)
-        == amount(old charges, limit) + rerun_bill(@night, runs, simulations[..at], quality, limit)
-    }
-
-    simulation = simulation_named(@night, needed)
-    paid = if runs.get(needed) is some(rougher) { run_minutes(simulation, rougher) } else { 0 }
-    extra = run_minutes(simulation, quality) - paid
-    charge(edit charges, simulation.show, simulation.licenses, extra)
-  }
-
-  prove every limit: Limit {
-    rerun_bill(@night, runs, simulations, quality, limit)
-      == needs_bill(@night, runs, needs, quality, limit)
-  } by {
-    missing_are_billed(@night, runs, simulations, needs, quality, limit)
-  }
-
-  Quote { simulations, charges }
-}
-
-internal fn Quote.machine_minutes(self) -> Int { @charges.get(:machine) else 0 }
-
-// The limits that the quote would go over, and by how much.
-internal fn Plan.shortages(self, quote: Quote) -> List<Shortage> {
-  claim result.is_empty() == every limit: Limit {
-    amount(@granted_charges, limit) + amount(quote.charges, limit) <= @night.available(limit)
-  }
-
-  claim every limit: Limit {
-    result.count(shortage => shortage.limit == limit)
-      == if @overrun(quote, limit) > 0 { 1 } else { 0 }
-  }
-
-  claim every shortage in result { shortage.minutes == @overrun(quote, shortage.limit) }
-
-  var shortages = List<Shortage>()
-  for limit, minutes in quote.charges {
-    invariant shortages.is_empty() == every done: Limit {
-      _rest.has(done)
-        or amount(@granted_charges, done) + amount(quote.charges, done) <= @night.available(done)
-    }
-
-    invariant every done: Limit {
-      shortages.count(shortage => shortage.limit == done)
-        == if not _rest.has(done) and @overrun(quote, done) > 0 { 1 } else { 0 }
-    }
-
-    over = @used_by_grants(limit) + minutes - @night.available(limit)
-    if over > 0 { shortages.push(Shortage { limit, minutes: over }) }
-  }
-
-  shortages
-}
-
-// Only the frames that aren't done are charged.
-internal fn Plan.render_minutes(self, name: Str, shot: Shot, version: Version) -> Int {
-  proved require @night.shots.get(name) is some(named)
-    and identical(named, shot)
-    and offers(shot, version)
-  claim result == render_bill(@night, name, version, :machine)
-  claim 0 <= result <= 1_000_000_001_000_000_000
-
-  per_frame = shot.minutes_per_frame.at(version.quality) else panic("a valid shot has an estimate")
-  @finished.count_to_render(name, version) * per_frame
-}
-
-// The rest defines the terms that the claims use. The bills are worked out from the night itself,
-// apart from the code above, so that one slip can't change both.
-
-// The minutes of the versions, and of the simulations that they need.
-pub spec fn Plan.granted_bill(self, limit: Limit) -> Int {
-  renders_bill(@night, @renders, limit) + runs_bill(@night, @granted_runs(), limit)
-}
-
-// The former name of `granted_bill`, which other projects' claims may use.
-pub spec fn Plan.bill(self, limit: Limit) -> Int { @granted_bill(limit) }
-
-// The minutes of every version, every simulation and every head start.
-pub spec fn Plan.whole_bill(self, limit: Limit) -> Int {
-  renders_bill(@night, @renders, limit)
-    + runs_bill(@night, @runs, limit)
-    + head_starts_bill(@night, @head_starts, limit)
-}
-
-// The shot offers this version, and has nothing yet or has a worse one.
-pub spec fn Plan.is_step_up(self, name: Str, version: Version) -> Bool {
-  opaque
-  @night.shots.get(name) is some(shot)
-    and offers(shot, version)
-    and if @renders.get(name) is some(had) { is_better(version, had) } else { true }
-}
-
-pub spec fn Plan.has_room(self, name: Str, version: Version) -> Bool {
-  every limit: Limit {
-    @granted_bill(limit) + @added_bill(name, version, limit) <= @night.available(limit)
-  }
-}
-
-spec fn Plan.overrun(self, quote: Quote, limit: Limit) -> Int {
-  @granted_bill(limit) + amount(quote.charges, limit) - @night.available(limit)
-}
-
-// Both plans are for the same night, and no shot is worse off in this one.
-pub spec fn Plan.includes(self, other: Plan) -> Bool {
-  identical(@night, other.night) and every name, had in other.renders {
-    @renders.get(name) is some(version) and is_as_good(version, had)
-  }
-}
-
-// This plan is better for the shot, and worse for none.
-pub spec fn Plan.gives_more(self, name: Str, other: Plan) -> Bool {
-  @includes(other) and @renders.get(name) is some(version) and other.is_step_up(name, version)
-}
-
-// No plan that keeps the rules could give the shot more, unless it took from another.
-pub spec fn Plan.is_at_best(self, name: Str) -> Bool {
-  opaque
-  every other: Plan { not other.gives_more(name, self) }
-}
-
-// No shot has a version that's dearer than one as good, so no upgrade would give minutes back.
-pub spec fn Plan.has_no_refund(self) -> Bool {
-  opaque
-  every name, had in @renders { is_no_dearer(@night, name, had) }
-}
-
-spec fn is_no_dearer(night: Night, name: Str, had: Version) -> Bool {
-  every version: Version {
-    if night.shots.get(name) is some(shot) and offers(shot, version) and is_as_good(version, had) {
-      render_bill(night, name, had, :machine) <= render_bill(night, name, version, :machine)
-    }
-  }
-}
-
-// What it would add to the bill to give the shot this version in place of the one that it has.
-pub spec fn Plan.added_bill(self, name: Str, version: Version, limit: Limit) -> Int {
-  shot = @night.shots.get(name) else return 0
-  render_bill(@night, name, version, limit)
-    - render_bill(@night, name, @renders.get(name), limit)
-    + needs_bill(@night, @granted_runs(), shot.needs, version.quality, limit)
-}
-
-spec fn is_called_for(
-  night: Night,
-  renders: Map<Text, Version>,
-  simulation: Str,
-  quality: Quality,
-) -> Bool {
-  any name, version in renders {
-    Int(version.quality) >= Int(quality)
-      and night.shots.get(name) is some(shot)
-      and depends_on(night, shot.needs, simulation)
-  }
-}
-
-// A granted shot or a head start needs the simulation, at a quality that has this one's price.
-spec fn is_worth_running(
-  night: Night,
-  granted_runs: Runs,
-  starts: Map<Text, HeadStart>,
-  name: Str,
-  quality: Quality,
-) -> Bool {
-  any needed: Quality {
-    price(night, name, needed) == price(night, name, quality)
-      and (granted_runs.get(name) == needed or is_started_for(night, starts, name, needed))
-  }
-}
-
-spec fn renders_bill(night: Night, renders: Map<Text, Version>, limit: Limit) -> Int {
-  renders.entry_list().sum(render => render_bill(night, render.key, render.value, limit))
-}
-
-spec fn render_bill(night: Night, name: Str, granted: Version?, limit: Limit) -> Int {
-  shot = night.shots.get(name) else return 0
-  version = granted else return 0
-  if not draws_on(limit, shot.show, shot.licenses) { return 0 }
-  left_count(night, shot, version) * (estimate(shot.minutes_per_frame, version.quality) else 0)
-}
-
-// The quote is for just the simulations that `needs` lacks at this quality.
-spec fn quotes_runs(
-  quote: Quote,
-  night: Night,
-  runs: Runs,
-  needs: [Text],
-  quality: Quality,
-) -> Bool {
-  completes(night, runs, quote.simulations, needs, quality)
-    and (every name in quote.simulations { depends_on(night, needs, name) })
-    and every limit: Limit {
-      amount(quote.charges, limit) == needs_bill(night, runs, needs, quality, limit)
-        and amount(quote.charges, limit)
-          == rerun_bill(night, runs, quote.simulations, quality, limit)
-    }
 }
