@@ -33,6 +33,7 @@ pub fn Plan.give_head_start(edit self, name: Str) {
   edit extras = @extras else panic("the extras have just begun")
   shot = shot_named(@night, name)
   proof head_start_fits(before, shot, start, quote)
+  proof missing_are_billed(@night, @runs, quote.simulations, shot.needs, start.quality)
   run_all(edit @runs, quote.simulations, start.quality)
   proof runs_are_completed(before, @runs, shot, quote)
   prove every limit: Limit { 0 <= amount(quote.charges, limit) <= 1_000_000_000 }
@@ -63,7 +64,8 @@ fn Plan.longest_head_start(self, name: Str) -> (HeadStart, Quote)? {
   claim if result is some((start, quote)) {
     has_lowest_frames(@night, @renders, name, start)
       and start.minutes >= 0
-      and quotes_runs(quote, @night, @runs, wanted.needs, start.quality)
+      and are_missing(@night, @runs, quote.simulations, wanted.needs, start.quality)
+      and @prices_needs(quote, wanted)
       and @has_room_to_start(wanted, start.minutes)
       and (started_frames(start).size == lacking(@night, wanted, @renders.get(name)).size
         or not @has_room_to_start(wanted, start.minutes + wanted_estimate(wanted)))
@@ -95,14 +97,17 @@ fn Plan.may_start(self, name: Str, shot: Shot) -> Bool {
 // The least that the quote would leave of any limit that the shot's frames are charged to. Returns
 // none if the quote doesn't fit, on those limits or any other.
 fn Plan.idle_minutes(self, shot: Shot, quote: Quote) -> Minutes? {
-  proved require every limit: Limit {
-    amount(quote.charges, limit) == needs_bill(@night, @runs, shot.needs, shot.wants.quality, limit)
-  }
-
+  proved require @prices_needs(quote, shot)
   claim if result is some(idle) {
     @has_room_to_start(shot, idle) and not @has_room_to_start(shot, idle + 1)
   } else {
     not @has_room_to_start(shot, 0)
+  }
+
+  prove amount(quote.charges, :machine) >= 0 by {
+    prove every name in @night.simulations.keys() {
+      raise_bill(@night, @runs, shot.needs, shot.wants.quality, name, :machine) >= 0
+    }
   }
 
   if quote.charges.any((limit, _) => @left_by_all_work_and(quote, limit) < 0) { return none }
@@ -236,6 +241,13 @@ pub spec fn Plan.has_started_all_it_can(self, name: Str) -> Bool {
   not allows_head_start(@night, shot)
     or count == lacking(@night, shot, @renders.get(name)).size
     or not @has_room_to_start(shot, wanted_estimate(shot))
+}
+
+// The quote charges for just the simulations that the shot lacks at the quality that it wants.
+spec fn Plan.prices_needs(self, quote: Quote, shot: Shot) -> Bool {
+  every limit: Limit {
+    amount(quote.charges, limit) == needs_bill(@night, @runs, shot.needs, shot.wants.quality, limit)
+  }
 }
 
 // This many minutes of the shot's frames would fit, along with the simulations that it lacks.

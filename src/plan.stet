@@ -22,9 +22,9 @@ import ./night {
   estimate, is_as_good, is_better, is_run_order, offers, run_minutes, shot_named, simulation_named,
 }
 import ./runs {
-  Runs, are_covered, completes, covers, depends_on, has_simulation, have_their_needs, include,
-  missing_are_billed, missing_simulations, needs_bill, price, raise_bill, reaches_all, rerun_bill,
-  run_all, run_bill, runs_bill, runs_bill_by_simulation, sum_of_part,
+  Runs, are_covered, are_missing, completes, covers, depends_on, has_simulation, have_their_needs,
+  include, missing_are_billed, missing_simulations, needs_bill, price, raise_bill, reaches_all,
+  rerun_bill, run_all, run_bill, runs_bill, runs_bill_by_simulation, sum_of_part,
 }
 import ./validation { InvalidNight, is_sound_shot, is_sound_simulation, is_valid, validate }
 
@@ -188,6 +188,13 @@ pub fn Plan.grant(edit self, name: Str, version: Version) -> Bool {
   if not @shortages(quote).is_empty() { return false }
 
   @withdraw_extras()
+  proof missing_are_billed(
+    @night,
+    @runs,
+    quote.simulations,
+    @night.shots[name].needs,
+    version.quality,
+  )
   @renders[name] = version
   run_all(edit @runs, quote.simulations, version.quality)
   add_all(edit @granted_charges, quote.charges)

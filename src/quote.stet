@@ -19,17 +19,9 @@ internal fn Plan.quote(self, name: Str, version: Version) -> Quote {
   proved require offers(@night.shots[name], version)
   claim never panics
   claim @night.shots.get(name) is some(shot)
-    and completes(@night, @granted_runs(), result.simulations, shot.needs, version.quality)
-  claim every needed in result.simulations { depends_on(@night, @night.shots[name].needs, needed) }
+    and are_missing(@night, @granted_runs(), result.simulations, shot.needs, version.quality)
   claim every limit: Limit {
     amount(result.charges, limit) == @added_bill(name, version, limit)
-  }
-
-  claim every limit: Limit {
-    amount(result.charges, limit)
-      == render_bill(@night, name, version, limit)
-        - render_bill(@night, name, @renders.get(name), limit)
-        + rerun_bill(@night, @granted_runs(), result.simulations, version.quality, limit)
   }
 
   shot = shot_named(@night, name)
@@ -53,16 +45,10 @@ fn Plan.quote_runs(
   proved require every need in needs { @night.simulations.has(need) }
   proved require every limit: Limit { amount(charges, limit).abs() <= 1_000_000_001_000_000_000 }
   claim never panics
-  claim completes(@night, runs, result.simulations, needs, quality)
-  claim every needed in result.simulations { depends_on(@night, needs, needed) }
+  claim are_missing(@night, runs, result.simulations, needs, quality)
   claim every limit: Limit {
     amount(result.charges, limit)
       == amount(old charges, limit) + needs_bill(@night, runs, needs, quality, limit)
-  }
-
-  claim every limit: Limit {
-    amount(result.charges, limit)
-      == amount(old charges, limit) + rerun_bill(@night, runs, result.simulations, quality, limit)
   }
 
   simulations = missing_simulations(@night, @finished.results, runs, needs, quality)
@@ -83,13 +69,7 @@ fn Plan.quote_runs(
     charge(edit charges, simulation.show, simulation.licenses, extra)
   }
 
-  prove every limit: Limit {
-    rerun_bill(@night, runs, simulations, quality, limit)
-      == needs_bill(@night, runs, needs, quality, limit)
-  } by {
-    missing_are_billed(@night, runs, simulations, needs, quality, limit)
-  }
-
+  proof missing_are_billed(@night, runs, simulations, needs, quality)
   Quote { simulations, charges }
 }
 
@@ -143,21 +123,4 @@ internal fn Plan.shortages(self, quote: Quote) -> List<Shortage> {
 
 spec fn Plan.overrun(self, quote: Quote, limit: Limit) -> Int {
   @granted_bill(limit) + amount(quote.charges, limit) - @night.available(limit)
-}
-
-// The quote is for just the simulations that `needs` lacks at this quality.
-spec fn quotes_runs(
-  quote: Quote,
-  night: Night,
-  runs: Runs,
-  needs: [Text],
-  quality: Quality,
-) -> Bool {
-  completes(night, runs, quote.simulations, needs, quality)
-    and (every name in quote.simulations { depends_on(night, needs, name) })
-    and every limit: Limit {
-      amount(quote.charges, limit) == needs_bill(night, runs, needs, quality, limit)
-        and amount(quote.charges, limit)
-          == rerun_bill(night, runs, quote.simulations, quality, limit)
-    }
 }

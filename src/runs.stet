@@ -20,9 +20,8 @@ pub fn missing_simulations(
   quality: Quality,
 ) -> List<Text> {
   proved require are_results(results, night)
-  claim completes(night, runs, result, needs, quality)
+  claim are_missing(night, runs, result, needs, quality)
   claim result.size <= 1 << 32
-  claim every name in result { depends_on(night, needs, name) }
 
   var missing = Set<Text>(), pending = copy needs
   prove every need in needs { depends_on(night, needs, need) } by {
@@ -148,6 +147,18 @@ pub spec fn completes(
     }
 }
 
+// These are just the simulations that `needs` lacks at this quality.
+pub spec fn are_missing(
+  night: Night,
+  runs: Runs,
+  missing: [Text],
+  needs: [Text],
+  quality: Quality,
+) -> Bool {
+  completes(night, runs, missing, needs, quality)
+    and every name in missing { depends_on(night, needs, name) }
+}
+
 pub spec fn runs_bill(night: Night, runs: Runs, limit: Limit) -> Int {
   runs.entry_list().sum(run => run_bill(night, run.key, run.value, limit))
 }
@@ -186,7 +197,8 @@ pub spec fn raise_bill(
   run_bill(night, name, quality, limit) - run_bill(night, name, runs.get(name), limit)
 }
 
-// What it would add to the bill to run these simulations at this quality.
+// What it would add to the bill to run these simulations at this quality. It's for the loops that
+// go through a list of them. For the missing ones it's `needs_bill`, as `missing_are_billed` shows.
 pub spec fn rerun_bill(
   night: Night,
   runs: Runs,

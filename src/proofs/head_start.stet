@@ -74,8 +74,7 @@ proof fn leaves_no_more_room(plan: Plan, later: Plan) {
 }
 
 proof fn head_start_fits(plan: Plan, shot: Shot, start: HeadStart, quote: Quote) {
-  require quotes_runs(quote, plan.night, plan.runs, shot.needs, shot.wants.quality)
-  require plan.has_room_to_start(shot, start.minutes)
+  require plan.prices_needs(quote, shot), plan.has_room_to_start(shot, start.minutes)
   claim every limit: Limit {
     0 <= amount(quote.charges, limit)
       and amount(quote.charges, limit)
@@ -103,7 +102,7 @@ proof fn runs_are_completed(plan: Plan, runs: Runs, shot: Shot, quote: Quote) {
   claim every limit: Limit {
     needs_bill(plan.night, runs, shot.needs, shot.wants.quality, limit) == 0
   } by {
-    missing_are_billed(plan.night, runs, [], shot.needs, shot.wants.quality, limit)
+    missing_are_billed(plan.night, runs, [], shot.needs, shot.wants.quality)
   }
 }
 

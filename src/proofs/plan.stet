@@ -170,8 +170,8 @@ proof fn cheaper_fits_too(plan: Plan, name: Str, version: Version, other: Versio
     needs_bill(plan.night, plan.granted_runs(), shot.needs, version.quality, limit) == 0
       and needs_bill(plan.night, plan.granted_runs(), shot.needs, other.quality, limit) == 0
   } by {
-    missing_are_billed(plan.night, plan.granted_runs(), [], shot.needs, version.quality, limit)
-    missing_are_billed(plan.night, plan.granted_runs(), [], shot.needs, other.quality, limit)
+    missing_are_billed(plan.night, plan.granted_runs(), [], shot.needs, version.quality)
+    missing_are_billed(plan.night, plan.granted_runs(), [], shot.needs, other.quality)
   }
 }
 
@@ -194,7 +194,7 @@ pub proof fn nothing_to_add(plan: Plan, name: Str, version: Version) {
     }
 
     if are_saved(plan.night, shot.needs, version.quality) {
-      missing_are_billed(plan.night, plan.granted_runs(), [], shot.needs, version.quality, limit)
+      missing_are_billed(plan.night, plan.granted_runs(), [], shot.needs, version.quality)
     }
   }
 }

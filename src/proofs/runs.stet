@@ -79,19 +79,19 @@ pub proof fn missing_are_billed(
   missing: [Text],
   needs: [Text],
   quality: Quality,
-  limit: Limit,
 ) {
-  require have_their_needs(night, runs), completes(night, runs, missing, needs, quality)
-  require every name in missing { depends_on(night, needs, name) }
-  claim rerun_bill(night, runs, missing, quality, limit)
-    == needs_bill(night, runs, needs, quality, limit)
-
-  reaches_all(night, runs, missing, needs, quality)
-  sum_of_part(
-    missing,
-    night.simulations.keys(),
-    name => raise_bill(night, runs, needs, quality, name, limit),
-  )
+  require have_their_needs(night, runs), are_missing(night, runs, missing, needs, quality)
+  claim every limit: Limit {
+    rerun_bill(night, runs, missing, quality, limit)
+      == needs_bill(night, runs, needs, quality, limit)
+  } by {
+    reaches_all(night, runs, missing, needs, quality)
+    sum_of_part(
+      missing,
+      night.simulations.keys(),
+      name => raise_bill(night, runs, needs, quality, name, limit),
+    )
+  }
 }
 
 pub proof fn runs_bill_by_simulation(night: Night, runs: Runs, limit: Limit) {
