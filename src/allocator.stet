@@ -2,6 +2,7 @@
 part proofs/allocator
 
 import ./finished { are_saved, left_count }
+import ./frames { max_frame }
 import ./night { Minutes, Night, Shot, Version, offers }
 import ./plan { Plan, cheapest_leaves_no_refund, had_room, nothing_to_add, stays_at_best }
 import ./validation { is_valid }
@@ -549,7 +550,7 @@ spec fn room_to_improve(plan: Plan) -> Int {
 spec fn room_above(granted: Version?) -> Int {
   claim result >= 0
 
-  2_000_000_000
+  2 * max_frame
     - if granted is some(version) { version.frames.count() + Int(version.quality) } else { 0 }
 }
 

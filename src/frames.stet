@@ -1,7 +1,7 @@
 // An evenly spaced set of frames, written as render farms write it: 1001, 1001-1096, or 1001-1093x4
 // for every fourth frame.
 
-const max_frame = 1_000_000_000
+pub const max_frame = 1_000_000_000
 
 pub type Frame = Int where 0 <= it <= max_frame
 pub type Step = Int where 1 <= it <= max_frame

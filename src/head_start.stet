@@ -36,13 +36,13 @@ pub fn Plan.give_head_start(edit self, name: Str) {
   proof missing_are_billed(@night, @runs, quote.simulations, shot.needs, start.quality)
   run_all(edit @runs, quote.simulations, start.quality)
   proof runs_are_completed(before, @runs, shot, quote)
-  prove every limit: Limit { 0 <= amount(quote.charges, limit) <= 1_000_000_000 }
-  prove 0 <= start.minutes <= 1_000_000_000 by {
+  prove every limit: Limit { 0 <= amount(quote.charges, limit) <= max_minutes }
+  prove 0 <= start.minutes <= max_minutes by {
     prove start.minutes <= before.left_by_all_work(:machine)
   }
 
   add_all(edit extras.charges, quote.charges)
-  prove every limit: Limit { 0 <= amount(extras.charges, limit) <= 2_000_000_000 }
+  prove every limit: Limit { 0 <= amount(extras.charges, limit) <= 2 * max_minutes }
   charge(edit extras.charges, shot.show, shot.licenses, start.minutes)
   @head_starts[name] = start
   prove every limit: Limit {

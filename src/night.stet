@@ -7,7 +7,9 @@ import time
 import ./frames { Frames }
 
 // A billion minutes is 1,900 years. With this limit, frames times minutes fits in an Int.
-pub type Minutes = Int where 0 <= it <= 1_000_000_000
+pub const max_minutes = 1_000_000_000
+
+pub type Minutes = Int where 0 <= it <= max_minutes
 pub type Hours = Decimal(2)
 pub type LicenseHours = Hours where 0 <= it <= 10_000_000
 

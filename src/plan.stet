@@ -16,15 +16,18 @@ import ./finished {
   has_stale_result, not_stale, reuse_has_its_needs, saved, saved_unless_stale, has_result, is_saved,
   is_done_in, left_count, left_to_render,
 }
-import ./frames { Frames, are_rising_frames, is_among, listing, part_has_fewer, pieces_of }
+import ./frames {
+  Frames, are_rising_frames, is_among, listing, max_frame, part_has_fewer, pieces_of,
+}
 import ./night {
   Limit, Minutes, Night, Quality, Shot, Simulation, Version, are_distinct, cycle_rules_out_order,
-  estimate, is_as_good, is_better, is_run_order, offers, run_minutes, shot_named, simulation_named,
+  estimate, is_as_good, is_better, is_run_order, max_minutes, offers, run_minutes, shot_named,
+  simulation_named,
 }
 import ./runs {
   Runs, are_covered, are_missing, completes, covers, depends_on, has_simulation, have_their_needs,
-  include, missing_are_billed, missing_simulations, needs_bill, price, raise_bill, reaches_all,
-  rerun_bill, run_all, run_bill, runs_bill, runs_bill_by_simulation, sum_of_part,
+  include, max_simulations, missing_are_billed, missing_simulations, needs_bill, price, raise_bill,
+  reaches_all, rerun_bill, run_all, run_bill, runs_bill, runs_bill_by_simulation, sum_of_part,
 }
 import ./validation { InvalidNight, is_sound_shot, is_sound_simulation, is_valid, validate }
 

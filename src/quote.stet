@@ -6,10 +6,14 @@ internal type Quote {
   simulations: List<Text>,  // those that would have to be run, or run at a finer quality
   charges: Charges,
 }
-  // Even the most frames, with as many simulations as a Map can hold, are far from overflowing.
-  claim every limit: Limit { -most_quoted <= amount(@charges, limit) <= most_quoted }
+  claim every limit: Limit {
+    -max_quoted_minutes <= amount(@charges, limit) <= max_quoted_minutes
+  }
 
-const most_quoted = 6_000_000_000_000_000_000
+// The most frames at the largest estimate, and then the most simulations at that estimate too. Both
+// fit in an Int, so no quote overflows.
+const max_render_minutes = (max_frame + 1) * max_minutes
+const max_quoted_minutes = max_render_minutes + max_simulations * max_minutes
 
 pub data Shortage { limit: Limit, minutes: Int }
 
@@ -43,7 +47,7 @@ fn Plan.quote_runs(
 ) -> Quote {
   proved require have_their_needs(@night, runs)
   proved require every need in needs { @night.simulations.has(need) }
-  proved require every limit: Limit { amount(charges, limit).abs() <= 1_000_000_001_000_000_000 }
+  proved require every limit: Limit { amount(charges, limit).abs() <= max_render_minutes }
   claim never panics
   claim are_missing(@night, runs, result.simulations, needs, quality)
   claim every limit: Limit {
@@ -53,9 +57,8 @@ fn Plan.quote_runs(
 
   simulations = missing_simulations(@night, @finished.results, runs, needs, quality)
   for at, needed in simulations {
-    // That's the most frames at the largest estimate, and that estimate for each simulation.
     invariant every limit: Limit {
-      amount(charges, limit).abs() <= 1_000_000_001_000_000_000 + at * 1_000_000_000
+      amount(charges, limit).abs() <= max_render_minutes + at * max_minutes
     }
 
     invariant every limit: Limit {
@@ -81,7 +84,7 @@ internal fn Plan.render_minutes(self, name: Str, shot: Shot, version: Version) -
     and identical(named, shot)
     and offers(shot, version)
   claim result == render_bill(@night, name, version, :machine)
-  claim 0 <= result <= 1_000_000_001_000_000_000
+  claim 0 <= result <= max_render_minutes
 
   per_frame = shot.minutes_per_frame.at(version.quality) else panic("a valid shot has an estimate")
   @finished.count_to_render(name, version) * per_frame

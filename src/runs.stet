@@ -10,6 +10,9 @@ import ./night { Limit, Night, Quality, are_distinct, estimate, simulation_named
 // The quality that each simulation is run at, by its name.
 pub type Runs = Map<Text, Quality>
 
+// That's as many as a Map can hold.
+pub const max_simulations = 1 << 32
+
 // Follows `needs` all the way down, and lists each simulation that isn't yet run or saved at
 // this quality once. It stops at one that is, since all that it needs then is too.
 pub fn missing_simulations(
@@ -21,7 +24,7 @@ pub fn missing_simulations(
 ) -> List<Text> {
   proved require are_results(results, night)
   claim are_missing(night, runs, result, needs, quality)
-  claim result.size <= 1 << 32
+  claim result.size <= max_simulations
 
   var missing = Set<Text>(), pending = copy needs
   prove every need in needs { depends_on(night, needs, need) } by {

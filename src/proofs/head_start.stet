@@ -83,7 +83,7 @@ proof fn head_start_fits(plan: Plan, shot: Shot, start: HeadStart, quote: Quote)
   }
 
   claim every limit: Limit {
-    plan.left_by_all_work(limit) + plan.used_by_extras(limit) <= 1_000_000_000
+    plan.left_by_all_work(limit) + plan.used_by_extras(limit) <= max_minutes
   } by {
     prove plan.used_by_grants(limit) >= 0
   }
