@@ -3,7 +3,7 @@ import time
 import ./model
 import ./random_nights { both_nights, head_start_night, random_night, resumed_night }
 import ./night { Estimates, Hours, Simulation }
-import ./samples { january, night_of, shot, simulation, version }
+import ./samples { january, night_of, shot, shot_needing, simulation, version }
 
 // What each shot that isn't left out is granted, as in "a 1-10 full, b 1-9x2 draft".
 fn granted(night: Night) -> Text {
@@ -110,7 +110,7 @@ test "a show stays within its budget while machines stand idle" {
 }
 
 test "an upgrade has to pay for a finer simulation" {
-  request = Shot { ..shot(), needs: ["sea"] }
+  request = shot_needing(["sea"])
   expect granted(night_of(149, [("a", request)], [("sea", simulation())])) == "a 1-9x2 draft"
   expect granted(night_of(150, [("a", request)], [("sea", simulation())])) == "a 1-10 full"
 }

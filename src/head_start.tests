@@ -1,5 +1,5 @@
 import ./night { Estimates }
-import ./samples { night_of, shot, simulation, version }
+import ./samples { night_of, shot, shot_needing, simulation, simulation_needing, version }
 
 // A plan that grants nothing yet, for a night that asks for head starts.
 fn plan_of(minutes: Minutes, request: Shot, simulations: [(Text, Simulation)] = []) -> Plan {
@@ -73,8 +73,8 @@ test "a head start runs its simulations, unless they're saved or run at its qual
 }
 
 test "nothing is run for a head start unless all of its simulations fit with a frame" {
-  wet = Shot { ..shot(), needs: ["foam"] }
-  foam = Simulation { ..simulation(), needs: ["sea"] }
+  wet = shot_needing(["foam"])
+  foam = simulation_needing(["sea"])
   var enough = plan_of(110, wet, [("sea", simulation()), ("foam", foam)])
   enough.give_head_start("a")
   expect started(enough) == "1 full 10" and enough.runs.size == 2 and enough.used(:machine) == 110
@@ -85,7 +85,7 @@ test "nothing is run for a head start unless all of its simulations fit with a f
 }
 
 test "a head start's simulations have to fit a license that its frames don't use" {
-  wet = Shot { ..shot(), needs: ["foam"] }
+  wet = shot_needing(["foam"])
   sea = Simulation { ..simulation(), licenses: Set.of(["arnold"]) }
   foam = Simulation { ..sea, needs: ["sea"], minutes: Estimates { full: each(10, 11) } }
   expect started(plan_of(90, wet, [("sea", sea), ("foam", foam)]))
@@ -115,7 +115,7 @@ test "a head start never stands in the way of a grant, which withdraws it" {
 }
 
 test "a grant withdraws a head start's simulations too" {
-  var plan = plan_of(90, Shot { ..shot(), needs: ["sea"] }, [("sea", simulation())])
+  var plan = plan_of(90, shot_needing(["sea"]), [("sea", simulation())])
   plan.give_head_start("a")
   expect plan.runs.get("sea") == :full and plan.used(:machine) == 50 + 40
   expect plan.grant("a", shot().accepts[0])

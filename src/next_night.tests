@@ -4,7 +4,7 @@ import ./model
 import ./night { Estimates }
 import ./random_nights { head_start_night, random_night, resumed_night }
 import ./report { Report }
-import ./samples { night_of, shot, simulation, version }
+import ./samples { night_of, shot, shot_needing, simulation, version }
 
 test "stale work is dropped, and tonight's is added at the end" {
   kept = [version("7-30", :preview), version("1", :draft)]
@@ -58,8 +58,7 @@ test "each piece of a head start is added at the wanted quality, after tonight's
 
 test "a simulation with one estimate isn't paid for again when the shot goes on to full" {
   ocean = Simulation { ..simulation(), minutes: Estimates { full: 500 } }
-  tonight =
-    allocate(night_of(550, [("a", Shot { ..shot(), needs: ["ocean"] })], [("ocean", ocean)]))
+  tonight = allocate(night_of(550, [("a", shot_needing(["ocean"]))], [("ocean", ocean)]))
   expect tonight.renders["a"] == version("1-10x2", :draft) and tonight.used(:machine) == 510
 
   tomorrow = allocate(tonight.next_night())

@@ -1,5 +1,5 @@
 import json
-import ./samples { night_of, shot, simulation, version }
+import ./samples { night_of, shot, simulation_needing, version }
 
 test "a quality with no estimate takes the next finer one, and never a rougher one" {
   estimates = Estimates { preview: 5 }
@@ -31,8 +31,7 @@ test "simulations are put in the order that the graph library gives, in every sm
       [1, 2, 0].filter(to => (bits >> (3 * from + to)) & 1 == 1).map(to => copy names[to])
     })
 
-    simulations =
-      List.filled_by(3, at => (copy names[at], Simulation { ..simulation(), needs: needs[at] }))
+    simulations = List.filled_by(3, at => (copy names[at], simulation_needing(needs[at])))
     edges = simulations.flat_map(((name, work)) => work.needs.map(need => (copy name, copy need)))
     order = night_of(0, [], simulations).simulation_order()
     expected = graph.dependency_order(names, edges)

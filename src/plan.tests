@@ -1,9 +1,8 @@
 import ./night { Estimates }
-import ./samples { night_of, shot, simulation, version }
+import ./samples { night_of, shot, shot_needing, simulation, simulation_needing, version }
 
 fn rough() -> Version { version("1-10x2", :draft) }
 fn whole() -> Version { version("1-10", :full) }
-fn needing(needs: [Text]) -> Shot { Shot { ..shot(), needs: copy needs } }
 
 test "an upgrade is charged in place of the version before it" {
   var plan = Plan(night_of(100, [("a", shot())]))
@@ -41,7 +40,9 @@ test "a grant never takes frames or quality away" {
 
 test "a shared simulation is charged once, to its own show, at the finest quality needed" {
   sea = Simulation { ..simulation(), show: "meadow" }
-  var plan = Plan(night_of(500, [("a", needing(["sea"])), ("b", needing(["sea"]))], [("sea", sea)]))
+  var plan = Plan(
+    night_of(500, [("a", shot_needing(["sea"])), ("b", shot_needing(["sea"]))], [("sea", sea)])
+  )
   expect plan.grant("a", rough()) and plan.used(:budget("meadow")) == 20
   expect plan.grant("a", whole()) and plan.used(:budget("meadow")) == 50
   expect plan.grant("b", rough()) and plan.used(:budget("meadow")) == 50
@@ -49,14 +50,14 @@ test "a shared simulation is charged once, to its own show, at the finest qualit
 }
 
 test "a simulation that's reached by two routes is granted, and charged once" {
-  above = Simulation { ..simulation(), needs: ["sea"] }
+  above = simulation_needing(["sea"])
   simulations: List<(Text, Simulation)> = [
     ("foam", above),
     ("spray", above),
     ("sea", simulation()),
     ("fire", simulation()),
   ]
-  request = needing(["foam", "spray", "foam"])
+  request = shot_needing(["foam", "spray", "foam"])
   var plan = Plan(night_of(70, [("a", request)], simulations))
   expect plan.grant("a", rough()) and plan.used(:machine) == 70
   expect plan.runs.keys().sorted() == ["foam", "sea", "spray"]
@@ -67,7 +68,7 @@ test "a simulation that's reached by two routes is granted, and charged once" {
 
 test "a done simulation serves its quality or rougher, and a finer run is charged in full" {
   sea = Simulation { ..simulation(), done: :preview }
-  var plan = Plan(night_of(500, [("a", needing(["sea"]))], [("sea", sea)]))
+  var plan = Plan(night_of(500, [("a", shot_needing(["sea"]))], [("sea", sea)]))
   expect plan.grant("a", rough()) and plan.runs.is_empty() and plan.used(:machine) == 10
   expect plan.grant("a", whole()) and plan.runs.get("sea") == :full
   expect plan.used(:machine) == 100 + 50
@@ -79,7 +80,7 @@ test "a result is stale if what it's built on is missing, rougher or stale, even
     ("foam", Simulation { ..simulation(), needs: ["sea"], done: :full }),
     ("sea", Simulation { ..simulation(), done: each(none, Quality.preview) }),
   ]
-  var plan = Plan(night_of(500, [("a", needing(["spray"]))], simulations))
+  var plan = Plan(night_of(500, [("a", shot_needing(["spray"]))], simulations))
   expect plan.grant("a", rough())
   expect plan.runs.get("spray") == :draft and plan.runs.get("foam") == :draft
   expect plan.runs.has("sea") == (simulations[2].1.done is none)
@@ -95,7 +96,7 @@ test "only frames that aren't done at the version's quality or finer are charged
 
 test "frames that are finer than their simulation are stale, even for a rougher version" {
   sea = Simulation { ..simulation(), done: :preview }
-  request = Shot { ..needing(["sea"]), done: [whole(), version("1", :preview)] }
+  request = Shot { ..shot_needing(["sea"]), done: [whole(), version("1", :preview)] }
   var plan = Plan(night_of(500, [("a", request)], [("sea", sea)]))
   expect plan.grant("a", rough()) and plan.used(:machine) == 4 * 2
   expect plan.grant("a", whole()) and plan.used(:machine) == 100 + 50

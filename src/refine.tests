@@ -1,5 +1,5 @@
 import ./night { Estimates }
-import ./samples { night_of, shot, simulation }
+import ./samples { night_of, shot, shot_needing, simulation }
 
 // Takes 30 minutes at any quality.
 fn flat(needs: [Text]) -> Simulation {
@@ -8,7 +8,7 @@ fn flat(needs: [Text]) -> Simulation {
 
 // A plan that grants a draft of a shot that needs foam.
 fn draft_plan(simulations: [(Text, Simulation)]) -> Plan {
-  wet = Shot { ..shot(), needs: ["foam"] }
+  wet = shot_needing(["foam"])
   var plan = Plan(night_of(500, [("a", wet), ("b", wet)], simulations))
   expect plan.grant("a", wet.accepts[0])
   plan
@@ -51,10 +51,7 @@ test "a stale result doesn't let a run be finer" {
 }
 
 test "another shot's head start lets a run be finer" {
-  shots: List<(Text, Shot)> = [
-    ("a", Shot { ..shot(), needs: ["foam"] }),
-    ("b", Shot { ..shot(), needs: ["sea"] }),
-  ]
+  shots: List<(Text, Shot)> = [("a", shot_needing(["foam"])), ("b", shot_needing(["sea"]))]
   var plan = Plan(Night {
     ..night_of(100, shots, [("foam", flat(["sea"])), ("sea", simulation())]),
     head_starts: true,

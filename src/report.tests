@@ -1,7 +1,7 @@
 import json
 import ./allocator { allocate }
 import ./night { Night, Shot, Simulation }
-import ./samples { january, night_of, shot, simulation, version }
+import ./samples { january, night_of, shot, simulation, simulation_needing, version }
 
 fn tight_night() -> Report {
   shots: List<(Text, Shot)> = [
@@ -10,7 +10,7 @@ fn tight_night() -> Report {
     ("dry", Shot { ..shot(), show: "meadow" }),
   ]
   simulations: List<(Text, Simulation)> = [
-    ("foam", Simulation { ..simulation(), needs: ["sea"] }),
+    ("foam", simulation_needing(["sea"])),
     ("sea", simulation()),
     ("fire", simulation()),
   ]

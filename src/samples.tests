@@ -21,9 +21,15 @@ pub fn shot() -> Shot {
   }
 }
 
+pub fn shot_needing(needs: [Text]) -> Shot { Shot { ..shot(), needs: copy needs } }
+
 // Takes 20 minutes at draft quality, and 50 otherwise.
 pub fn simulation() -> Simulation {
   Simulation { show: "harbor", minutes: Estimates { draft: 20, full: 50 } }
+}
+
+pub fn simulation_needing(needs: [Text]) -> Simulation {
+  Simulation { ..simulation(), needs: copy needs }
 }
 
 // A night with two shows whose budgets are equal and ample, and one hour of one license.

@@ -1,4 +1,4 @@
-import ./samples { night_of, shot, simulation, version }
+import ./samples { night_of, shot, shot_needing, simulation, simulation_needing, version }
 
 fn verdict(night: Night) -> Text {
   validate(night) catch e { return "{e}" }
@@ -11,8 +11,6 @@ fn simulation_verdict(simulations: [(Text, Simulation)]) -> Text {
   verdict(night_of(100, [], simulations))
 }
 
-fn needing(name: Text) -> Simulation { Simulation { ..simulation(), needs: [name] } }
-
 test "an ordinary night and an empty one are valid" {
   expect shot_verdict(shot()) == "valid"
   expect verdict(night_of(0, [])) == "valid"
@@ -23,9 +21,8 @@ test "every name has to be listed" {
     == "shot a: the show moon isn't in show_budget_minutes"
   expect shot_verdict(Shot { ..shot(), licenses: Set.of(["nuke"]) })
     == "shot a: the license nuke isn't in license_hours"
-  expect shot_verdict(Shot { ..shot(), needs: ["sea"] })
-    == "shot a: it needs sea, which isn't in simulations"
-  expect simulation_verdict([("foam", needing("sea"))])
+  expect shot_verdict(shot_needing(["sea"])) == "shot a: it needs sea, which isn't in simulations"
+  expect simulation_verdict([("foam", simulation_needing(["sea"]))])
     == "simulation foam: it needs sea, which isn't in simulations"
 }
 
@@ -63,8 +60,10 @@ test "only a shot that wants 10,000 frames or fewer can have any done" {
 }
 
 test "simulations can't need each other" {
-  expect simulation_verdict([("sea", needing("sea"))])
+  expect simulation_verdict([("sea", simulation_needing(["sea"]))])
     == "simulation sea: it needs itself: sea -> sea"
-  expect simulation_verdict([("sea", needing("foam")), ("foam", needing("sea"))])
-    == "simulation sea: it needs itself: sea -> foam -> sea"
+  expect simulation_verdict([
+    ("sea", simulation_needing(["foam"])),
+    ("foam", simulation_needing(["sea"])),
+  ]) == "simulation sea: it needs itself: sea -> foam -> sea"
 }
