@@ -1,7 +1,7 @@
 import random
 import time
 import ./model
-import ./random_nights { both_nights, head_start_night, random_night, resumed_night }
+import ./random_nights { NightKind, random_night }
 import ./night { Estimates, Hours, Simulation }
 import ./samples { january, night_of, shot, shot_needing, simulation, version }
 
@@ -159,14 +159,23 @@ test "of upgrades that cost the same, the one with more frames is taken" {
   expect granted(night_of(20, [("a", request)])) == "a 1-5 preview"
 }
 
+fn started_frames(plan: Plan) -> model.HeadStarts {
+  Map.of_pairs(plan.head_starts.map((name, start) => {
+    (copy name, start.frames.flat_map(piece => piece.list()))
+  }))
+}
+
 test "matches the plain model" {
+  kind = each(NightKind.all)
   for seed in 0..1000 {
-    for night in both_nights(seed) {
-      plan = allocate(night)
-      expect (seed, plan.renders) == (seed, model.allocate(night))
-      expect plan.runs == model.runs_for(night, plan.renders)
-      expect model.bill(night, plan.renders).all((limit, minutes) => plan.used(limit) == minutes)
-    }
+    night = random_night(kind, seed)
+    plan = allocate(night)
+    expect (seed, plan.renders) == (seed, model.allocate(night))
+
+    starts = model.head_starts(night, plan.renders)
+    expect (seed, started_frames(plan)) == (seed, starts)
+    expect plan.runs == model.runs_for(night, plan.renders, starts)
+    expect model.bill(night, plan.renders, starts).all((limit, used) => plan.used(limit) == used)
   }
 }
 
@@ -174,7 +183,7 @@ test "matches the plain model" {
 test "the random nights often leave shots out, cut them down and upgrade them" {
   var left_out = 0, reduced = 0, upgraded = 0
   for seed in 0..300 {
-    night = random_night(seed)
+    night = random_night(:fresh, seed)
     renders = allocate(night).renders
     left_out += night.shots.size - renders.size
     reduced += renders.count((name, got) => got != night.shots[name].wants)
@@ -187,7 +196,7 @@ test "the random nights often leave shots out, cut them down and upgrade them" {
 test "the resumed nights often have versions that are partly done, all done and stale" {
   var partly = 0, wholly = 0, stale = 0
   for seed in 0..300 {
-    night = resumed_night(seed)
+    night = random_night(:resumed, seed)
     for name, got in allocate(night).renders {
       request = night.shots[name]
       left = model.to_render(night, name, got).size
@@ -200,20 +209,20 @@ test "the resumed nights often have versions that are partly done, all done and 
 }
 
 test "the random nights often run a simulation finer than it's needed" {
+  kind = each(NightKind.fresh, :resumed)
   var refined = 0
   for seed in 0..1000 {
-    for night in both_nights(seed) {
-      plan = allocate(night)
-      needed = model.needed_runs(night, plan.renders)
-      refined += plan.runs.count((name, quality) => quality != needed[name])
-    }
+    night = random_night(kind, seed)
+    plan = allocate(night)
+    needed = model.needed_runs(night, plan.renders)
+    refined += plan.runs.count((name, quality) => quality != needed[name])
   }
 
-  expect refined >= 50
+  expect refined >= 25
 }
 
 test "no upgrade takes minutes that would have given a shot something" (seed: Int) {
-  night = each(random_night(seed), resumed_night(seed))
+  night = random_night(each(NightKind.all), seed)
   renders = allocate(night).renders
   before_upgrades = model.smallest_versions(night)
   for name, _ in night.shots {
@@ -222,14 +231,14 @@ test "no upgrade takes minutes that would have given a shot something" (seed: In
 }
 
 test "nothing more would fit in the finished plan" (seed: Int) {
-  night = each(random_night(seed), resumed_night(seed))
+  night = random_night(each(NightKind.all), seed)
   renders = allocate(night).renders
   expect model.fits(night, renders)
   for name, _ in night.shots { expect model.affordable_step(night, renders, name) is none }
 }
 
 test "nobody is cut down on a night that has exactly enough for everyone" (seed: Int) {
-  var night = each(random_night(seed), resumed_night(seed))
+  var night = random_night(each(NightKind.all), seed)
   wanted = Map.of_pairs(night.shots.map((name, request) => (copy name, request.wants)))
   for limit, minutes in model.bill(night, wanted) {
     match limit {
@@ -247,7 +256,7 @@ fn backward<V: Copy>(map: Map<Text, V>) -> Map<Text, V> {
 }
 
 test "the order of the input doesn't matter" (seed: Int) {
-  night = each(random_night(seed), resumed_night(seed))
+  night = random_night(each(NightKind.all), seed)
   var rng = random.new(seed), entries = night.shots.entry_list()
   rng.shuffle(edit entries)
   for edit entry in entries { rng.shuffle(edit entry.value.accepts) }
@@ -259,12 +268,6 @@ test "the order of the input doesn't matter" (seed: Int) {
   }
 
   expect allocate(shuffled).renders == allocate(night).renders
-}
-
-fn started_frames(plan: Plan) -> model.HeadStarts {
-  Map.of_pairs(plan.head_starts.map((name, start) => {
-    (copy name, start.frames.flat_map(piece => piece.list()))
-  }))
 }
 
 // The shot that gets the night's one idle frame.
@@ -280,26 +283,20 @@ test "head starts go by deadline, then to finals, and then by name, whatever the
     == "a"
 }
 
-test "head starts match the plain model, and change no version" {
+test "head starts change no version" {
+  kind = each(NightKind.all)
   for seed in 0..1000 {
-    for night in [head_start_night(seed), Night { ..random_night(seed), head_starts: true }] {
-      plan = allocate(night)
-      without = allocate(Night { ..night, head_starts: false })
-      expect plan.renders == without.renders
-      expect without.head_starts.is_empty()
-
-      starts = model.head_starts(night, plan.renders)
-      expect (seed, started_frames(plan)) == (seed, starts)
-      expect plan.runs == model.runs_for(night, plan.renders, starts)
-      expect model.bill(night, plan.renders, starts).all((limit, used) => plan.used(limit) == used)
-    }
+    night = random_night(kind, seed)
+    without = allocate(Night { ..night, head_starts: false })
+    expect allocate(Night { ..night, head_starts: true }).renders == without.renders
+    expect without.head_starts.is_empty()
   }
 }
 
 test "the nights with head starts often have them beside a version, done frames or a simulation" {
   var left_out = 0, reduced = 0, resumed = 0, simulated = 0, shared = 0
   for seed in 0..1000 {
-    night = head_start_night(seed)
+    night = random_night(:resumed_with_head_starts, seed)
     plan = allocate(night)
     if plan.head_starts.size > 1 { shared += 1 }
     for name, _ in plan.head_starts {
@@ -318,7 +315,7 @@ test "the nights with head starts often have them beside a version, done frames 
 test "head starts often add a simulation, and raise one that a version needs" {
   var added = 0, raised = 0
   for seed in 0..1000 {
-    night = head_start_night(seed)
+    night = random_night(:resumed_with_head_starts, seed)
     without = allocate(Night { ..night, head_starts: false }).runs
     for name, quality in allocate(night).runs {
       if not without.has(name) { added += 1 } else if without[name] != quality { raised += 1 }

@@ -2,7 +2,7 @@
 import server/scenarios { CommandResult, run_command, start_command }
 import ./model
 import ./night { Limit, Shot }
-import ./random_nights { head_start_night, random_night, resumed_night }
+import ./random_nights { NightKind, random_night }
 import ./samples
 
 const demo: Str = embed "../demo/night.json"
@@ -399,9 +399,9 @@ fn expect_held_back(row: Str, night: Night, renders: model.Renders, name: Str) {
 
 // The proofs stop at a Night and a Report. This goes from the text that's read to what's printed.
 test "the printed tables say what the plain model does" {
-  kind = each(0..3)
+  kind = each(NightKind.all)
   for seed in 0..300 {
-    night = [random_night(seed), resumed_night(seed), head_start_night(seed)][kind]
+    night = random_night(kind, seed)
     output = planned(json.encode(night), false)
     renders = model.allocate(night)
     expect output.cut_text("\n\n").0 == summary(night, renders)
@@ -440,12 +440,12 @@ test "the printed tables say what the plain model does" {
 }
 
 test "the printed JSON reads back as the report" (seed: Int) {
-  night = each(random_night(seed), resumed_night(seed), head_start_night(seed))
+  night = random_night(each(NightKind.all), seed)
   expect json.decode_strict<Report>(planned(json.encode(night), true)) == Report(allocate(night))
 }
 
 test "what --next prints reads back as the next night, in the same order" (seed: Int) {
-  night = each(resumed_night(seed), head_start_night(seed))
+  night = random_night(each(NightKind.all), seed)
   printed = json.decode_strict<Night>(next_night(json.encode(night)))
   expect printed == model.next_night(night, model.allocate(night))
   expect printed.shots.keys() == night.shots.keys()
@@ -468,7 +468,10 @@ fn expect_same_warnings(night: Night) -> Int {
 
 test "--next gives just the plan's warnings, in their order" with scenarios {
   with_tool(() => {
-    counts = List.filled_by(60, seed => expect_same_warnings(head_start_night(seed)))
+    counts = List.filled_by(
+      60,
+      seed => expect_same_warnings(random_night(:resumed_with_head_starts, seed)),
+    )
     expect counts.has(0) and counts.count(count => count >= 3) >= 10
   })
 }

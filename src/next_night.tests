@@ -2,7 +2,7 @@ import json
 import ./allocator { allocate }
 import ./model
 import ./night { Estimates }
-import ./random_nights { head_start_night, random_night, resumed_night }
+import ./random_nights { NightKind, random_night }
 import ./report { Report }
 import ./samples { night_of, shot, shot_needing, simulation, version }
 
@@ -66,9 +66,9 @@ test "a simulation with one estimate isn't paid for again when the shot goes on 
 }
 
 test "night after night, nothing is stale and nothing is paid for twice" {
-  kind = each(0..3)
+  kind = each(NightKind.all)
   for seed in 0..300 {
-    var night = [random_night(seed), resumed_night(seed), head_start_night(seed)][kind]
+    var night = random_night(kind, seed)
     for _ in 0..3 {
       plan = allocate(night)
       expect plan.renders == model.allocate(night)
@@ -89,8 +89,9 @@ test "night after night, nothing is stale and nothing is paid for twice" {
 }
 
 test "night after night, no shot is granted fewer frames than it was" {
+  kind = each(NightKind.all)
   for seed in 0..1000 {
-    var tonight = allocate(head_start_night(seed))
+    var tonight = allocate(random_night(kind, seed))
     for _ in 0..3 {
       tomorrow = allocate(tonight.next_night())
       for name, had in tonight.renders {

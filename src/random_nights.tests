@@ -9,7 +9,19 @@ const licenses: List<Text> = ["arnold", "houdini"]
 const artists: List<Text> = ["Ana", "Bo", "Cy"]
 const frame_counts: List<Int> = [1, 2, 5, 8, 8, 8]
 
-pub fn random_night(seed: Int) -> Night {
+// A test goes through them with `each(NightKind.all)`.
+pub type NightKind = fresh | resumed | fresh_with_head_starts | resumed_with_head_starts
+
+pub fn random_night(kind: NightKind, seed: Int) -> Night {
+  match kind {
+    :fresh => fresh_night(seed)
+    :resumed => resumed_night(seed)
+    :fresh_with_head_starts => Night { ..fresh_night(seed), head_starts: true }
+    :resumed_with_head_starts => head_start_night(seed)
+  }
+}
+
+fn fresh_night(seed: Int) -> Night {
   var rng = random.new(seed), simulations = Map<Text, Simulation>(), shots = Map<Text, Shot>()
   for number in 0..rng.below(5) {
     simulation = Simulation {
@@ -39,8 +51,8 @@ pub fn random_night(seed: Int) -> Night {
 }
 
 // The same night, with some of its work done, and some of that stale.
-pub fn resumed_night(seed: Int) -> Night {
-  var night = random_night(seed), rng = random.new(~seed)
+fn resumed_night(seed: Int) -> Night {
+  var night = fresh_night(seed), rng = random.new(~seed)
   for _, edit simulation in night.simulations {
     if rng.chance(0.75) { simulation.done = one_of(edit rng, Quality.all) }
   }
@@ -54,7 +66,7 @@ pub fn resumed_night(seed: Int) -> Night {
 
 // A night with finished work that asks for head starts. Its shots want more frames, so several of
 // them often compete for the idle minutes.
-pub fn head_start_night(seed: Int) -> Night {
+fn head_start_night(seed: Int) -> Night {
   var night = Night { ..resumed_night(seed), head_starts: true }
   for _, edit shot in night.shots {
     frames = shot.wants.frames
@@ -73,8 +85,6 @@ fn random_entry(edit rng: Rng, shot: Shot) -> Version {
     quality: one_of(edit rng, Quality.all),
   }
 }
-
-pub fn both_nights(seed: Int) -> List<Night> { [random_night(seed), resumed_night(seed)] }
 
 fn random_shot(edit rng: Rng, simulations: [Text]) -> Shot {
   first = one_of(edit rng, [0, 1, 1001])
@@ -132,7 +142,7 @@ fn some_of(edit rng: Rng, names: [Text]) -> List<Text> { names.filter(_ => rng.c
 test "the nights ask for every quality, and for single frames, whole ranges and stepped ones" {
   var kinds = Map<(Quality, Text), Int>()
   for seed in 0..200 {
-    for _, shot in random_night(seed).shots {
+    for _, shot in random_night(:fresh, seed).shots {
       frames = shot.wants.frames
       shape = if frames.count() == 1 {
         "single"
