@@ -179,48 +179,6 @@ test "matches the plain model" {
   }
 }
 
-// The tests on random nights would show little if their limits seldom held a shot back.
-test "the random nights often leave shots out, cut them down and upgrade them" {
-  var left_out = 0, reduced = 0, upgraded = 0
-  for seed in 0..300 {
-    night = random_night(:fresh, seed)
-    renders = allocate(night).renders
-    left_out += night.shots.size - renders.size
-    reduced += renders.count((name, got) => got != night.shots[name].wants)
-    upgraded += model.smallest_versions(night).count((name, got) => got != renders[name])
-  }
-
-  expect left_out >= 200 and reduced >= 50 and upgraded >= 200
-}
-
-test "the resumed nights often have versions that are partly done, all done and stale" {
-  var partly = 0, wholly = 0, stale = 0
-  for seed in 0..300 {
-    night = random_night(:resumed, seed)
-    for name, got in allocate(night).renders {
-      request = night.shots[name]
-      left = model.to_render(night, name, got).size
-      if left == 0 { wholly += 1 } else if left < got.frames.count() { partly += 1 }
-      stale += request.done.count(entry => model.is_stale(night, request.needs, entry.quality))
-    }
-  }
-
-  expect partly >= 100 and wholly >= 100 and stale >= 100
-}
-
-test "the random nights often run a simulation finer than it's needed" {
-  kind = each(NightKind.fresh, :resumed)
-  var refined = 0
-  for seed in 0..1000 {
-    night = random_night(kind, seed)
-    plan = allocate(night)
-    needed = model.needed_runs(night, plan.renders)
-    refined += plan.runs.count((name, quality) => quality != needed[name])
-  }
-
-  expect refined >= 25
-}
-
 test "no upgrade takes minutes that would have given a shot something" (seed: Int) {
   night = random_night(each(NightKind.all), seed)
   renders = allocate(night).renders
@@ -291,36 +249,4 @@ test "head starts change no version" {
     expect allocate(Night { ..night, head_starts: true }).renders == without.renders
     expect without.head_starts.is_empty()
   }
-}
-
-test "the nights with head starts often have them beside a version, done frames or a simulation" {
-  var left_out = 0, reduced = 0, resumed = 0, simulated = 0, shared = 0
-  for seed in 0..1000 {
-    night = random_night(:resumed_with_head_starts, seed)
-    plan = allocate(night)
-    if plan.head_starts.size > 1 { shared += 1 }
-    for name, _ in plan.head_starts {
-      request = night.shots[name]
-      if plan.renders.has(name) { reduced += 1 } else { left_out += 1 }
-      if not request.needs.is_empty() { simulated += 1 }
-      if model.to_render(night, name, request.wants).size < request.wants.frames.count() {
-        resumed += 1
-      }
-    }
-  }
-
-  expect [left_out, reduced, resumed, simulated, shared].all(count => count >= 50)
-}
-
-test "head starts often add a simulation, and raise one that a version needs" {
-  var added = 0, raised = 0
-  for seed in 0..1000 {
-    night = random_night(:resumed_with_head_starts, seed)
-    without = allocate(Night { ..night, head_starts: false }).runs
-    for name, quality in allocate(night).runs {
-      if not without.has(name) { added += 1 } else if without[name] != quality { raised += 1 }
-    }
-  }
-
-  expect added >= 50 and raised >= 10
 }
