@@ -21,9 +21,10 @@ pub fn allocate(night: Night) -> Plan {
   claim terminates
   claim if succeeds { identical(result.night, night) }
 
-  // Nobody is upgraded while there's any way to give something to a shot that has nothing.
+  // Nobody is upgraded while there's any way to give something to a shot that has nothing, or while
+  // a shot has fewer frames than a version that's finished.
   claim before Plan.grant(plan, name, _) {
-    if plan.renders.has(name) { none_can_be_added(plan) }
+    if plan.renders.has(name) { all_have_their_minimum(plan) }
   }
 
   // Nor is an upgrade hidden in a first version: no plan could serve the shot in fewer minutes.
@@ -120,7 +121,7 @@ fn grant_smallest_versions(edit plan: Plan, requests: [Request]) {
   proved require plan.has_no_refund(), plan.renders.is_empty()
   claim identical(plan.night, old plan.night) and plan.has_no_refund()
   claim if (old plan).head_starts.is_empty() { plan.head_starts.is_empty() }
-  claim every request in requests { has_had_its_turn(plan, request.name) }
+  claim every request in requests { has_its_minimum(plan, request.name) }
 
   var served_artists = Set<Text>()
   groups = requests.chunks_by(request => (request.shot.due, request.shot.is_final))
@@ -134,18 +135,17 @@ fn grant_smallest_versions(edit plan: Plan, requests: [Request]) {
     invariant plan.has_no_refund()
     invariant every name, _ in plan.renders { has_its_finished_frames(plan, name) }
     invariant every group in groups[..done] {
-      every request in group { has_had_its_turn(plan, request.name) }
+      every request in group { has_its_minimum(plan, request.name) }
     }
 
     for round, is_first_round in [true, false] {
       invariant plan.has_no_refund()
       invariant every name, _ in plan.renders { has_its_finished_frames(plan, name) }
       invariant every group in groups[..done] {
-        every request in group { has_had_its_turn(plan, request.name) }
+        every request in group { has_its_minimum(plan, request.name) }
       }
 
-      invariant round < 2
-        or every request in equally_urgent { has_had_its_turn(plan, request.name) }
+      invariant round < 2 or every request in equally_urgent { has_its_minimum(plan, request.name) }
 
       var queues = queues_by_show(equally_urgent)
       while next_turn(plan, queues) is some(at) {
@@ -154,11 +154,11 @@ fn grant_smallest_versions(edit plan: Plan, requests: [Request]) {
         invariant every name, _ in plan.renders { has_its_finished_frames(plan, name) }
         invariant are_from(queues, equally_urgent)
         invariant every group in groups[..done] {
-          every request in group { has_had_its_turn(plan, request.name) }
+          every request in group { has_its_minimum(plan, request.name) }
         }
 
         invariant is_first_round or every request in equally_urgent {
-          has_had_its_turn(plan, request.name) or is_waiting(queues, request.name)
+          has_its_minimum(plan, request.name) or is_waiting(queues, request.name)
         }
 
         request = queues[at].requests.pop_front() else panic("a show with a turn has a request")
@@ -167,7 +167,7 @@ fn grant_smallest_versions(edit plan: Plan, requests: [Request]) {
         prove lists(equally_urgent, request.name)
         prove every other in requests {
           if is_more_urgent(other.shot, plan.night.shots[request.name]) {
-            has_had_its_turn(plan, other.name)
+            has_its_minimum(plan, other.name)
           }
         }
 
@@ -184,11 +184,11 @@ fn grant_smallest_versions(edit plan: Plan, requests: [Request]) {
 fn grant_upgrades(edit plan: Plan, requests: [Request]) {
   proved require are_shots(plan.night, requests), are_by_urgency(requests)
   proved require every name, _ in plan.night.shots { lists(requests, name) }
-  proved require none_can_be_added(plan), plan.has_no_refund()
+  proved require all_have_their_minimum(plan), plan.has_no_refund()
   claim identical(plan.night, old plan.night)
   claim if (old plan).head_starts.is_empty() { plan.head_starts.is_empty() }
   claim every request in requests { plan.is_at_best(request.name) }
-  claim none_can_be_added(plan)
+  claim all_have_their_minimum(plan)
 
   days = requests.chunks_by(request => request.shot.due)
   proof ahead_is_in_earlier_group(
@@ -200,7 +200,7 @@ fn grant_upgrades(edit plan: Plan, requests: [Request]) {
   proof day_is_in_one_group(requests)
 
   for done, same_day in days {
-    invariant none_can_be_added(plan) and plan.has_no_refund()
+    invariant all_have_their_minimum(plan) and plan.has_no_refund()
     invariant every day in days[..done] {
       every request in day { plan.is_at_best(request.name) }
     }
@@ -210,7 +210,7 @@ fn grant_upgrades(edit plan: Plan, requests: [Request]) {
       decreases (room_to_improve(plan), waiting_count(queues))
       invariant are_from(queues, same_day) and are_by_show(queues)
       invariant every queue in queues { are_shots(plan.night, queue.requests.items()) }
-      invariant none_can_be_added(plan) and plan.has_no_refund()
+      invariant all_have_their_minimum(plan) and plan.has_no_refund()
       invariant every day in days[..done] {
         every request in day { plan.is_at_best(request.name) }
       }
@@ -268,7 +268,7 @@ fn give_head_starts(edit plan: Plan, requests: [Request]) {
 // Grants the cheapest step up that fits. Returns false if none does.
 fn grant_next_step(edit plan: Plan, name: Str) -> Bool {
   proved require plan.night.shots.has(name), plan.has_no_refund()
-  proved require not plan.renders.has(name) or none_can_be_added(plan)
+  proved require not plan.renders.has(name) or all_have_their_minimum(plan)
   proved require overtakes_nobody(plan, name)
   proved require not plan.renders.has(name) or has_least_share(plan, name)
   claim identical(plan.night, old plan.night) and plan.has_no_refund()
@@ -425,13 +425,13 @@ fn share_of(plan: Plan, show: Str) -> Share {
 
 fn Share.is_below(self, other: Share) -> Bool { @used * other.budget < other.used * @budget }
 
-spec fn none_can_be_added(plan: Plan) -> Bool {
-  every name, _ in plan.night.shots { has_had_its_turn(plan, name) }
+spec fn all_have_their_minimum(plan: Plan) -> Bool {
+  every name, _ in plan.night.shots { has_its_minimum(plan, name) }
 }
 
-// The shot has something, or else there's no way to give it anything. Either way, it has as many
-// frames as any version that's finished.
-spec fn has_had_its_turn(plan: Plan, name: Str) -> Bool {
+// What a shot is owed before anyone is upgraded: some version, if there's any way to give it one,
+// and as many frames as any version that's finished.
+spec fn has_its_minimum(plan: Plan, name: Str) -> Bool {
   (plan.renders.has(name) or plan.is_at_best(name)) and has_its_finished_frames(plan, name)
 }
 
@@ -443,7 +443,7 @@ spec fn overtakes_nobody(plan: Plan, name: Str) -> Bool {
     if plan.renders.has(name) {
       if rival.due < shot.due { plan.is_at_best(other) }
     } else {
-      if is_more_urgent(rival, shot) { has_had_its_turn(plan, other) }
+      if is_more_urgent(rival, shot) { has_its_minimum(plan, other) }
     }
   }
 }

@@ -67,7 +67,7 @@ fn Plan.longest_head_start(self, name: Str) -> (HeadStart, Quote)? {
       and are_missing(@night, @runs, quote.simulations, wanted.needs, start.quality)
       and @prices_needs(quote, wanted)
       and @has_room_to_start(wanted, start.minutes)
-      and (started_frames(start).size == lacking(@night, wanted, @renders.get(name)).size
+      and (started_frames(start).size == frames_lacked(@night, wanted, @renders.get(name)).size
         or not @has_room_to_start(wanted, start.minutes + wanted_estimate(wanted)))
   } else {
     @has_started_all_it_can(name)
@@ -91,7 +91,7 @@ fn Plan.longest_head_start(self, name: Str) -> (HeadStart, Quote)? {
 fn Plan.may_start(self, name: Str, shot: Shot) -> Bool {
   claim result == (@renders.get(name) != shot.wants and allows_head_start(@night, shot))
 
-  @night.head_starts == true and @renders.get(name) != shot.wants and shot.may_have_done()
+  @night.head_starts == true and @renders.get(name) != shot.wants and shot.has_tracked_frames()
 }
 
 // The least that the quote would leave of any limit that the shot's frames are charged to. Returns
@@ -140,7 +140,7 @@ fn Plan.left_by_all_work_and(self, quote: Quote, limit: Limit) -> Int {
 // The wanted frames that aren't done at the wanted quality or finer, nor granted at that quality.
 fn Plan.lacking_frames(self, name: Str, shot: Shot) -> List<Int> {
   proved require @night.shots.get(name) is some(named) and identical(named, shot)
-  claim result == lacking(@night, shot, @renders.get(name))
+  claim result == frames_lacked(@night, shot, @renders.get(name))
   claim are_rising_frames(result)
 
   left = @finished.list_to_render(@night, name, shot.wants)
@@ -163,7 +163,7 @@ pub proof fn head_start_wastes_no_frame(plan: Plan, name: Text, frame: Int) {
   }
 
   prove is_head_start(plan.night, plan.renders, plan.runs, name, plan.head_starts[name])
-  prove lacking(plan.night, shot, plan.renders.get(name)).has(frame)
+  prove frames_lacked(plan.night, shot, plan.renders.get(name)).has(frame)
   lacks_only_wanted_frames(plan.night, shot, plan.renders.get(name))
 }
 
@@ -192,7 +192,7 @@ spec fn has_lowest_frames(
   allows_head_start(night, shot)
     and start.quality == shot.wants.quality
     and started_frames(start).size > 0
-    and started_frames(start).is_prefix_of(lacking(night, shot, renders.get(name)))
+    and started_frames(start).is_prefix_of(frames_lacked(night, shot, renders.get(name)))
     and start.minutes == started_frames(start).size * wanted_estimate(shot)
 }
 
@@ -203,7 +203,7 @@ spec fn allows_head_start(night: Night, shot: Shot) -> Bool {
 spec fn started_frames(start: HeadStart) -> [Int] { start.frames.flat_map(piece => listing(piece)) }
 
 // The wanted frames that are neither done nor granted at the wanted quality, rising.
-spec fn lacking(night: Night, shot: Shot, granted: Version?) -> [Int] {
+spec fn frames_lacked(night: Night, shot: Shot, granted: Version?) -> [Int] {
   left_to_render(night, shot, shot.wants).filter(frame => {
     not (granted is some(version)
       and version.quality == shot.wants.quality
@@ -239,7 +239,7 @@ pub spec fn Plan.has_started_all_it_can(self, name: Str) -> Bool {
   shot = @night.shots.get(name) else return false
   count = if @head_starts.get(name) is some(given) { started_frames(given).size } else { 0 }
   not allows_head_start(@night, shot)
-    or count == lacking(@night, shot, @renders.get(name)).size
+    or count == frames_lacked(@night, shot, @renders.get(name)).size
     or not @has_room_to_start(shot, wanted_estimate(shot))
 }
 

@@ -92,7 +92,7 @@ fn Plan.next_entries(self, name: Str) -> List<Version> {
   shot = shot_named(@night, name)
   kept = @finished.fresh_entries(shot)
   version = @renders.get(name) else return kept
-  if @count_to_render(name) > 0 and shot.may_have_done() { kept + [version] } else { kept }
+  if @count_to_render(name) > 0 and shot.has_tracked_frames() { kept + [version] } else { kept }
 }
 
 fn Plan.head_start_entries(self, name: Str) -> List<Version> {

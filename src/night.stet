@@ -95,8 +95,12 @@ pub fn Shot.versions(self) -> List<Version> {
   if @is_final { [@wants] } else { @accepts + [@wants] }
 }
 
+// A shot's frames are only followed one by one if it wants 10,000 or fewer. That's what it takes to
+// say which are done, to start on some, or to carry them over to tomorrow.
+internal fn Shot.has_tracked_frames(self) -> Bool { @wants.frames.count() <= 10_000 }
+
 // Only a shot that wants 10,000 frames or fewer may say what's done.
-pub fn Shot.may_have_done(self) -> Bool { @wants.frames.count() <= 10_000 }
+pub fn Shot.may_have_done(self) -> Bool { @has_tracked_frames() }
 
 // Every limit of the night: the machines, then the licenses, and then the shows' budgets.
 pub fn Night.limits(self) -> List<Limit> {

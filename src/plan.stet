@@ -25,9 +25,10 @@ import ./night {
   simulation_named,
 }
 import ./runs {
-  Runs, are_covered, are_missing, completes, covers, depends_on, has_simulation, have_their_needs,
-  include, max_simulations, missing_are_billed, missing_simulations, needs_bill, price, raise_bill,
-  reaches_all, rerun_bill, run_all, run_bill, runs_bill, runs_bill_by_simulation, sum_of_part,
+  Runs, are_covered, are_missing, completes, covers, depends_on, has_every_run, has_simulation,
+  have_their_needs, max_simulations, missing_are_billed, missing_simulations, needs_bill, price,
+  raise_bill, reaches_all, rerun_bill, run_all, run_bill, runs_bill, runs_bill_by_simulation,
+  sum_of_part,
 }
 import ./validation { InvalidNight, is_sound_shot, is_sound_simulation, is_valid, validate }
 
@@ -73,7 +74,7 @@ pub type Plan {
   claim have_their_needs(@night, @granted_runs()) and have_their_needs(@night, @runs)
 
   // The extras only add to the runs, and every head start is one of them.
-  claim include(@runs, @granted_runs())
+  claim has_every_run(@runs, @granted_runs())
   claim @extras is not none or @head_starts.is_empty()
 
   // A simulation is only run if a granted shot or a head start depends on it, and for no more

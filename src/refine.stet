@@ -67,7 +67,7 @@ fn Plan.finest_quality(self, runs: Runs, name: Str, paid: Quality) -> Quality {
 
 // These are the plan's runs, each at the same price and as fine or finer, with all that it needs.
 spec fn Plan.is_refined_by(self, runs: Runs) -> Bool {
-  include(runs, @runs) and have_their_needs(@night, runs) and every name, quality in runs {
+  has_every_run(runs, @runs) and have_their_needs(@night, runs) and every name, quality in runs {
     @runs.get(name) is some(paid) and price(@night, name, quality) == price(@night, name, paid)
   }
 }

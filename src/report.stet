@@ -360,15 +360,15 @@ spec fn is_cheapest_step(plan: Plan, name: Str, version: Version) -> Bool {
 // Each limit that the version would go over is listed once, with the minutes that it's over by.
 spec fn lists_shortages(shortages: [Shortage], plan: Plan, name: Str, version: Version) -> Bool {
   (every shortage in shortages {
-    shortage.minutes == lacking(plan, name, version, shortage.limit)
+    shortage.minutes == minutes_short(plan, name, version, shortage.limit)
   })
     and every limit: Limit {
       shortages.count(shortage => shortage.limit == limit)
-        == if lacking(plan, name, version, limit) > 0 { 1 } else { 0 }
+        == if minutes_short(plan, name, version, limit) > 0 { 1 } else { 0 }
     }
 }
 
-spec fn lacking(plan: Plan, name: Str, version: Version, limit: Limit) -> Int {
+spec fn minutes_short(plan: Plan, name: Str, version: Version, limit: Limit) -> Int {
   plan.granted_bill(limit) + plan.added_bill(name, version, limit) - plan.night.available(limit)
 }
 

@@ -109,7 +109,7 @@ pub spec fn have_their_needs(night: Night, runs: Runs) -> Bool {
 }
 
 // Each of the others is among the runs, at its quality or a finer one.
-pub spec fn include(runs: Runs, others: Runs) -> Bool {
+pub spec fn has_every_run(runs: Runs, others: Runs) -> Bool {
   every name, rougher in others {
     runs.get(name) is some(quality) and Int(quality) >= Int(rougher)
   }

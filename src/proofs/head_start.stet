@@ -2,7 +2,7 @@
 part of plan
 
 proof fn lacks_only_wanted_frames(night: Night, shot: Shot, granted: Version?) {
-  claim every frame in lacking(night, shot, granted) {
+  claim every frame in frames_lacked(night, shot, granted) {
     is_among(frame, shot.wants.frames)
       and not is_done_in(night, shot.needs, shot.done, frame, shot.wants.quality)
       and not (granted is some(version)
@@ -10,7 +10,7 @@ proof fn lacks_only_wanted_frames(night: Night, shot: Shot, granted: Version?) {
         and is_among(frame, version.frames))
   }
 
-  claim if granted == shot.wants { lacking(night, shot, granted).size == 0 }
+  claim if granted == shot.wants { frames_lacked(night, shot, granted).size == 0 }
 
   none_left(night, shot, shot.wants)
 }
@@ -22,7 +22,7 @@ proof fn is_in_a_piece(pieces: [Frames], frame: Int) {
 
 // Whatever simulations are added, a shot saves no more by them than they cost.
 proof fn runs_save_at_most_their_cost(plan: Plan, runs: Runs, shot: Shot, limit: Limit) {
-  require include(runs, plan.runs), have_their_needs(plan.night, runs)
+  require has_every_run(runs, plan.runs), have_their_needs(plan.night, runs)
   claim runs_bill(plan.night, plan.runs, limit) <= runs_bill(plan.night, runs, limit)
   claim runs_bill(plan.night, plan.runs, limit)
       + needs_bill(plan.night, plan.runs, shot.needs, shot.wants.quality, limit)
@@ -48,7 +48,7 @@ proof fn runs_save_at_most_their_cost(plan: Plan, runs: Runs, shot: Shot, limit:
 // So a frame that didn't fit still doesn't, even if a later head start ran the shot's simulations.
 proof fn leaves_no_more_room(plan: Plan, later: Plan) {
   require identical(later.night, plan.night), identical(later.renders, plan.renders)
-  require include(later.runs, plan.runs)
+  require has_every_run(later.runs, plan.runs)
   require every limit: Limit {
     head_starts_bill(plan.night, plan.head_starts, limit)
       <= head_starts_bill(plan.night, later.head_starts, limit)
@@ -97,7 +97,7 @@ proof fn runs_are_completed(plan: Plan, runs: Runs, shot: Shot, quote: Quote) {
       == if quote.simulations.has(name) { shot.wants.quality } else { plan.runs.get(name) }
   }
 
-  claim include(runs, plan.runs) and have_their_needs(plan.night, runs)
+  claim has_every_run(runs, plan.runs) and have_their_needs(plan.night, runs)
   claim are_covered(plan.night, runs, shot.needs, shot.wants.quality)
   claim every limit: Limit {
     needs_bill(plan.night, runs, shot.needs, shot.wants.quality, limit) == 0
