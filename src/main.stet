@@ -4,8 +4,8 @@
 // that it leaves for tomorrow.
 import cli
 import io
-import json
-import render_shares { InvalidNight, Night, Report, allocate }
+import json { Json }
+import render_shares { InvalidNight, Night, Plan, Report, allocate }
 import system
 
 // Shares one night of rendering among shots, and lists the frames and quality that each is granted.
@@ -17,22 +17,24 @@ data Options {
 
 Options is cli.Cli { file as "FILE", as_json as "--json" }
 
+// Returns what goes on standard output. With --next that's only the night, so the plan's warnings
+// go to standard error.
 fn answer(input: [u8], options: Options) -> Text {
-  if options.next { next_night(input) } else { planned(input, options.as_json) }
+  if options.next {
+    plan = read_and_plan(input)
+    print_warnings(plan)
+    return json_text(plan.next_night())
+  }
+
+  report = Report(read_and_plan(input))
+  if options.as_json { json_text(report) } else { report.tables() }
 }
 
-fn planned(input: [u8], as_json: Bool) -> Text {
-  report = Report(allocate(json.decode_strict<Night>(input)))
-  if as_json { json.pretty(json.encode(report)) + "\n" } else { report.tables() }
-}
+fn read_and_plan(input: [u8]) -> Plan { allocate(json.decode_strict<Night>(input)) }
+fn json_text<T: Json>(value: T) -> Text { json.pretty(json.encode(value)) + "\n" }
 
-// Standard output is only for the night, so the plan's warnings go to standard error. They're
-// already safe to print, and a failure to write them has nowhere to be reported.
-fn next_night(input: [u8]) -> Text {
-  plan = allocate(json.decode_strict<Night>(input))
-  _ = Stderr.write(Report.warnings_of(plan))
-  json.pretty(json.encode(plan.next_night())) + "\n"
-}
+// They're already safe to print, and a failure to write them has nowhere to be reported.
+fn print_warnings(plan: Plan) { _ = Stderr.write(Report.warnings_of(plan)) }
 
 // Prints the message on standard error, with any control characters escaped, and returns the code.
 fn report_error(exit_code: u8, message: Str) -> u8 {

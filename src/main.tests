@@ -13,6 +13,11 @@ fn with_tool(scene: fn()) {
   scenarios.run(main, autostart: false, files: [("night.json", demo)], scene)
 }
 
+// What the command prints, for tests that try too many nights to start it for each.
+fn output_for(input: [u8], as_json: Bool = false, next: Bool = false) -> Text {
+  answer(input, Options { file: none, as_json, next })
+}
+
 fn refusal(message: Str) -> CommandResult {
   CommandResult { exit_code: 1, stderr: "render-shares: {message}\n" }
 }
@@ -214,9 +219,9 @@ test "with head starts, the whole demo is as wanted on the third night" with sce
 }
 
 test "--next keeps head_starts as it's given, and doesn't add it" {
-  expect not next_night(demo).contains("head_starts")
+  expect not output_for(demo, next: true).contains("head_starts")
   setting = `"head_starts": ` + each("true", "false")
-  expect next_night(demo.replace(`"shots"`, setting + `, "shots"`)).contains(setting)
+  expect output_for(demo.replace(`"shots"`, setting + `, "shots"`), next: true).contains(setting)
 }
 
 test "--next with --json is a wrong option" with scenarios {
@@ -326,18 +331,19 @@ test "the printed tables say what the plain model does" {
   kind = each(NightKind.all)
   for seed in 0..300 {
     night = random_night(kind, seed)
-    expect_tables(planned(json.encode(night), false), night)
+    expect_tables(output_for(json.encode(night)), night)
   }
 }
 
 test "the printed JSON reads back as the report" (seed: Int) {
   night = random_night(each(NightKind.all), seed)
-  expect json.decode_strict<Report>(planned(json.encode(night), true)) == Report(allocate(night))
+  expect json.decode_strict<Report>(output_for(json.encode(night), as_json: true))
+    == Report(allocate(night))
 }
 
 test "what --next prints reads back as the next night, in the same order" (seed: Int) {
   night = random_night(each(NightKind.all), seed)
-  printed = json.decode_strict<Night>(next_night(json.encode(night)))
+  printed = json.decode_strict<Night>(output_for(json.encode(night), next: true))
   expect printed == model.next_night(night, model.allocate(night))
   expect printed.shots.keys() == night.shots.keys()
   expect printed.simulations.keys() == night.simulations.keys()
