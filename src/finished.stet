@@ -2,7 +2,7 @@
 part proofs/finished
 
 import ./frames { Frames, are_rising_frames, frame_at, is_among, is_within, listing, pieces_of }
-import ./night { Night, Quality, Shot, Version, cycle_rules_out_order, offers }
+import ./night { Night, Quality, Shot, Version, offers }
 import ./validation { is_valid }
 
 // What a night can reuse, worked out once. It has nothing that's stale.
@@ -74,9 +74,7 @@ fn fresh_results(night: Night) -> Results {
   proved require is_valid(night)
   claim are_results(result, night)
 
-  found = night.simulation_order()
-  proof if found is :cycle(names) { cycle_rules_out_order(night, names) }
-  :sorted(order) = found else panic("a valid night has no cycle")
+  order = night.run_order()
   var results = Results()
   for at, name in order {
     invariant every other: Text {

@@ -33,7 +33,7 @@ test "simulations are put in the order that the graph library gives, in every sm
 
     simulations = List.filled_by(3, at => (copy names[at], simulation_needing(needs[at])))
     edges = simulations.flat_map(((name, work)) => work.needs.map(need => (copy name, copy need)))
-    order = night_of(0, [], simulations).simulation_order()
+    order = night_of(0, [], simulations).order_or_cycle()
     expected = graph.dependency_order(names, edges)
 
     // Where there are several cycles, the two may name different ones.

@@ -20,9 +20,8 @@ import ./frames {
   Frames, are_rising_frames, is_among, listing, max_frame, part_has_fewer, pieces_of,
 }
 import ./night {
-  Limit, Minutes, Night, Quality, Shot, Simulation, Version, are_distinct, cycle_rules_out_order,
-  estimate, is_as_good, is_better, is_run_order, max_minutes, offers, run_minutes, shot_named,
-  simulation_named,
+  Limit, Minutes, Night, Quality, Shot, Simulation, Version, are_distinct, estimate, is_as_good,
+  is_better, is_run_order, max_minutes, offers, run_minutes, shot_named, simulation_named,
 }
 import ./runs {
   Runs, are_covered, are_missing, completes, covers, depends_on, has_every_run, has_simulation,

@@ -30,9 +30,7 @@ fn Plan.finest_runs(self) -> Runs {
   claim @is_refined_by(result)
   claim every name, quality in result { is_finest(@night, result, name, quality) }
 
-  found = @night.simulation_order()
-  proof if found is :cycle(names) { cycle_rules_out_order(@night, names) }
-  :sorted(order) = found else panic("a valid night has no cycle")
+  order = @night.run_order()
   var runs = copy @runs
   for at, name in order {
     invariant @is_refined_by(runs)

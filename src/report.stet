@@ -8,8 +8,8 @@ import ./finished {
 }
 import ./frames { Frames, listing }
 import ./night {
-  Limit, Quality, Version, are_distinct, cycle_rules_out_order, estimate, has_limit, run_minutes,
-  shot_named, simulation_named,
+  Limit, Quality, Version, are_distinct, estimate, has_limit, run_minutes, shot_named,
+  simulation_named,
 }
 import ./plan { HeadStart, Plan, Shortage, wanted_is_best }
 
@@ -146,9 +146,7 @@ fn next_step(plan: Plan, name: Str) -> NextStep? {
 fn simulation_lines(plan: Plan) -> List<SimulationLine> {
   claim lists_runs(result, plan)
 
-  found = plan.night.simulation_order()
-  proof if found is :cycle(names) { cycle_rules_out_order(plan.night, names) }
-  :sorted(order) = found else panic("a valid night has no cycle")
+  order = plan.night.run_order()
   var lines = List<SimulationLine>()
   for at, name in order {
     invariant every line in lines { describes_run(line, plan) }

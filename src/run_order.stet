@@ -4,8 +4,19 @@ part of night
 // A simulation that the search is inside, and how many of its needs are already in the order.
 data Visit { name: Text, needs_done: Size }
 
-// The simulations' names, each after those that it needs, or else some that need each other.
-internal fn Night.simulation_order(self) -> graph.SortResult<Text> {
+// The names of a valid night's simulations, each after those that it needs.
+internal fn Night.run_order(self) -> List<Text> {
+  proved require has_run_order(self)
+  claim is_run_order(self, result)
+
+  found = @order_or_cycle()
+  proof if found is :cycle(names) { cycle_rules_out_order(self, names) }
+  :sorted(order) = take found else panic("a valid night has no cycle")
+  order
+}
+
+// That order, or else some simulations that need each other.
+internal fn Night.order_or_cycle(self) -> graph.SortResult<Text> {
   proved require every _, simulation in @simulations {
     every need in simulation.needs { @simulations.has(need) }
   }

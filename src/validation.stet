@@ -51,7 +51,7 @@ pub fn validate(night: Night) {
     }
   }
 
-  if night.simulation_order() is :cycle(names) {
+  if night.order_or_cycle() is :cycle(names) {
     proof cycle_rules_out_order(night, names)
     fail InvalidNight { subject: "simulation {names[0]}", mistake: :needs_itself(names) }
   }
