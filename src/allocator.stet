@@ -3,7 +3,7 @@ part proofs/allocator
 
 import ./finished { are_saved, left_count }
 import ./frames { max_frame }
-import ./night { Minutes, Night, Shot, Version, offers }
+import ./night { Minutes, Night, Shot, Version, is_too_long, offers }
 import ./plan { Plan, cheapest_leaves_no_refund, had_room, nothing_to_add, stays_at_best }
 import ./validation { is_valid }
 
@@ -81,7 +81,7 @@ pub fn allocate(night: Night) -> Plan {
 // Whatever the plan, no shot is granted fewer frames in the night that it leaves for tomorrow,
 // unless the shot is too long for its work to be carried over.
 pub proof fn no_review_shrinks(tonight: Plan, name: Text) {
-  require tonight.renders.has(name), tonight.night.shots[name].wants.frames.count() <= 10_000
+  require tonight.renders.has(name), not is_too_long(tonight.night.shots[name])
   claim allocate(tonight.next_night()).renders.get(name) is some(tomorrow)
     and tomorrow.frames.count() >= tonight.renders[name].frames.count()
 

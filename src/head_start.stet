@@ -197,7 +197,7 @@ spec fn has_lowest_frames(
 }
 
 spec fn allows_head_start(night: Night, shot: Shot) -> Bool {
-  night.head_starts == true and shot.wants.frames.count() <= 10_000
+  night.head_starts == true and not is_too_long(shot)
 }
 
 spec fn started_frames(start: HeadStart) -> [Int] { start.frames.flat_map(piece => listing(piece)) }

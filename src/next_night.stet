@@ -18,7 +18,7 @@ pub fn Plan.next_night(self) -> Night {
   claim every name, version in @renders {
     result.shots.get(name) is some(shot)
       and are_saved(result, shot.needs, version.quality)
-      and (left_count(result, shot, version) == 0 or shot.wants.frames.count() > 10_000)
+      and (left_count(result, shot, version) == 0 or is_too_long(shot))
   }
 
   // Every frame of a head start is done.
@@ -138,7 +138,7 @@ spec fn Plan.started_entries(self, name: Str) -> [Version] {
 spec fn Plan.entries_with_version(self, name: Str, shot: Shot) -> [Version] {
   if @renders.get(name) is some(version)
       and left_count(@night, shot, version) > 0
-      and shot.wants.frames.count() <= 10_000 {
+      and not is_too_long(shot) {
     not_stale(@night, shot) + [version]
   } else {
     not_stale(@night, shot)

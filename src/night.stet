@@ -187,6 +187,10 @@ pub spec fn offers(shot: Shot, version: Version) -> Bool {
   version == shot.wants or (not shot.is_final and shot.accepts.has(version))
 }
 
+// The shot wants too many frames to have any done, started or carried over. The limit is written
+// again here on purpose, so that the claims don't take it from the code that they judge.
+pub spec fn is_too_long(shot: Shot) -> Bool { shot.wants.frames.count() > 10_000 }
+
 pub spec fn is_as_good(version: Version, other: Version) -> Bool {
   version.frames.count() >= other.frames.count() and Int(version.quality) >= Int(other.quality)
 }

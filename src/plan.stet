@@ -21,7 +21,8 @@ import ./frames {
 }
 import ./night {
   Limit, Minutes, Night, Quality, Shot, Simulation, Version, are_distinct, estimate, is_as_good,
-  is_better, is_run_order, max_minutes, offers, run_minutes, shot_named, simulation_named,
+  is_better, is_run_order, is_too_long, max_minutes, offers, run_minutes, shot_named,
+  simulation_named,
 }
 import ./runs {
   Runs, are_covered, are_missing, completes, covers, depends_on, has_every_run, has_simulation,

@@ -2,7 +2,7 @@
 import ./frames { is_within }
 import ./night {
   Estimates, Minutes, Night, Quality, Shot, Simulation, Version, estimate, cycle_rules_out_order,
-  has_run_order, offers,
+  has_run_order, is_too_long, offers,
 }
 
 // `subject` is what has the mistake, such as "shot harbor_010".
@@ -123,7 +123,7 @@ pub spec fn is_sound_shot(night: Night, shot: Shot) -> Bool {
   are_known(night, shot.show, shot.licenses, shot.needs)
     and estimate(shot.minutes_per_frame, shot.wants.quality) is not none
     and never_fall(shot.minutes_per_frame)
-    and (shot.done.is_empty() or shot.wants.frames.count() <= 10_000)
+    and (shot.done.is_empty() or not is_too_long(shot))
     and every version: Version {
       if offers(shot, version) {
         Int(version.quality) <= Int(shot.wants.quality)

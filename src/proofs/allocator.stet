@@ -135,6 +135,6 @@ proof fn keeps_finished_frames(plan: Plan, later: Plan) {
 }
 
 proof fn finished_tomorrow(tonight: Plan, name: Str) {
-  require tonight.renders.has(name), tonight.night.shots[name].wants.frames.count() <= 10_000
+  require tonight.renders.has(name), not is_too_long(tonight.night.shots[name])
   claim is_finished(tonight.next_night(), name, tonight.renders[name])
 }

@@ -78,7 +78,7 @@ proof fn next_is_paid_for(plan: Plan, next: Night) {
   claim every name, version in plan.renders {
     next.shots.get(name) is some(shot)
       and are_saved(next, shot.needs, version.quality)
-      and (left_count(next, shot, version) == 0 or shot.wants.frames.count() > 10_000)
+      and (left_count(next, shot, version) == 0 or is_too_long(shot))
   } by {
     shot_is_paid_for(plan, next, name, version)
   }
@@ -88,7 +88,7 @@ proof fn shot_is_paid_for(plan: Plan, next: Night, name: Str, version: Version) 
   require plan.leads_to(next), plan.renders.get(name) == version
   claim next.shots.get(name) is some(shot)
     and are_saved(next, shot.needs, version.quality)
-    and (left_count(next, shot, version) == 0 or shot.wants.frames.count() > 10_000)
+    and (left_count(next, shot, version) == 0 or is_too_long(shot))
 
   next_saves_all(plan, next)
   tonight = plan.night.shots[name]
