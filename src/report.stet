@@ -8,7 +8,7 @@ import ./finished {
 }
 import ./frames { Frames, listing }
 import ./night {
-  Limit, Quality, Version, are_distinct, estimate, has_limit, run_minutes, shot_named,
+  Limit, Quality, Shot, Version, are_distinct, estimate, has_limit, run_minutes, shot_named,
   simulation_named,
 }
 import ./plan { HeadStart, Plan, Shortage, wanted_is_best }
@@ -118,19 +118,17 @@ fn shot_line(plan: Plan, name: Str) -> ShotLine {
     artist: shot.artist,
     due: shot.due,
     is_final: shot.is_final,
-    outcome: if granted is none {
-      :left_out
-    } else if granted == shot.wants {
-      :as_wanted
-    } else {
-      :reduced
-    },
+    outcome: outcome_of(shot, granted),
     granted,
     minutes: if granted is some(version) { plan.render_minutes(name, shot, version) } else { 0 },
     to_render: if reuses { plan.to_render(name) } else { none },
     next_step: next_step(plan, name),
     head_start: plan.head_starts.get(name),
   }
+}
+
+fn outcome_of(shot: Shot, granted: Version?) -> Outcome {
+  if granted is none { :left_out } else if granted == shot.wants { :as_wanted } else { :reduced }
 }
 
 fn next_step(plan: Plan, name: Str) -> NextStep? {
@@ -233,19 +231,24 @@ pub fn Report.tables(self) -> Text {
 fn Report.summary(self) -> Text {
   counts =
     Outcome.all.map(outcome => "{@shots.count(line => line.outcome == outcome)} {outcome.words}")
-  missed = @shots.count(line => line.is_final and line.outcome == :left_out)
+  finals = @shots.filter_map(line => if line.is_final { line.outcome } else { none })
   "{@shots.size.with_noun("shot", "shots")}: {counts.join(", ")}.\n"
-    + warning_lines(missed, @stale_simulations, @stale_shots)
+    + warning_lines(finals, @stale_simulations, @stale_shots)
 }
 
 // The warnings that the plan's tables would start with, without the work of making its report.
 pub fn Report.warnings_of(plan: Plan) -> Text {
-  missed = plan.night.shots.count((name, shot) => shot.is_final and not plan.renders.has(name))
-  warning_lines(missed, stale_simulations(plan), stale_shots(plan))
+  finals = plan.night.shots.filter_map((name, shot) => {
+    if shot.is_final { outcome_of(shot, plan.renders.get(name)) } else { none }
+  })
+
+  warning_lines(finals, stale_simulations(plan), stale_shots(plan))
 }
 
-fn warning_lines(missed_finals: Int, simulations: [Text], shots: [Text]) -> Text {
+// Takes the outcome of each final delivery, and the simulations and shots that have stale work.
+fn warning_lines(finals: [Outcome], simulations: [Text], shots: [Text]) -> Text {
   var lines = ""
+  missed_finals = finals.count(outcome => outcome == :left_out)
   if missed_finals > 0 {
     lines += "Warning: {missed_finals.with_noun("final delivery is", "final deliveries are")} left out.\n"
   }
