@@ -4,7 +4,7 @@
 // that it leaves for tomorrow.
 import cli
 import io
-import json { Json }
+import json
 import render_shares { InvalidNight, Night, Plan, Report, allocate }
 import system
 
@@ -23,15 +23,14 @@ fn answer(input: [u8], options: Options) -> Text {
   if options.next {
     plan = read_and_plan(input)
     print_warnings(plan)
-    return json_text(plan.next_night())
+    return json.pretty(json.encode(plan.next_night())) + "\n"
   }
 
   report = Report(read_and_plan(input))
-  if options.as_json { json_text(report) } else { report.tables() }
+  if options.as_json { json.pretty(json.encode(report)) + "\n" } else { report.tables() }
 }
 
 fn read_and_plan(input: [u8]) -> Plan { allocate(json.decode_strict<Night>(input)) }
-fn json_text<T: Json>(value: T) -> Text { json.pretty(json.encode(value)) + "\n" }
 
 // They're already safe to print, and a failure to write them has nowhere to be reported.
 fn print_warnings(plan: Plan) { _ = Stderr.write(Report.warnings_of(plan)) }
