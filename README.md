@@ -1,46 +1,125 @@
 # Overnight Render Shares
 
-Shares one night of rendering among animation shots. When there's more work than time, it offers
-fewer frames or a rougher quality, so that more artists have something to review in the morning.
-It's a Stet library, with a small command that drives it.
+This program shares one night of rendering among animation shots. When there's more work than time,
+it offers fewer frames or a rougher quality, so that more artists have something to review in the
+morning. You describe the night in JSON, and it tells you which frames to render, and at what
+quality. It's a Stet library, with a small command that drives it.
 
-    stet build
-    tmp/main demo/night.json           # or give it the night on standard input
-    tmp/main --json demo/night.json    # the same plan, for a farm's scripts
-    tmp/main --next demo/night.json    # tomorrow's night, with tonight's work done
+## Planning a night
+The night in [demo/small.json](demo/small.json) has 130 minutes for two shots that need the same
+simulation. Ana's shot is a final delivery. Bo wants twelve frames at full quality, but would accept
+`1-11x2`, which is every second frame from 1 to 11, as a draft.
 
-```text
-4 shots: 2 as wanted, 2 reduced, 0 left out.
-
-SHOT        ARTIST  DUE         FRAMES       QUALITY  MINUTES  OUTCOME
-harbor_010  Ana     2027-01-09  1001-1072    full        1800  final, as wanted
-harbor_020  Bo      2027-01-09  1001-1096    draft        288  reduced
-meadow_110  Cy      2027-01-09  1001-1120    preview      960  as wanted
-meadow_120  Di      2027-01-12  1001-1199x2  preview      600  reduced
-
-HELD BACK   NEXT STEP       MINUTES SHORT
-harbor_020  1001-1096 full  arnold license 312, houdini license 30
-meadow_120  1001-1200 full  machines 2178, arnold license 2848, meadow budget 2960
-
-SIMULATION  QUALITY  MINUTES  CHARGED TO
-ocean       full         300  harbor
-foam        draft         30  harbor
-
-LIMIT            USED  AVAILABLE
-machines         3978       5200
-arnold license   3648       4200
-houdini license   330        450
-harbor budget    2418       4000
-meadow budget    1560       2000
+```json
+{
+  "machine_minutes": 130,
+  "show_budget_minutes": {"harbor": 1000},
+  "head_starts": true,
+  "simulations": {
+    "ocean": {"show": "harbor", "minutes": {"draft": 20, "full": 50}}
+  },
+  "shots": {
+    "dock": {
+      "show": "harbor", "artist": "Ana", "due": "2027-01-11", "is_final": true,
+      "wants": {"frames": "1-4", "quality": "full"},
+      "minutes_per_frame": {"full": 10}, "needs": ["ocean"]
+    },
+    "pier": {
+      "show": "harbor", "artist": "Bo", "due": "2027-01-12",
+      "wants": {"frames": "1-12", "quality": "full"},
+      "accepts": [{"frames": "1-11x2", "quality": "draft"}],
+      "minutes_per_frame": {"draft": 1, "full": 10}, "needs": ["ocean"]
+    }
+  }
+}
 ```
 
-`1001-1199x2` is every second frame from 1001 to 1199. The command exits with 0 when it has a plan,
-even one that leaves shots out, with 1 for a mistake in the night, with 2 for a wrong option or a
-file that it can't read, with 3 if output was lost, and with 141 if its reader went away.
+Run `stet build` once in this folder, which writes the command to tmp/main. Then plan the night:
+
+```sh
+tmp/main demo/small.json
+```
+
+```text
+2 shots: 1 as wanted, 1 reduced, 0 left out.
+
+SHOT  ARTIST  DUE         FRAMES  QUALITY  MINUTES  OUTCOME
+dock  Ana     2027-01-11  1-4     full          40  final, as wanted
+pier  Bo      2027-01-12  1-11x2  draft          6  reduced
+
+HEAD START  QUALITY  MINUTES  FRAMES
+pier        full          30  1-3
+
+HELD BACK  NEXT STEP  MINUTES SHORT
+pier       1-12 full  machines 80
+
+SIMULATION  QUALITY  MINUTES  CHARGED TO
+ocean       full          50  harbor
+
+LIMIT          USED  AVAILABLE
+machines        126        130
+harbor budget   126       1000
+```
+
+Ana gets her final, and the simulation runs once for both shots. Bo gets his draft, and HELD BACK
+says that he's 80 minutes short of what he wants. This night asks for head starts, so the minutes
+that would be idle go to his first three frames at full quality. Those are rendered and charged as
+well as the draft.
+
+Add `--json` to get the same plan for a farm's scripts. With no file, the command reads the night
+from standard input. It exits with 0 when it has a plan, even one that leaves shots out. It exits
+with 1 for a mistake in the night, with 2 for a wrong option or a file that it can't read, with 3 if
+output was lost, and with 141 if its reader went away.
+
+## From one night to the next
+`--next` prints the night as it will stand once the plan has run, with that work listed under
+`done`. Save it in a new file, add any new shots to it, and plan that file tomorrow:
+
+```sh
+tmp/main --next demo/small.json > tmp/tomorrow.json
+tmp/main tmp/tomorrow.json
+```
+
+```text
+2 shots: 2 as wanted, 0 reduced, 0 left out.
+
+SHOT  ARTIST  DUE         FRAMES  QUALITY  MINUTES  OUTCOME
+dock  Ana     2027-01-11  1-4     full           0  final, as wanted
+pier  Bo      2027-01-12  1-12    full          90  as wanted
+
+REUSING  DONE  TO RENDER
+dock        4  -
+pier        3  4-12
+
+LIMIT          USED  AVAILABLE
+machines         90        130
+harbor budget    90       1000
+```
+
+REUSING shows that Ana's four frames and Bo's head start are done. The simulation isn't run again,
+so the rest of Bo's frames now fit.
+
+**Keep the old night,** and don't let a script overwrite it. `--next` drops work that's
+[stale](#finished-work). If a simulation's `done` was left out by mistake, the old night is the only
+record of the frames that were built on it.
+
+## What you can rely on
+The compiler proves these promises for every night that the library accepts:
+- The work never takes more machine minutes, license hours or show budget than there is.
+- A final delivery gets exactly what it wants, or nothing. Any other shot only gets a version that
+  its artist wants or accepts.
+- No shot is granted without the simulations that it needs. A simulation is charged once, however
+  many shots need it, and stale work is never reused.
+- No shot is upgraded while one that has nothing could be given a version.
+
+Reading the JSON and printing the plan are only tested. So are the program's speed, and part of the
+order in which equally urgent shots take their turns. The whole list is in
+[the last section](#whats-proved-and-whats-only-tested).
 
 ## Describing a night
-[demo/night.json](demo/night.json) uses every field but `done` and `head_starts`. Those marked ? may
-be left out, and an unknown one is refused.
+A night has the fields below. Those marked ? may be left out, and an unknown one is refused.
+[demo/night.json](demo/night.json) is a larger night, with licenses and two shows, and
+[demo/plan.txt](demo/plan.txt) is its plan.
 
 | Field | Meaning |
 |-|-|
@@ -94,29 +173,21 @@ serves work at its quality or rougher, and isn't run for it. If it's needed fine
 whole finer estimate.
 
 Work is *stale* unless every simulation that it needs is done, isn't stale, and is at that quality
-or finer. Stale work is ignored, even if those simulations run tonight, and the plan warns of it. So
-if a simulation has changed, delete its `done`, and everything built on it is done again.
+or finer. Stale work is ignored, even if those simulations run tonight, and the plan warns of it
+even if no version would have used it. So if a simulation has changed, delete its `done`, and
+everything built on it is done again.
 
-FRAMES still shows the whole version. A shot that reuses frames is also listed with how many, and
-with those that are left:
-
-```text
-REUSING  DONE  TO RENDER
-dock        6  1,5-7,9-13x2,14
-pier        5  -
-```
+FRAMES still shows the whole version. A shot that reuses frames is also listed under REUSING, with
+how many are done, and with the frames that are left to render. Those may come in several pieces, as
+in `1,5-7,9-13x2`.
 
 In JSON, just those shots have `to_render`, a list of the same pieces. Any other shot renders all
 that it's granted. The warnings are in `stale_simulations` and `stale_shots`, if there are any.
 
-`--next` prints the night as it will stand once the plan has run, as JSON that the command reads
-back. Stale work is dropped, and each simulation that ran is done at that quality. Each shot that
-had frames to render gains its version at the end of `done`, unless it wants over 10,000 frames. It
-can't be used with `--json`.
-
-`--next` also prints the plan's `Warning:` lines on standard error, and still exits with 0. **Keep
-the old night,** and don't let a script overwrite it. If a simulation's `done` was left out by
-mistake, the old night is the only record of the frames that were dropped as stale.
+In the night that `--next` prints, stale work is dropped, and each simulation that ran is done at
+that quality. Each shot that had frames to render gains its version at the end of `done`, unless it
+wants over 10,000 frames. `--next` also prints the plan's `Warning:` lines on standard error, and
+still exits with 0. It can't be used with `--json`.
 
 ## Head starts
 A shot may need more minutes than one night can give it. With `"head_starts": true`, the night is
@@ -136,11 +207,6 @@ are just its frames.
 nothing is run for the shot, even if some of them would fit. A shot whose simulations and first
 frame take more than any night has left never starts.
 
-```text
-HEAD START  QUALITY  MINUTES  FRAMES
-dock        full          60  2,5-8,10
-```
-
 **A final that's too large for one night can miss its deadline.** Head starts cost nobody a version,
 so such a final waits for every upgrade, even of reviews that are due weeks later. On a busy night
 it may start nothing.
@@ -156,8 +222,11 @@ to the end of the shot's `done`, after tonight's version.
   its version is, `--next` doesn't record it, so the same frames are charged again every night. Such
   a shot gets no head start either.
 - **A version with nothing to render still holds its shot to its quality.** Say that a shot accepts
-  every fourth frame at full quality, or all of them as a preview. If the first is done, it's granted
-  for nothing, and the preview never is, even with the farm idle. An upgrade is never rougher.
+  every fourth frame at full quality, or all of them as a preview. If just the first is done, it's
+  granted for nothing, and the preview never is, even with the farm idle. That's because an upgrade
+  is never rougher.
+- **The plan may not have the most shots possible.** Shots are served one at a time, and nothing is
+  taken back.
 
 ## As a library
 In your own Stet project, run `stet add DIR studio/render_shares`, where DIR is this folder. You can
@@ -194,12 +263,15 @@ rougher than was paid for. All three keep the rules that are proved of every `Pl
 matters, since a grant withdraws every head start with its simulations, and undoes `refine_runs()`.
 The first two panic on a name that isn't one of the night's shots.
 
-## What's proved, and what's tested
+## What's proved, and what's only tested
+The proofs start at a `Night` and stop at a `Report` or the next `Night`. They don't show how long a
+call takes, or that it has enough memory.
+
 Here a *better* version has more frames or a finer quality, and gives up neither for the other. A
 shot *could* be given a version if that fits the limits, and takes no frames or quality from another
 shot.
 
-Proved, of every `Plan`:
+### What's proved of every `Plan`
 - The granted work and the head starts together never take more than the machine minutes, a
   license's hours or a show's budget.
 - The minutes used are exactly those of each frame to render, each frame of a head start and each
@@ -221,7 +293,7 @@ Proved, of every `Plan`:
 - `give_head_start` changes no version, no minutes short and no other shot's head start.
 - `refine_runs` changes no version, no head start and no charge, and runs no other simulation.
 
-Proved, of `allocate`:
+### What's proved of `allocate`
 - It refuses a night just when a name is unknown, an estimate is missing or falls as the quality
   rises, a review accepts something beyond what it wants, simulations need each other, or a shot
   that wants over 10,000 frames has any done.
@@ -243,7 +315,7 @@ Proved, of `allocate`:
   is saved or run too roughly for that. The same holds of how `next_night()` saves it.
 - It always ends, and never panics, so no sum of minutes overflows.
 
-Proved, of `Report(plan)`, which also ends and never panics:
+### What's proved of `Report(plan)`
 - Each shot is listed once, by deadline and then by name, with its artist, the version that was
   granted, its minutes, its outcome and its head start. Its frames to render are given just when it
   reuses any.
@@ -254,31 +326,29 @@ Proved, of `Report(plan)`, which also ends and never panics:
   quality, its minutes and its show. No other is listed.
 - Each limit is listed once, with the minutes that are used and available.
 - Just the simulations and shots that have stale work are named as having it.
+- It always ends, and never panics.
 
-Proved, of `next_night()`, which never panics:
+### What's proved of `next_night()`
 - Stale work is dropped, tonight's is added as described above, and nothing else changes.
 - The night that it returns is valid, and nothing in it is stale.
 - In that night, tonight's versions need no simulation run. Nor do they have a frame to render,
   unless the shot wants over 10,000. Every frame of a head start is done.
+- It never panics.
 
-The proofs start at a `Night` and stop at a `Report` or the next `Night`. They don't show how long a
-call takes, or that it has enough memory. Nor do they say that a plan has the most shots possible,
-which it may not.
-
-Only tested:
-- **The rest of whose turn it is:** the order of first versions by artist and show share, whether
-  an artist has something, the order of a show's own shots, and the choice between versions that
-  have the same cost, frame count and quality. This is compared with a plain model on random nights,
-  with and without finished work.
-- **The same versions, with head starts or without:** a head start is proved to change no version,
-  but that the sharing before it ignores the setting is tested, by planning random nights both ways.
-- **Reading and printing:** the JSON, the notation for frames and how they're cut into ranges, the
-  order of the warnings, and the tables. On random nights, the printed tables and what `--next`
+### What's only tested
+- **The rest of whose turn it is.** Tests compare the plan with a plain model on random nights, with
+  and without finished work. Only they cover the order of first versions by artist and show share,
+  whether an artist has something, the order of a show's own shots, and the choice between versions
+  that have the same cost, frame count and quality.
+- **The same versions, with head starts or without.** A head start is proved to change no version.
+  That the sharing before it ignores the setting is tested, by planning random nights both ways.
+- **Reading and printing.** Tests cover the JSON, the notation for frames and how they're cut into
+  ranges, the warnings, and the tables. On random nights, the printed tables and what `--next`
   prints are compared with the model's figures, the JSON with the report, and `--next`'s warnings
   with the plan's.
-- **Refusals and exit codes:** which mistake a refusal names, and the refusal of a repeated name, an
-  unknown field or a number that's out of range.
-- **Size:** a script audits the built program's plan for 100,000 shots, which it makes in under 4
+- **Refusals and exit codes.** Tests check the codes, which mistake a refusal names, and the refusal
+  of a repeated name, an unknown field or a number that's out of range.
+- **Size.** A script audits the built program's plan for 100,000 shots, which it makes in under 4
   seconds. Time also grows with the shots times the shows, with the shots times the simulations that
   each depends on, and with the square of one shot's versions. The script tries a thousand shows, a
   chain of a thousand simulations and 5,000 versions, which take about a second each. A shot that
@@ -286,4 +356,7 @@ Only tested:
   thousand shots of 10,000 frames, with three entries each, take under a second. So do a thousand
   such shots that each get a head start, which adds its shot's wanted frames. Raising a chain of
   200,000 simulations for one shot takes about a second.
-- **Use as a library:** a script adds it to a new project, and runs the example above.
+- **The examples on this page.** One script runs the commands above, and another adds the library to
+  a new project and runs its example.
+
+To check all of this, run `stet prove --thorough`, and then `stet test --thorough --scripts`.
