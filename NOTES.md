@@ -13,13 +13,13 @@
 4. My shot is never granted, or given a head start, without every simulation that it needs, at a
    quality that's good enough. Each is either run tonight or done, and nothing stale is ever reused,
    whether it's a simulation or a frame.
-5. Every frame of my granted version is either done at a quality that's fine enough, or is to be
-   rendered and charged. None is both. A head start only has frames that I want, and none that's
-   already done or being rendered at that quality.
-6. Nobody gets an upgrade with minutes that would have given my shot something to review. So anyone's
-   first version goes before my upgrade, and anyone's first version or upgrade goes before my head
-   start, even if mine is a final. Otherwise my shot never loses minutes to one that's due later.
-   Among one day's upgrades, the show that has had the least share goes first.
+5. Every frame of my granted version is either done, not stale and fine enough, or is to be rendered
+   and charged. None is both. A head start only has frames that I want, and none that's already done
+   or being rendered at that quality.
+6. Nobody gets an upgrade with minutes that would have given my shot something to review. My shot
+   never loses minutes to one that's due later, with two exceptions. Anyone's first version goes
+   before my upgrade. And anyone's first version or upgrade goes before my head start, even if mine
+   is a final. Among one day's upgrades, the show that has had the least share goes first.
 7. Minutes aren't left unused if they could have given me a better version.
 8. Every shot has the same version and minutes short tonight, with head starts or without.
 9. The report lists my shot once, with the version that was granted and the true minutes short. It
