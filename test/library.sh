@@ -12,6 +12,11 @@ cp "$project/demo/night.json" src/
 sed -n '/^```stet$/,/^```$/p' "$project/README.md" | grep -v '^```' > src/main.stet
 cat >> src/main.stet <<'END'
 
+// The library itself has no need of this name, but a user's claims may.
+pub proof fn bill_is_still_there(night: Night) {
+  claim allocate(night).bill(:machine) == allocate(night).granted_bill(:machine)
+}
+
 const demo: [u8] = embed "night.json"
 
 fn main() {
